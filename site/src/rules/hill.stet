@@ -1,0 +1,68 @@
+// A hillside as nature left it, before any wall is built.
+import ./square { Square }
+
+pub table Ground | label: Str   | worth: Int {
+  thin           | "thin grass" | 1
+  fair           | "fair grass" | 2
+  lush           | "lush grass" | 3
+  spring         | "a spring"   | 0
+  bog            | "bog"        | 0
+  cliff          | "a cliff"    | 0
+  boulder        | "a boulder"  | 0
+}
+
+pub fn Ground.is_grass(self) -> Bool { self is :thin | :fair | :lush }
+
+// Rock is the only ground that stops a ewe. She'll happily walk into a bog.
+pub fn Ground.is_rock(self) -> Bool { self is :cliff | :boulder }
+
+pub type Hill {
+  pub readonly width: Int,
+  pub readonly height: Int,
+  pub readonly ground: Map<Square, Ground>,
+  pub readonly ewes: List<Square>,
+}
+
+// A ewe who gets to one of these squares walks off the map.
+pub fn Hill.is_edge(self, square: Square) -> Bool {
+  square.x == 0 or square.y == 0 or square.x == @width - 1 or square.y == @height - 1
+}
+
+pub fn Hill.is_made_of(self, square: Square, ground: Ground) -> Bool {
+  @ground.get(square) == ground
+}
+
+pub fn Hill.worth(self, square: Square) -> Int { @ground.get(square)?.worth else 0 }
+
+pub type BadMap = ragged | unknown_mark(Text) | no_ewes | ewe_on_edge
+
+const ewe_mark = "E"
+
+table ground_marked(mark: Str) -> Ground? {
+  "."        => :thin
+  ":" or "E" => :fair
+  "*"        => :lush
+  "S"        => :spring
+  "~"        => :bog
+  "#"        => :cliff
+  "o"        => :boulder
+  else       => none
+}
+
+// Reads a map that has a line for each row, with spaces between its marks.
+pub fn Hill.read(map: Str) -> Hill {
+  rows = map.lines().map(line => line.words().list())
+  width = rows.first()?.size else 0
+  var hill = Hill { width, height: rows.size, ground: Map(), ewes: [] }
+  for y, marks in rows {
+    if marks.size != width { fail BadMap.ragged }
+    for x, mark in marks {
+      hill.ground[Square { x, y }] = ground_marked(mark) else fail BadMap.unknown_mark(mark)
+      if mark == ewe_mark { hill.ewes.push(Square { x, y }) }
+    }
+  }
+
+  if hill.ewes.is_empty() { fail BadMap.no_ewes }
+  if hill.ewes.any(ewe => hill.is_edge(ewe)) { fail BadMap.ewe_on_edge }
+  hill
+}
