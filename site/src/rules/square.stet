@@ -1,5 +1,8 @@
+import json { Json }
+
 // A place on the grid. Columns run to the right and rows run down, both from 0.
 pub data Square { x: Int, y: Int }
+pub Square is Json
 
 // Whether an animal can get from one square to the other in a step. A corner is enough.
 pub spec fn touches(a: Square, b: Square) -> Bool {
@@ -9,6 +12,12 @@ pub spec fn touches(a: Square, b: Square) -> Bool {
 pub fn Square.shifted(self, right: Int, down: Int) -> Square {
   Square { x: @x + right, y: @y + down }
 }
+
+// Where this square ends up after a quarter turn clockwise about `pivot`.
+pub fn Square.turned(self, pivot: Square) -> Square { pivot.shifted(pivot.y - @y, @x - pivot.x) }
+
+// Where this square ends up when left and right are swapped about `pivot`.
+pub fn Square.flipped(self, pivot: Square) -> Square { pivot.shifted(pivot.x - @x, @y - pivot.y) }
 
 // The straight steps come first, so that a search prefers them to a zigzag.
 pub fn Square.neighbors(self) -> List<Square> {
