@@ -1,3 +1,4 @@
+import ./hill { Hill }
 import ./square { Square }
 
 // The square that has a name such as "C4".
@@ -7,3 +8,24 @@ pub fn at(name: Str) -> Square {
 }
 
 pub fn names(squares: [Square]) -> Text { squares.map(square => square.name()).join(" ") }
+
+// A hill of 7 by 6, whose rock is chosen by the bits of `rocks`. It has two ewes, a spring and a
+// bog.
+pub fn rocky_hill(rocks: u64) -> Hill {
+  var map = ""
+  for y in 0..6 {
+    for x in 0..7 {
+      map.add(match Square { x, y }.name() {
+        "C3" | "E4" => "E "
+        "D3" => "S "
+        "F2" => "~ "
+        _ if (rocks >> (y * 7 + x)) & 1 == 1 => "# "
+        else => [". ", ": ", "* "][(x + y) % 3]
+      })
+    }
+
+    map.add("\n")
+  }
+
+  Hill.read(map)
+}

@@ -1,0 +1,91 @@
+// Works out where a fold's gaps are: the fewest squares that would have to be filled to close it.
+//
+// That's a minimum cut. Trails are laid from outside the map to the ewes, no two through the same
+// square, until no more will fit. The squares where the last search is held up are the gaps.
+import ./hill { Hill }
+import ./routes { explore }
+import ./square { Square }
+
+// Each square has a way in and a way out, with room for one trail between them.
+type Side = way_in | way_out
+data Door { square: Square, side: Side }
+
+// Every trail begins here, which stands for all the world beyond the edge.
+const outside = Door { square: Square { x: -1, y: -1 }, side: :way_out }
+
+// `came_from` has the square before each one that a trail passes through.
+type Trails { hill: read Hill, open: read Set<Square>, came_from: Map<Square, Square> = Map() }
+
+// A new trail may follow an old one backward, which hands the rest of that one over to it.
+fn Trails.doors_after(self, door: Door) -> List<Door> {
+  if door.side == :way_in {
+    return [Door { square: @came_from.get(door.square) else door.square, side: :way_out }]
+  }
+
+  var squares = if door == outside {
+    @hill.ground.keys().filter(square => @hill.is_edge(square))
+  } else {
+    door.square.neighbors()
+  }
+
+  if @came_from.has(door.square) { squares.push(door.square) }
+  squares.filter(square => @open.has(square)).map(square => Door { square, side: :way_in })
+}
+
+// `before` has the door that led to each one that was reached.
+data Search { before: Map<Door, Door>, ewe: Door? }
+
+fn Trails.search(self) -> Search {
+  var before = Map<Door, Door>(), queue = Deque<Door>()
+  before[outside] = outside
+  queue.push_back(outside)
+  while queue.pop_front() is some(door) {
+    if @hill.ewes.has(door.square) { return Search { before, ewe: door } }
+    for next in @doors_after(door) {
+      if before.has(next) { continue }
+      before[next] = door
+      queue.push_back(next)
+    }
+  }
+
+  Search { before, ewe: none }
+}
+
+fn Trails.add(edit self, before: Map<Door, Door>, end: Door) {
+  var door = end
+  while door != outside {
+    previous = before[door]
+    if door.side == :way_in and previous.square == door.square {
+      _ = @came_from.swap_remove(door.square)
+    } else if door.side == :way_in {
+      @came_from[door.square] = previous.square
+    }
+
+    door = previous
+  }
+}
+
+// Where there's a choice, these are the squares that are farthest from the ewes.
+fn squares_to_fill(hill: Hill, open: Set<Square>) -> List<Square> {
+  var trails = Trails { hill, open }
+  loop {
+    Search { before, ewe } = trails.search()
+    end = ewe else return hill.ground.keys().filter(square => is_held_up_at(before, square))
+    trails.add(before, end)
+  }
+}
+
+fn is_held_up_at(before: Map<Door, Door>, square: Square) -> Bool {
+  before.has(Door { square, side: :way_in }) and not before.has(Door { square, side: :way_out })
+}
+
+// Squares that touch are one gap. The gaps come in reading order, and a closed fold has none.
+pub fn find_gaps(hill: Hill, open: Set<Square>) -> List<List<Square>> {
+  squares = squares_to_fill(hill, open)
+  var gaps = List<List<Square>>()
+  for square in squares {
+    if not gaps.any(gap => gap.has(square)) { gaps.push(explore(Set.of(squares), [square]).keys()) }
+  }
+
+  gaps
+}
