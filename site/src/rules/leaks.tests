@@ -1,0 +1,41 @@
+import random
+import ./fold { Fold }
+import ./gaps { find_gaps }
+import ./helpers { at, names, rocky_hill }
+
+const two_holes = """
+  . . . . . . .
+  . . # # # # .
+  . # . . . # .
+  . # . E . . .
+  . # # # # # .
+  . . . . . . .
+  """
+
+test "a hole and a diagonal squeeze each get a route" {
+  hill = Hill.read(two_holes)
+  open = Fold(hill).open_ground()
+  leaks = find_leaks(hill, open, find_gaps(hill, open))
+  expect leaks.map(leak => names(leak.route)) == ["D4 C3 B2 B1", "D4 E4 F4 G4"]
+  expect leaks[0].squeeze(open) == (at("C3"), at("B2"))
+  expect leaks[1].squeeze(open) is none
+}
+
+test "a wrong suggestion is dropped, and a missed leak is still found" {
+  hill = Hill.read(two_holes)
+  leaks = find_leaks(hill, Fold(hill).open_ground(), [[at("B2")], [at("A6")]])
+  expect not leaks.any(leak => leak.gap.has(at("A6")))
+  expect leaks.any(leak => leak.route.has(at("F4")))
+}
+
+test "each gap gets one route, which goes through no other gap" {
+  var rng = random.new(each(0..150))
+  hill = rocky_hill(rng.next() | (rng.next() & rng.next()))
+  open = Fold(hill).open_ground()
+  gaps = find_gaps(hill, open)
+  leaks = find_leaks(hill, open, gaps)
+  expect leaks.map(leak => leak.gap) == gaps
+  for leak in leaks {
+    expect gaps.filter(gap => leak.route.any(square => gap.has(square))) == [leak.gap]
+  }
+}
