@@ -1,0 +1,99 @@
+// What the dog makes of a fold.
+import ./fold { Fold }
+import ./gaps { find_gaps }
+import ./hill { Ground, Hill }
+import ./leaks { Leak, find_leaks, is_way_out }
+import ./routes { can_reach, explore, leads }
+import ./square { Square }
+
+// Only the first fault is reported, since a leaky fold lets the flock into every bog on the hill.
+pub type Verdict =
+  | leaky(leaks: List<Leak>)
+  | boggy(route: List<Square>)
+  | dry(thirsty: List<Square>)
+  | sound(score: Int)
+
+// `reach` has the squares that the flock can get to, nearest first.
+pub data Report { reach: List<Square>, verdict: Verdict }
+
+spec fn can_reach_any(hill: Hill, open: Set<Square>, starts: [Square], ground: Ground) -> Bool {
+  any square: Square {
+    hill.ground.get(square) == ground and can_reach(open, starts, square)
+  }
+}
+
+spec fn is_closed(hill: Hill, open: Set<Square>) -> Bool {
+  every route: List<Square> { not is_way_out(hill, open, route) }
+}
+
+spec fn is_sound(hill: Hill, open: Set<Square>) -> Bool {
+  is_closed(hill, open)
+    and not can_reach_any(hill, open, hill.ewes, :bog)
+    and every ewe in hill.ewes { can_reach_any(hill, open, [ewe], :spring) }
+}
+
+pub fn inspect(fold: Fold) -> Report {
+  spec hill = fold.hill
+  spec ground = fold.open_ground()
+
+  // A fold is scored just when it's closed, has no bog, and gives every ewe water.
+  claim (result.verdict is :sound(_)) == is_sound(hill, ground)
+  claim (result.verdict is :leaky(_)) == not is_closed(hill, ground)
+
+  // The score counts each square that the flock can reach once, and no others.
+  claim every square: Square {
+    result.reach.has(square) == can_reach(ground, hill.ewes, square)
+  }
+
+  claim every later in 0..result.reach.size {
+    every earlier in 0..later { result.reach[earlier] != result.reach[later] }
+  }
+
+  claim if result.verdict is :sound(score) {
+    score == result.reach.sum(square => hill.worth(square))
+  }
+
+  // Each leak can be walked, and there's no way out but through their gaps.
+  claim if result.verdict is :leaky(leaks) {
+    (every leak in leaks { is_way_out(hill, ground, leak.route) }) and every route: List<Square> {
+      if is_way_out(hill, ground, route) {
+        any leak in leaks {
+          any square in route { leak.gap.has(square) }
+        }
+      }
+    }
+  }
+
+  open = fold.open_ground()
+  reach = explore(open, fold.hill.ewes).keys()
+  leaks = find_leaks(fold.hill, open, find_gaps(fold.hill, open))
+  if not leaks.is_empty() { return Report { reach, verdict: :leaky(leaks) } }
+  if route_to(:bog, fold.hill, open, fold.hill.ewes) is some(route) {
+    return Report { reach, verdict: :boggy(route) }
+  }
+
+  thirsty = fold.hill.ewes.filter(ewe => route_to(:spring, fold.hill, open, [ewe]) is none)
+  if not thirsty.is_empty() { return Report { reach, verdict: :dry(thirsty) } }
+  Report { reach, verdict: :sound(reach.sum(square => fold.hill.worth(square))) }
+}
+
+// The shortest route to ground of some kind.
+fn route_to(ground: Ground, hill: Hill, open: Set<Square>, starts: [Square]) -> List<Square>? {
+  claim (result is none) == not can_reach_any(hill, open, starts, ground)
+  claim if result is some(route) {
+    any goal: Square {
+      hill.ground.get(goal) == ground and leads(open, starts, route, goal)
+    }
+  }
+
+  for goal, route in explore(open, starts) {
+    if hill.is_made_of(goal, ground) { return route }
+  }
+
+  none
+}
+
+// A fold that has a fault has no score.
+pub fn Report.score(self) -> Int? {
+  if @verdict is :sound(score) { score } else { none }
+}
