@@ -1,0 +1,27 @@
+import ../rules/helpers { at }
+import ../rules/square { Square }
+
+test "the old shepherd's scores are those that a separate program counted" {
+  expect Place.all.map(place => place.old_score()) == [68, 98, 144, 216, 202, 162, 164, 133]
+}
+
+test "all of the old shepherd's walls fit, and after three lessons there are a dozen" {
+  expect Place.all.map(place => place.old_fold().walls.size) == [4, 7, 10, 12, 12, 12, 12, 12]
+}
+
+test "a bare hill leaks" {
+  expect inspect(each(Place.all).fold_of([])).verdict is :leaky(_)
+}
+
+test "stars come at seven and nine tenths of the old score, rounded up" {
+  stars = [4, 47, 48, 61, 62, 70].map(score => Place.home_paddock.stars_for(score))
+  expect stars == [1, 1, 2, 2, 3, 3]
+}
+
+test "walls that don't belong on a hill are left out" {
+  rod = Wall { section: :rod, at: at("E8") }
+  not_given = Wall { section: :stub, at: at("J1") }
+  on_the_rod = Wall { section: :elbow, at: at("E8") }
+  far_away = Wall { section: :crook, at: Square { x: Int.max_value(), y: 0 } }
+  expect Place.home_paddock.fold_of([rod, not_given, on_the_rod, far_away]).walls == [rod]
+}
