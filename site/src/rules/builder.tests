@@ -1,0 +1,110 @@
+import ./helpers { at, names }
+import ./hill { Hill }
+
+const map = """
+  . . . . . .
+  . . . . . .
+  . . . . E .
+  . . # . . .
+  . . . . . .
+  """
+
+fn with_rod_at(name: Str) -> Builder {
+  var builder = Builder(Fold(Hill.read(map)))
+  builder.choose(:rod)
+  builder.press(at(name))
+  builder.set_down()
+  builder
+}
+
+fn standing(builder: Builder) -> Text { names(builder.fold.walls.flat_map(wall => wall.squares())) }
+
+test "a wall is dragged by the stone that was pressed" {
+  var builder = with_rod_at("B1")
+  builder.press(at("C1"))
+  builder.move_to(at("D2"))
+  expect standing(builder) == "A1 B1 C1"
+  builder.set_down()
+  expect standing(builder) == "B2 C2 D2"
+}
+
+test "letting go in the middle of a move leaves the wall where it stood" {
+  var builder = with_rod_at("B1")
+  builder.nudge(0, 1)
+  builder.turn()
+  builder.let_go()
+  expect standing(builder) == "A1 B1 C1"
+}
+
+test "a section that doesn't fit is stuck, and is laid once it's turned to fit" {
+  var builder = with_rod_at("B4")
+  expect builder.hand?.stage == some(:stuck) and builder.obstacle() == some(:ground(:cliff))
+  expect standing(builder) == "" and not builder.can_undo()
+  builder.turn()
+  expect standing(builder) == "B3 B4 B5" and not builder.is_carrying()
+}
+
+test "a section that's off the hill can't be set down" {
+  var builder = with_rod_at("B1")
+  builder.choose(:stub)
+  builder.move_to(at("A5"))
+  builder.lift_off()
+  builder.set_down()
+  expect standing(builder) == "A1 B1 C1"
+}
+
+test "a nudge stops at the edge" {
+  var builder = with_rod_at("B1")
+  builder.nudge(0, -1)
+  expect builder.hand?.grip == at("B1")
+}
+
+test "each change is one step to undo, and pressing a wall without moving it is none" {
+  var builder = with_rod_at("B1")
+  builder.press(at("A1"))
+  builder.set_down()
+  builder.put_back()
+  expect standing(builder) == ""
+  builder.undo()
+  expect standing(builder) == "A1 B1 C1"
+  builder.undo()
+  expect standing(builder) == "" and not builder.can_undo()
+  builder.redo()
+  expect standing(builder) == "A1 B1 C1"
+}
+
+type Column = Int where 0 <= it < 6
+type Row = Int where 0 <= it < 5
+
+type Act =
+  | choose(Section)
+  | press(Column, Row)
+  | move(Column, Row)
+  | set_down
+  | turn
+  | flip
+  | undo
+  | redo
+
+test "whatever is done, the hand is on its wall and is right about whether it's laid" (
+  acts: List<Act>,
+) {
+  var builder = with_rod_at("B1")
+  for act in acts {
+    match act {
+      :choose(section) => builder.choose(section)
+      :press(x, y) => builder.press(Square { x, y })
+      :move(x, y) => builder.move_to(Square { x, y })
+      :set_down => builder.set_down()
+      :turn => builder.turn()
+      :flip => builder.flip()
+      :undo => builder.undo()
+      :redo => builder.redo()
+    }
+
+    hand = builder.hand else continue
+    expect hand.wall.squares().has(hand.grip)
+    if hand.stage == :laid { expect builder.fold.walls.has(hand.wall) }
+    if hand.stage == :stuck { expect builder.obstacle() is not none }
+  }
+}
