@@ -8,6 +8,8 @@
   --sheet: light-dark(#fffcf2, #262d23);
   --rule: light-dark(#ddd4b8, #3c4637);
   --moor: #34482f;
+  --held: #f2b632;
+  --alarm: #d43d2a;
 }
 
 html, body { background: var(--paper) }
@@ -16,3 +18,9 @@ html, body { background: var(--paper) }
 
 .masthead { display: flex; align-items: center; gap: 0.5rem; min-height: 4rem }
 .masthead h1 { margin: 0 auto 0 0; font-size: 1.6rem }
+
+.game { display: grid; grid-template-columns: minmax(0, 1fr) 21rem; gap: 1.5rem; align-items: start }
+
+.panel { display: grid; gap: 0.75rem }
+.panel h2 { margin: 0; font-size: 1.5rem }
+.panel p { margin: 0 }

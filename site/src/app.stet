@@ -1,10 +1,18 @@
 // A puzzle about walling in a flock of sheep. SPEC.md has the brief.
 import ./board { Board }
-import ./hills/place { Place }
+import ./cart { Cart, DraggedSection }
+import ./game
 
 view Page() {
   <div class="page">
     <header class="masthead"><h1>"The Widest Sheepfold"</h1></header>
-    <main><Board hill={Place.raven_scar.hill()}/></main>
+    <main class="game">
+      <Board/>
+      <div class="panel">
+        <hgroup><h2>{game.place.title}</h2><p>{game.place.advice}</p></hgroup>
+        <Cart/>
+      </div>
+    </main>
+    <DraggedSection/>
   </div>
 }

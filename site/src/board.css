@@ -7,7 +7,18 @@
   box-shadow: 0 10px 30px -12px rgb(30 40 20 / 0.6);
 }
 
-svg { display: block; width: 100%; user-select: none }
+svg { display: block; width: 100%; user-select: none; touch-action: none }
+svg.carrying, svg.carrying * { cursor: grabbing }
 
 .rulers { fill: #c5d2ae; font-size: 11px; font-weight: 600; text-anchor: middle }
 .rulers text { dominant-baseline: central }
+
+.wall, .held { cursor: grab }
+.wall.lifted { opacity: 0.25 }
+
+.halo { fill: none; stroke: var(--held); stroke-width: 16; stroke-linejoin: round }
+.held.hovering, .held.stuck { opacity: 0.82 }
+.held.hovering .halo { stroke: #fff }
+.held.refused .halo { stroke: var(--alarm) }
+.blocked circle { fill: var(--alarm) }
+.blocked path { stroke: #fff; stroke-width: 2.5; stroke-linecap: round }

@@ -1,18 +1,68 @@
 // The hill that's being played.
 import ./art/animals { Flock }
-import ./art/geometry { full_height, full_width, margin, middle, view_box }
+import ./art/geometry { centered_on, full_height, full_width, margin, middle, patch, view_box }
+import ./art/stonework { Stonework }
 import ./art/terrain { Terrain }
+import ./game
+import ./gestures
+import ./rules/builder { Hand }
 import ./rules/hill { Hill }
 import ./rules/square { Square, column_name }
 
-pub view Board(hill: Hill) {
-  <div class="board" style.--shape={F64(full_width(hill)) / F64(full_height(hill))}>
-    <svg id="hill" viewBox={view_box(hill)} role="img" aria-label="The hillside">
-      <Rulers hill={hill}/>
-      <Terrain hill={hill}/>
-      <Flock hill={hill}/>
+pub view Board() {
+  live hill = game.place.hill()
+
+  <div class="board" style.--shape={F64(full_width(@hill)) / F64(full_height(@hill))}>
+    <svg
+      id="hill"
+      viewBox={view_box(@hill)}
+      role="img"
+      aria-label="The hillside"
+      class.carrying={game.builder.is_carrying()}
+      on.pointerdown={gestures.press_hill(event)}
+      on.pointermove={gestures.move(event)}
+      on.pointerup={gestures.release(event)}
+      on.pointercancel={gestures.cancel(event)}
+      on.pointerleave={gestures.leave_hill()}
+    >
+      <Rulers hill={@hill}/>
+      <Terrain hill={@hill}/>
+      <Walls/>
+      <Flock hill={@hill}/>
+      if game.builder.hand is some(hand) and hand.stage != :off_the_hill { <Held hand={hand}/> }
     </svg>
   </div>
+}
+
+view Walls() {
+  for wall in game.builder.fold.walls key wall.section.name {
+    <g
+      class="wall"
+      class.lifted={game.builder.is_holding(wall.section) and game.builder.is_carrying()}
+      data-section={wall.section.name}
+    >
+      <Stonework wall={wall}/>
+    </g>
+  }
+}
+
+// The section in hand has a halo, and a cross on each stone that has no room.
+view Held(hand: Hand) {
+  live squares = hand.wall.squares()
+  live blocked = @squares.filter(square => {
+    game.builder.fold.obstacle_on(square, hand.wall.section) is not none
+  })
+
+  <g class="held {hand.stage.name}" class.refused={not @blocked.is_empty()}>
+    <path class="halo" d={patch(@squares, inset: 5)}/>
+    <Stonework wall={hand.wall}/>
+    for square in @blocked key square.name() {
+      <g class="blocked" transform={centered_on(square)}>
+        <circle r="11"/>
+        <path d="M-4-4l8 8m0-8l-8 8"/>
+      </g>
+    }
+  </g>
 }
 
 view Rulers(hill: Hill) {

@@ -1,0 +1,44 @@
+// The cart of wall sections.
+import ./art/stonework { SectionPicture }
+import ./game
+import ./gestures
+import ./rules/square { Square }
+import ./rules/wall { Section, Wall }
+
+pub view Cart() {
+  <div class="cart" role="group" aria-label="Wall sections">
+    for section in game.place.sections() key section.name { <CartSection section={section}/> }
+  </div>
+}
+
+view CartSection(section: Section) {
+  live is_held = game.builder.is_holding(section)
+  live standing = game.builder.fold.wall_of(section)
+  live held = if @is_held { game.builder.hand?.wall } else { none }
+
+  <button
+    class="plain"
+    class.used={@standing is not none}
+    aria-label={section.label}
+    aria-description={if @standing is some(wall) { "Laid at {wall.at.name()}" }}
+    aria-pressed={@is_held}
+    on.pointerdown={gestures.press_cart(event, section)}
+    on.pointermove={gestures.move(event)}
+    on.pointerup={gestures.release(event)}
+    on.pointercancel={gestures.cancel(event)}
+  >
+    <SectionPicture wall={@held else @standing else Wall { section, at: Square { x: 0, y: 0 } }}/>
+  </button>
+}
+
+// The section that's being dragged, while it's between the cart and the hill.
+pub view DraggedSection() {
+  drag = gestures.drag else return
+  hand = game.builder.hand else return
+
+  if drag.has_moved and hand.stage == :off_the_hill {
+    <div class="dragged" style.left="{drag.latest.client_x}px" style.top="{drag.latest.client_y}px">
+      <SectionPicture wall={hand.wall}/>
+    </div>
+  }
+}

@@ -1,0 +1,87 @@
+// Turns what a mouse, a pen or a finger does into moves of the builder's hand.
+import page
+import ./art/geometry { cell, full_width, margin }
+import ./game
+import ./rules/square { Square }
+import ./rules/wall { Section }
+
+// A press that wanders no farther than this, in pixels, is a click.
+const click_slack = 6.0
+
+pub data Drag { press: PointerEvent, latest: PointerEvent, has_moved: Bool = false }
+
+// Only the first pointer that's pressed is followed, so a second finger changes nothing.
+pub var drag: Drag? = none
+
+// The map's margin counts as the nearest square, which makes the edge easy to hit.
+fn square_under(event: PointerEvent) -> Square? {
+  frame = try page.rect("#hill")
+  (x, y) = (event.client_x - frame.x, event.client_y - frame.y)
+  if not (0.0 <= x < frame.width and 0.0 <= y < frame.height) { return none }
+  hill = game.builder.fold.hill
+  scale = F64(full_width(hill)) / frame.width
+  Square { x: line_at(x * scale, hill.width), y: line_at(y * scale, hill.height) }
+}
+
+fn line_at(units: F64, count: Int) -> Int {
+  ((units - F64(margin)) / F64(cell)).floor().to_int_clamped(0, count - 1)
+}
+
+fn can_begin(event: PointerEvent) -> Bool {
+  event.button == 0 and (@drag is none or is_dragging(event))
+}
+
+fn is_dragging(event: PointerEvent) -> Bool { @drag?.press.id == event.id }
+
+pub fn press_cart(event: PointerEvent, section: Section) {
+  if not can_begin(event) { return }
+  @drag = Drag { press: event, latest: event }
+  game.build(it => it.choose(section))
+}
+
+pub fn press_hill(event: PointerEvent) {
+  if not can_begin(event) { return }
+  square = square_under(event) else return
+  @drag = Drag { press: event, latest: event }
+  game.build(it => it.press(square))
+}
+
+pub fn move(event: PointerEvent) {
+  if edit @drag is some(drag) {
+    if drag.press.id != event.id { return }
+    distance = (event.client_x - drag.press.client_x).hypot(event.client_y - drag.press.client_y)
+    drag.latest = event
+    drag.has_moved = drag.has_moved or distance > click_slack
+    if not drag.has_moved { return }
+  } else if not game.builder.is_carrying() or square_under(event) is none {
+    return
+  }
+
+  match square_under(event) {
+    some(square) => game.build(it => it.move_to(square))
+    none => game.build(it => it.lift_off())
+  }
+}
+
+// A section that's dragged off the hill goes back in the cart.
+pub fn release(event: PointerEvent) {
+  if not is_dragging(event) { return }
+  has_moved = @drag.take()?.has_moved == true
+  if square_under(event) is not none {
+    game.build(it => it.set_down())
+  } else if has_moved {
+    game.build(it => it.put_back())
+  }
+}
+
+pub fn cancel(event: PointerEvent) {
+  if not is_dragging(event) { return }
+  @drag = none
+  game.build(it => it.let_go())
+}
+
+pub fn leave_hill() {
+  if @drag is none and game.builder.hand?.stage == some(:hovering) {
+    game.build(it => it.lift_off())
+  }
+}

@@ -1,0 +1,90 @@
+import test_tabs { BrowserTab, css, open_blank_tab, open_tab }
+import ./playing { click_on, held, middle_of, point_to, standing }
+
+with test_tabs
+
+fn tab_with_rod() -> BrowserTab {
+  tab = open_tab("/")
+  tab.click("Rod")
+  click_on(tab, "E7")
+  tab
+}
+
+test "a chosen section follows the mouse, and a click lays it" {
+  tab = open_tab("/")
+  tab.click("Crook")
+  point_to(tab, "J2")
+  expect held(tab) == "I1 I2 J2 K2" and standing(tab, "crook") == ""
+  tab.hover(css("h1"))
+  expect held(tab) == ""
+  click_on(tab, "B8")
+  point_to(tab, "J2")
+  expect standing(tab, "crook") == "A7 A8 B8 C8" and held(tab) == "A7 A8 B8 C8"
+}
+
+test "a section is dragged from the cart, along the hill and off it again" {
+  tab = open_tab("/")
+  tab.hover("Rod")
+  tab.pointer_down()
+  tab.hover(css("h2"))
+  expect tab.count(css(".dragged")) == 1
+  point_to(tab, "E7")
+  tab.pointer_up()
+  expect standing(tab, "rod") == "D7 E7 F7" and tab.count(css(".dragged")) == 0
+
+  point_to(tab, "F7")
+  tab.pointer_down()
+  point_to(tab, "K8")
+  tab.pointer_up()
+  expect standing(tab, "rod") == "I8 J8 K8"
+
+  tab.pointer_down()
+  tab.hover(css("h2"))
+  tab.pointer_up()
+  expect standing(tab, "rod") == "" and tab.count(css(".used")) == 0
+}
+
+test "a section that doesn't fit is marked, and isn't laid" {
+  tab = tab_with_rod()
+  tab.click("Elbow")
+  click_on(tab, "E6")
+  expect held(tab) == "E5 E6 F6" and standing(tab, "elbow") == ""
+  expect tab.attribute(css(".blocked"), "transform") == "translate(180 180)"
+}
+
+test "clicking a used section in the cart only picks out its wall" {
+  tab = tab_with_rod()
+  click_on(tab, "K1")
+  expect held(tab) == ""
+  tab.click("Rod")
+  expect held(tab) == "D7 E7 F7" and standing(tab, "rod") == "D7 E7 F7"
+}
+
+fn touch(tab: BrowserTab, name: Str, finger: Int = 1) {
+  (x, y) = middle_of(name)
+  tab.finger_down(css("#hill"), x, y, finger: finger)
+}
+
+fn slide(tab: BrowserTab, name: Str, finger: Int = 1) {
+  (x, y) = middle_of(name)
+  tab.finger_move(css("#hill"), x, y, finger: finger)
+}
+
+test "a tap lays a section, a second finger is ignored, and a canceled drag changes nothing" {
+  tab = open_blank_tab()
+  tab.add_touch_screen()
+  tab.visit("/")
+  tab.tap("Rod")
+  touch(tab, "E7")
+  tab.finger_up()
+  expect standing(tab, "rod") == "D7 E7 F7"
+
+  touch(tab, "E7")
+  slide(tab, "J3")
+  touch(tab, "B8", finger: 2)
+  slide(tab, "C8", finger: 2)
+  tab.finger_up(finger: 2)
+  expect held(tab) == "I3 J3 K3"
+  tab.cancel_touch()
+  expect standing(tab, "rod") == "D7 E7 F7" and held(tab) == ""
+}
