@@ -22,5 +22,5 @@ html, body { background: var(--paper) }
 .game { display: grid; grid-template-columns: minmax(0, 1fr) 21rem; gap: 1.5rem; align-items: start }
 
 .panel { display: grid; gap: 0.75rem }
-.panel h2 { margin: 0; font-size: 1.5rem }
+.panel h2 { margin: 0; font: 700 1.5rem var(--font-heading) }
 .panel p { margin: 0 }

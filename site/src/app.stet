@@ -1,16 +1,19 @@
 // A puzzle about walling in a flock of sheep. SPEC.md has the brief.
 import ./board { Board }
 import ./cart { Cart, DraggedSection }
+import ./commands
 import ./game
+import ./tools { Tools }
 
 view Page() {
-  <div class="page">
+  <div class="page" on.keydown={commands.hear(event)}>
     <header class="masthead"><h1>"The Widest Sheepfold"</h1></header>
     <main class="game">
       <Board/>
       <div class="panel">
         <hgroup><h2>{game.place.title}</h2><p>{game.place.advice}</p></hgroup>
         <Cart/>
+        <Tools/>
       </div>
     </main>
     <DraggedSection/>

@@ -8,6 +8,7 @@
 }
 
 svg { display: block; width: 100%; user-select: none; touch-action: none }
+svg:focus-visible { border-radius: 14px }
 svg.carrying, svg.carrying * { cursor: grabbing }
 
 .rulers { fill: #c5d2ae; font-size: 11px; font-weight: 600; text-anchor: middle }

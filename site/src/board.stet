@@ -16,14 +16,17 @@ pub view Board() {
     <svg
       id="hill"
       viewBox={view_box(@hill)}
-      role="img"
-      aria-label="The hillside"
+      role="application"
+      aria-label="The hillside. Arrow keys move the section in hand, and Enter lays it."
+      tabindex="0"
       class.carrying={game.builder.is_carrying()}
       on.pointerdown={gestures.press_hill(event)}
       on.pointermove={gestures.move(event)}
       on.pointerup={gestures.release(event)}
       on.pointercancel={gestures.cancel(event)}
       on.pointerleave={gestures.leave_hill()}
+      on.contextmenu.prevent={gestures.right_click(event)}
+      on.keydown.enter={game.build(it => it.set_down())}
     >
       <Rulers hill={@hill}/>
       <Terrain hill={@hill}/>

@@ -1,5 +1,6 @@
 // The cart of wall sections.
 import ./art/stonework { SectionPicture }
+import ./commands
 import ./game
 import ./gestures
 import ./rules/square { Square }
@@ -26,9 +27,16 @@ view CartSection(section: Section) {
     on.pointermove={gestures.move(event)}
     on.pointerup={gestures.release(event)}
     on.pointercancel={gestures.cancel(event)}
+    on.click={if event.click_count == 0 { choose_by_key(section) }}
   >
     <SectionPicture wall={@held else @standing else Wall { section, at: Square { x: 0, y: 0 } }}/>
   </button>
+}
+
+// With no pointer to say where, the section starts in the middle of the hill.
+fn choose_by_key(section: Section) {
+  game.build(it => it.choose(section))
+  commands.nudge(0, 0)
 }
 
 // The section that's being dragged, while it's between the cart and the hill.

@@ -85,3 +85,14 @@ pub fn leave_hill() {
     game.build(it => it.lift_off())
   }
 }
+
+// A long press asks for the menu too, but a finger that's resting on a wall doesn't mean to turn
+// it.
+pub fn right_click(event: PointerEvent) {
+  if event.touch or @drag?.press.touch == true { return }
+  square = square_under(event) else return
+  game.build(it => {
+    it.press(square)
+    it.turn()
+  })
+}

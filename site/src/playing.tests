@@ -41,3 +41,21 @@ pub fn click_on(tab: BrowserTab, name: Str) {
   tab.pointer_down()
   tab.pointer_up()
 }
+
+// Lays a section from the cart with the keyboard, after pressing the keys in `pose`, such as "f r".
+pub fn lay(tab: BrowserTab, section: Str, name: Str, pose: Str = "") {
+  tab.press_in(section, "enter")
+  for key in pose.words() { tab.press(key) }
+  (_, some(rest)) = tab.texts(css(".hint"))[0].cut_text(" at ") else panic("it isn't on the hill")
+  from = at(rest.cut('.').0.cut(':').0)
+  (right, down) = (at(name).x - from.x, at(name).y - from.y)
+  for _ in 0..right.abs() {
+    tab.press(if right > 0 { "right" } else { "left" })
+  }
+
+  for _ in 0..down.abs() {
+    tab.press(if down > 0 { "down" } else { "up" })
+  }
+
+  tab.press("enter")
+}
