@@ -1,0 +1,68 @@
+// The dog's test of a fold, as it plays out in time: first his runs, and then the count.
+import ./fold { Fold }
+import ./laps { laps_of }
+import ./square { Square }
+import ./verdict { Report, inspect }
+
+const steps_a_second = 9.0
+
+// He speeds up if he'd otherwise take longer than this.
+const most_running_seconds = 3.5
+const counting_seconds = 1.5
+
+// He stops for breath after each run, for as long as this many steps would take.
+const rest_steps = 2
+
+pub type Trial { pub readonly report: Report, pub readonly runs: List<List<Square>> }
+
+pub fn Trial.new(fold: Fold) -> Trial {
+  report = inspect(fold)
+  runs: List<List<Square>> = match report.verdict {
+    :leaky(leaks) => leaks.map(leak => leak.route)
+    :boggy(route) => [route]
+    :dry(_) | :sound(_) => laps_of(report.reach)
+  }
+
+  Trial { report, runs }
+}
+
+fn steps_in(runs: [List<Square>]) -> F64 { F64(runs.sum(run => run.size + rest_steps)) }
+
+fn Trial.running_seconds(self) -> F64 {
+  min(steps_in(@runs) / steps_a_second, most_running_seconds)
+}
+
+pub fn Trial.seconds(self) -> F64 {
+  @running_seconds() + if @report.verdict is :sound(_) { counting_seconds } else { 0.0 }
+}
+
+// The dog is on this run, `share` of the way from its square number `step` to the next.
+pub data Progress { run: Int, step: Int, share: F64 }
+
+// This is none once he has finished.
+pub fn Trial.progress(self, seconds: F64) -> Progress? {
+  if seconds >= @running_seconds() { return none }
+  var steps = steps_in(@runs) * seconds / @running_seconds()
+  for run, route in @runs {
+    if steps < F64(route.size + rest_steps) {
+      step = steps.floor().to_int_clamped(0, route.size - 1)
+      return Progress {
+        run,
+        step,
+        share: if step == route.size - 1 { 0.0 } else { steps - F64(step) },
+      }
+    }
+
+    steps -= F64(route.size + rest_steps)
+  }
+
+  none
+}
+
+// The squares that have been counted so far. No grass is counted until the dog has passed the fold.
+pub fn Trial.counted(self, seconds: F64) -> List<Square> {
+  if @report.verdict is not :sound(_) { return [] }
+  if seconds >= @seconds() { return @report.reach }
+  share = (seconds - @running_seconds()) / counting_seconds
+  @report.reach[..(share * F64(@report.reach.size)).floor().to_int_clamped(0, @report.reach.size)]
+}

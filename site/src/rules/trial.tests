@@ -1,0 +1,20 @@
+import ./helpers { names }
+import ./hill { Hill }
+
+fn trial_of(map: Str) -> Trial { Trial(Fold(Hill.read(map))) }
+
+test "the dog runs through each leak in turn, and nothing is counted" {
+  trial = trial_of("# # # # #\n. . E . .\n# # # # #")
+  expect trial.runs.map(run => names(run)) == ["C2 B2 A2", "C2 D2 E2"]
+  moments =
+    [0.5, 1.5, 4.5, 5.5, 7.5].map(steps => trial.progress(steps / 9.0) else panic("he stopped"))
+  expect moments.map(it => (it.run, it.step)) == [(0, 0), (0, 1), (0, 2), (1, 0), (1, 2)]
+  expect trial.progress(trial.seconds()) is none and trial.counted(trial.seconds()).is_empty()
+}
+
+test "the count begins after the lap, and spreads out from the ewes" {
+  trial = trial_of("# # # # # #\n# * * S E #\n# # # # # #")
+  expect trial.progress(0.9) is not none and trial.counted(0.9).is_empty()
+  expect trial.progress(1.8) is none and names(trial.counted(1.8)) == "E2 D2"
+  expect names(trial.counted(trial.seconds())) == "E2 D2 C2 B2"
+}
