@@ -10,6 +10,7 @@
   --moor: #34482f;
   --held: #f2b632;
   --alarm: #d43d2a;
+  --alarm-text: light-dark(#b02d1c, #ff9d8d);
 }
 
 html, body { background: var(--paper) }

@@ -3,6 +3,7 @@ import ./board { Board }
 import ./cart { Cart, DraggedSection }
 import ./commands
 import ./game
+import ./outcome { Outcome }
 import ./tools { Tools }
 
 view Page() {
@@ -14,6 +15,7 @@ view Page() {
         <hgroup><h2>{game.place.title}</h2><p>{game.place.advice}</p></hgroup>
         <Cart/>
         <Tools/>
+        <Outcome/>
       </div>
     </main>
     <DraggedSection/>

@@ -3,6 +3,7 @@ import ./art/animals { Flock }
 import ./art/geometry { centered_on, full_height, full_width, margin, middle, patch, view_box }
 import ./art/stonework { Stonework }
 import ./art/terrain { Terrain }
+import ./findings { Findings, RunningDog }
 import ./game
 import ./gestures
 import ./rules/builder { Hand }
@@ -31,7 +32,9 @@ pub view Board() {
       <Rulers hill={@hill}/>
       <Terrain hill={@hill}/>
       <Walls/>
+      if game.trial is some(trial) { <Findings trial={trial}/> }
       <Flock hill={@hill}/>
+      if game.trial is some(trial) { <RunningDog trial={trial}/> }
       if game.builder.hand is some(hand) and hand.stage != :off_the_hill { <Held hand={hand}/> }
     </svg>
   </div>

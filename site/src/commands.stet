@@ -2,18 +2,19 @@
 import widgets/shortcuts { Keys }
 import ./game
 
-pub table Command | label: Str   | keys: Str {
-  turn            | "Turn"       | "r"
-  flip            | "Flip"       | "f"
-  put_back        | "Put back"   | "backspace"
-  let_go          | "Let go"     | "escape"
-  up              | "Move up"    | "up"
-  down            | "Move down"  | "down"
-  left            | "Move left"  | "left"
-  right           | "Move right" | "right"
-  undo            | "Undo"       | "mod+z"
-  redo            | "Redo"       | "mod+shift+z"
-  clear           | "Clear"      | ""
+pub table Command | label: Str     | keys: Str {
+  turn            | "Turn"         | "r"
+  flip            | "Flip"         | "f"
+  put_back        | "Put back"     | "backspace"
+  let_go          | "Let go"       | "escape"
+  up              | "Move up"      | "up"
+  down            | "Move down"    | "down"
+  left            | "Move left"    | "left"
+  right           | "Move right"   | "right"
+  undo            | "Undo"         | "mod+z"
+  redo            | "Redo"         | "mod+shift+z"
+  clear           | "Clear"        | ""
+  test_fold       | "Send the dog" | "d"
 }
 
 pub fn Command.shortcut(self) -> shortcuts.Command<Command> {
@@ -28,6 +29,7 @@ pub fn is_available(command: Command) -> Bool {
     :undo => game.builder.can_undo()
     :redo => game.builder.can_redo()
     :clear => not game.builder.fold.walls.is_empty()
+    :test_fold => true
   }
 }
 
@@ -44,6 +46,7 @@ pub fn run(command: Command) {
     :undo => game.build(it => it.undo())
     :redo => game.build(it => it.redo())
     :clear => game.rebuild([])
+    :test_fold => if game.is_dog_out { game.hurry_dog() } else { game.send_dog() }
   }
 }
 

@@ -59,3 +59,24 @@ pub fn lay(tab: BrowserTab, section: Str, name: Str, pose: Str = "") {
 
   tab.press("enter")
 }
+
+// A sound fold on the first hill, down column G and back along row 8. By hand, it has 6 lush
+// squares, 15 fair and 4 thin, which make 52.
+pub fn build_first_fold(tab: BrowserTab) {
+  lay(tab, "Rod", "G4", pose: "r")
+  lay(tab, "Corner", "G8", pose: "f")
+  lay(tab, "Crook", "C8")
+}
+
+pub fn run_dog(tab: BrowserTab) {
+  tab.click("Send the dog")
+  tab.click("Skip ahead")
+}
+
+pub fn report(tab: BrowserTab) -> List<Text> { tab.texts(css(".outcome :is(h3, p, li)")) }
+
+// The squares that a trail is drawn through, in order.
+pub fn trail(tab: BrowserTab, within: Str) -> Text {
+  points = tab.attribute(css("{within} .trail"), "points") else panic("there's no trail")
+  names(points.split(',').list().map(point => square_at(point)))
+}

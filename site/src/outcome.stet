@@ -1,0 +1,90 @@
+// The button that sends the dog, and his report in words.
+import widgets/shortcuts { KeyCaps }
+import ./art/animals { Dog }
+import ./commands { Command }
+import ./game
+import ./rules/fold { Fold }
+import ./rules/hill { Ground }
+import ./rules/leaks { Leak }
+import ./rules/square { Square }
+import ./rules/verdict { Verdict }
+
+// A gap that's wider than this isn't a hole in a wall, but a place where there's no wall yet.
+const widest_hole = 6
+
+pub view Outcome() {
+  live label = if game.is_dog_out { "Skip ahead" } else { "Send the dog" }
+
+  <button class="primary send" aria-label={@label} on.click={commands.run(:test_fold)}>
+    <svg viewBox="-24 -20 48 40" aria-hidden="true"><Dog is_running={game.is_dog_out}/></svg>
+    {@label}
+    <span class="wide-only"><KeyCaps keys={Command.test_fold.shortcut().keys}/></span>
+  </button>
+  <div class="outcome" role="status" aria-busy={game.is_dog_out}>
+    if game.trial is some(trial) {
+      if not game.is_dog_out {
+        <Report verdict={trial.report.verdict}/>
+      } else if game.counted.is_empty() {
+        <p>"The dog is testing the fold…"</p>
+      } else {
+        <Score/>
+      }
+    } else {
+      <p>
+        "Shut the ewes in with a spring, and keep the bog out. Walls must meet side to side: a ewe can squeeze between two corners."
+      </p>
+    }
+  </div>
+}
+
+view Report(verdict: Verdict) {
+  match verdict {
+    :leaky(leaks) => {
+      <h3 class="fault">"The dog found {leaks.size.with_noun("leak", "leaks")}"</h3>
+      <ol>
+        for index, leak in leaks key index { <li>{describe(leak, game.builder.fold)}</li> }
+      </ol>
+    }
+    :boggy(route) => {
+      <h3 class="fault">"Closed, but there’s bog inside"</h3>
+      <p>"A ewe can walk into it at {route[route.size - 1].name()}. Wall it out."</p>
+    }
+    :dry(thirsty) => {
+      <h3 class="fault">"Closed, but short of water"</h3>
+      <p>
+        "The {if thirsty.size == 1 { "ewe" } else { "ewes" }} at {listed(thirsty)} can’t reach a spring."
+      </p>
+    }
+    :sound(_) => <Score/>
+  }
+}
+
+fn describe(leak: Leak, fold: Fold) -> Text {
+  gap = leak.gap
+  if gap.size > widest_hole { return "Open hillside, {gap.size} squares across" }
+
+  if gap.size > 1 { return "A gap across {listed(gap)}" }
+  match leak.squeeze(fold.open_ground()) {
+    some((from, to)) => "A diagonal squeeze from {from.name()} to {to.name()}"
+    none => "A gap at {listed(gap)}"
+  }
+}
+
+// As in "A1, B1 and C1".
+fn listed(squares: [Square]) -> Text {
+  var names = squares.map(square => square.name())
+  last = names.pop() else return ""
+  if names.is_empty() { last } else { "{names.join(", ")} and {last}" }
+}
+
+view Score() {
+  <h3 class="score"><strong>"{game.tally}"</strong>" points of grazing"</h3>
+  <p class="sum">
+    {[Ground.lush, Ground.fair, Ground.thin].map(ground => term_for(ground)).join(" + ")}
+  </p>
+}
+
+fn term_for(ground: Ground) -> Text {
+  count = game.counted.count(square => game.builder.fold.hill.is_made_of(square, ground))
+  "{count} {ground.name} × {ground.worth}"
+}

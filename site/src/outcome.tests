@@ -1,0 +1,69 @@
+import test_tabs { css, open_tab, wait }
+import ./playing { build_first_fold, lay, report, run_dog, squares_drawn, trail }
+
+with test_tabs
+
+test "the dog runs his lap before any grass is counted, and then the sum is shown" {
+  tab = open_tab("/")
+  tab.set_frame_rate(10)
+  build_first_fold(tab)
+  tab.click("Send the dog")
+  wait(1s)
+  expect report(tab) == ["The dog is testing the fold…"]
+  expect tab.count(css(".running-dog")) == 1 and tab.count(css(".counted")) == 0
+  wait(5s)
+  expect report(tab)[..2] == ["52 points of grazing", "6 lush × 3 + 15 fair × 2 + 4 thin × 1"]
+  expect tab.count(css(".running-dog")) == 0 and tab.count(css(".counted")) == 25
+  expect tab.texts(css(".counted text")).sum(text => text.to_int() else panic("not a number")) == 52
+  expect ["C7", "F6", "E7"].flat_map(name => tab.texts(css("[data-counted={name}] text")))
+    == ["1", "2", "3"]
+}
+
+test "each leak is listed, and drawn as a trail from a ewe to the edge" {
+  tab = open_tab("/")
+  lay(tab, "Rod", "H4", pose: "r")
+  lay(tab, "Corner", "G8", pose: "f")
+  lay(tab, "Elbow", "B8")
+  run_dog(tab)
+  expect report(tab) == ["The dog found 2 leaks", "A diagonal squeeze from G5 to H6", "A gap at D8"]
+  expect trail(tab, "[data-leak='1']") == "E5 F5 G5 H6 H7 H8"
+  expect trail(tab, "[data-leak='2']") == "E5 E6 E7 D8"
+  expect squares_drawn(tab, "[data-leak='2'] .fault") == "D8"
+  expect tab.count(css(".counted")) == 0
+}
+
+test "the trails stay while a section is carried, and go when it's laid" {
+  tab = open_tab("/")
+  run_dog(tab)
+  tab.press_in("Rod", "enter")
+  tab.press("up")
+  expect tab.count(css(".leak")) > 0
+  tab.press("enter")
+  expect tab.count(css(".leak")) == 0
+}
+
+test "changing a wall calls the dog off, so no score is given for the old fold" {
+  tab = open_tab("/")
+  build_first_fold(tab)
+  tab.press("d")
+  wait(500ms)
+  tab.click("Undo")
+  wait(6s)
+  expect tab.count(css(".running-dog, .counted, .score")) == 0 and tab.is_visible("Send the dog")
+}
+
+test "a wall that's in mid-air is tested where it stood" {
+  tab = open_tab("/")
+  build_first_fold(tab)
+  tab.press("left")
+  run_dog(tab)
+  expect report(tab)[0] == "52 points of grazing" and tab.count(css(".held")) == 0
+}
+
+test "with reduced motion, the report comes at once" {
+  tab = open_tab("/")
+  tab.set_reduced_motion(true)
+  build_first_fold(tab)
+  tab.click("Send the dog")
+  expect report(tab)[0] == "52 points of grazing"
+}
