@@ -1,8 +1,10 @@
 // A puzzle about walling in a flock of sheep. SPEC.md has the brief.
+import widgets/tooltips { Tooltips }
 import ./board { Board }
 import ./cart { Cart, DraggedSection }
 import ./commands
 import ./game
+import ./goals { Goals }
 import ./outcome { Outcome }
 import ./tools { Tools }
 
@@ -13,11 +15,13 @@ view Page() {
       <Board/>
       <div class="panel">
         <hgroup><h2>{game.place.title}</h2><p>{game.place.advice}</p></hgroup>
+        <Goals/>
         <Cart/>
         <Tools/>
         <Outcome/>
       </div>
     </main>
     <DraggedSection/>
+    <Tooltips/>
   </div>
 }

@@ -1,26 +1,48 @@
-// The game's state: which hill is being played, and what has been built on it.
+// The game's state: which hill is being played, what has been built on it, and what the dog found.
+import storage
+import ./hills/diary { Diary, score_of }
 import ./hills/place { Place }
 import ./rules/builder { Builder }
 import ./rules/trial { Trial }
 import ./rules/wall { Wall }
 
-pub var place = Place.home_paddock
-pub var builder = Builder(Place.home_paddock.fold_of([]))
+live saved = storage.slot("sheepfold", Diary {}, on.outside_change: catch_up())
+
+pub var place = @saved.value.place
+pub var builder = builder_for(@saved.value.place)
+
+pub live best_walls = @saved.value.entry(@place).best_walls
+pub live best = score_of(@place, @best_walls)
 
 // The dog's test of the walls that are standing, and how far it has played.
 pub var trial: Trial? = none
 pub var seconds = 0.0
+pub var best_before_trial: Int? = none
 
 pub live is_dog_out = @trial is some(trial) and @seconds < trial.seconds()
 pub live counted = @trial?.counted(@seconds) else []
 pub live tally = @counted.sum(square => @builder.fold.hill.worth(square))
+
+fn builder_for(hill: Place) -> Builder { Builder(hill.fold_of(@saved.value.entry(hill).walls)) }
+
+// Takes up the walls that another tab has built on this hill. Undo is forgotten, or it would erase
+// them.
+fn catch_up() {
+  latest = builder_for(@place)
+  if latest.fold.walls == @builder.fold.walls { return }
+  call_off_dog()
+  @builder = latest
+}
 
 // Every change to the walls or the hand comes through here. What the dog found stays on show while
 // a section is carried, and goes as soon as the walls are different.
 pub fn build(change: fn(edit Builder)) {
   before = copy @builder.fold.walls
   change(edit @builder)
-  if @builder.fold.walls != before { call_off_dog() }
+  (here, walls) = (@place, @builder.fold.walls)
+  if walls == before { return }
+  call_off_dog()
+  @saved.change(diary => diary.keep_walls(here, walls))
 }
 
 pub fn rebuild(walls: [Wall]) {
@@ -32,17 +54,29 @@ pub action send_dog() {
   restart if running
 
   @builder.let_go()
-  (@trial, @seconds) = (Trial(@builder.fold), 0.0)
-  if Window.matches_media("(prefers-reduced-motion: reduce)") { hurry_dog() }
-  var last_frame = await Window.next_frame()
-  while @is_dog_out {
-    now = await Window.next_frame()
-    @seconds += (now - last_frame) / 1000.0
-    last_frame = now
+  (@trial, @seconds, @best_before_trial) = (Trial(@builder.fold), 0.0, @best)
+  if not Window.matches_media("(prefers-reduced-motion: reduce)") {
+    var last_frame = await Window.next_frame()
+    while @is_dog_out {
+      now = await Window.next_frame()
+      @seconds += (now - last_frame) / 1000.0
+      last_frame = now
+    }
   }
+
+  finish_trial()
 }
 
-pub fn hurry_dog() { @seconds = @trial?.seconds() else 0.0 }
+pub fn hurry_dog() {
+  send_dog.stop()
+  finish_trial()
+}
+
+fn finish_trial() {
+  @seconds = @trial?.seconds() else return
+  (here, walls) = (@place, @builder.fold.walls)
+  @saved.change(diary => diary.keep_if_best(here, walls))
+}
 
 fn call_off_dog() {
   send_dog.stop()

@@ -16,6 +16,7 @@
 
 h3 { margin: 0; font: 700 1.15rem var(--font-heading) }
 .fault { color: var(--alarm-text) }
+.score { display: flex; align-items: center; justify-content: space-between; font-size: 1.15rem }
 .score strong { font-size: 2.2rem; line-height: 1; color: var(--primary-text) }
 .sum { color: var(--muted-foreground) }
 

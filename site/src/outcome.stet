@@ -3,6 +3,7 @@ import widgets/shortcuts { KeyCaps }
 import ./art/animals { Dog }
 import ./commands { Command }
 import ./game
+import ./goals { Stars, remark_on }
 import ./rules/fold { Fold }
 import ./rules/hill { Ground }
 import ./rules/leaks { Leak }
@@ -55,7 +56,10 @@ view Report(verdict: Verdict) {
         "The {if thirsty.size == 1 { "ewe" } else { "ewes" }} at {listed(thirsty)} can’t reach a spring."
       </p>
     }
-    :sound(_) => <Score/>
+    :sound(score) => {
+      <Score/>
+      <p>{remark_on(score)}</p>
+    }
   }
 }
 
@@ -78,7 +82,10 @@ fn listed(squares: [Square]) -> Text {
 }
 
 view Score() {
-  <h3 class="score"><strong>"{game.tally}"</strong>" points of grazing"</h3>
+  <div class="score">
+    <h3><strong>"{game.tally}"</strong>" points of grazing"</h3>
+    <Stars earned={game.place.stars_for(game.tally)}/>
+  </div>
   <p class="sum">
     {[Ground.lush, Ground.fair, Ground.thin].map(ground => term_for(ground)).join(" + ")}
   </p>

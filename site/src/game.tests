@@ -1,0 +1,85 @@
+import test_tabs { BrowserTab, css, open_tab, wait }
+import ./playing { build_first_fold, lay, report, run_dog, standing }
+
+with test_tabs
+
+fn stars_won(tab: BrowserTab) -> Int { tab.count(css(".goals .earned")) }
+
+// Moves the first fold's east side out a column. That gains 8 points, and builds over the 1 at C7.
+fn widen(tab: BrowserTab) {
+  lay(tab, "Rod", "H4")
+  lay(tab, "Corner", "H8")
+  lay(tab, "Crook", "D8")
+  lay(tab, "Elbow", "B7", pose: "r r")
+}
+
+test "a score earns stars, and says how far off the next one is" {
+  tab = open_tab("/")
+  expect tab.texts(css(".goals li")) == ["Any fold", "48", "62"] and stars_won(tab) == 0
+  build_first_fold(tab)
+  tab.click("Send the dog")
+  expect stars_won(tab) == 0
+  tab.click("Skip ahead")
+  expect stars_won(tab) == 2 and tab.count(css(".outcome .earned")) == 2
+  expect report(tab)[2] == "Find 10 more for the next star."
+}
+
+test "a better fold is a new best, and a worse one leaves the best to be put up again" {
+  tab = open_tab("/")
+  build_first_fold(tab)
+  run_dog(tab)
+  widen(tab)
+  run_dog(tab)
+  expect report(tab)[0] == "59 points of grazing"
+  expect report(tab)[2] == "A new best! Find 3 more for the next star."
+  tab.click("Clear")
+  build_first_fold(tab)
+  run_dog(tab)
+  expect report(tab)[2] == "Your best here is 59."
+  tab.click("Your best: 59")
+  expect standing(tab, "rod") == "H3 H4 H5" and tab.count(css(".score")) == 0
+}
+
+test "the walls and the best score outlast a reload" {
+  tab = open_tab("/")
+  tab.set_frame_rate(4)
+  build_first_fold(tab)
+  tab.click("Send the dog")
+  wait(6s)
+  lay(tab, "Rod", "K4")
+  tab.reload()
+  expect standing(tab, "rod") == "K3 K4 K5" and tab.is_visible("Your best: 52")
+}
+
+test "two tabs on one hill build the same fold, and one's dog is called off by the other's change" {
+  (first, second) = (open_tab("/"), open_tab("/"))
+  build_first_fold(first)
+  first.click("Send the dog")
+  lay(second, "Rod", "K4")
+  wait(6s)
+  expect standing(first, "rod") == "K3 K4 K5" and standing(second, "crook") == "B7 B8 C8 D8"
+  expect first.is_disabled("Undo") and first.count(css(".score")) == 0 and stars_won(first) == 0
+}
+
+test "saved text that's damaged, or claims a fold that leaks, earns nothing" {
+  rod = `{"section":"rod","at":{"x":4,"y":6}}`
+  tab = open_tab("/")
+  tab.store(
+    :local,
+    "sheepfold",
+    each("\{oops", `{"entries":[["home_paddock",{"best_walls":[` + rod + "]}]]}"),
+  )
+  tab.reload()
+  expect stars_won(tab) == 0
+  build_first_fold(tab)
+  run_dog(tab)
+  expect tab.is_visible("Your best: 52")
+}
+
+test "the game goes on when nothing can be saved" {
+  tab = open_tab("/")
+  tab.set_storage_full(true)
+  build_first_fold(tab)
+  run_dog(tab)
+  expect report(tab)[0] == "52 points of grazing"
+}

@@ -1,0 +1,53 @@
+// The stars that a hill has to offer, and how near the player has come to them.
+import icons { Icon }
+import ./game
+
+pub view Stars(earned: Int) {
+  <span class="stars" role="img" aria-label="{earned} of 3 stars">
+    for star in 0..3 { <Star is_earned={star < earned}/> }
+  </span>
+}
+
+view Star(is_earned: Bool) {
+  <span class="star" class.earned={is_earned}><Icon name={icons.star}/></span>
+}
+
+pub view Goals() {
+  <div class="goals">
+    <ul aria-label="Stars to earn">
+      for index, target in game.place.targets() key index {
+        <li>
+          <Star is_earned={game.best is some(best) and best >= target}/>
+          if index == 0 { "Any fold" } else { "{target}" }
+        </li>
+      }
+    </ul>
+    if game.best is some(best) {
+      <button
+        class="ghost small"
+        data-tip="Put up your best fold again"
+        disabled={game.best_walls == game.builder.fold.walls}
+        on.click={game.rebuild(game.best_walls)}
+      >
+        <Icon name={icons.history}/>"Your best: {best}"
+      </button>
+    }
+  </div>
+}
+
+// What a score means, and what to aim for next.
+pub fn remark_on(score: Int) -> Text {
+  old_score = game.place.old_score()
+  if score > old_score { return "You’ve beaten the old shepherd’s {old_score}!" }
+  if score == old_score { return "That’s as wide as the old shepherd’s own fold!" }
+  news = match game.best_before_trial {
+    some(best) if score > best => "A new best! "
+    some(best) if score < best => return "Your best here is {best}."
+    else => ""
+  }
+
+  match game.place.targets().first_where(target => target > score) {
+    some(target) => "{news}Find {target - score} more for the next star."
+    none => "{news}The old shepherd found {old_score}."
+  }
+}
