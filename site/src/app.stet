@@ -1,4 +1,5 @@
 // A puzzle about walling in a flock of sheep. SPEC.md has the brief.
+import icons { Icon }
 import widgets/tooltips { Tooltips }
 import ./board { Board }
 import ./cart { Cart, DraggedSection }
@@ -6,11 +7,12 @@ import ./commands
 import ./game
 import ./goals { Goals }
 import ./outcome { Outcome }
+import ./sheets { Sheet, Sheets }
 import ./tools { Tools }
 
 view Page() {
   <div class="page" on.keydown={commands.hear(event)}>
-    <header class="masthead"><h1>"The Widest Sheepfold"</h1></header>
+    <Masthead/>
     <main class="game">
       <Board/>
       <div class="panel">
@@ -22,6 +24,22 @@ view Page() {
       </div>
     </main>
     <DraggedSection/>
+    <Sheets/>
     <Tooltips/>
   </div>
+}
+
+view Masthead() {
+  <header class="masthead">
+    <h1>"The Widest Sheepfold"</h1>
+    <Opener sheet={:hills} label="Hills"><Icon name={icons.mountain}/></Opener>
+    <Opener sheet={:old_fold} label="Old shepherd’s fold"><Icon name={icons.trophy}/></Opener>
+  </header>
+}
+
+view Opener(sheet: Sheet, label: Str, children: view()) {
+  <button class="ghost" aria-label={label} on.click={sheets.open(sheet)}>
+    children()
+    <span class="wide-only">{label}</span>
+  </button>
 }

@@ -11,7 +11,8 @@ live saved = storage.slot("sheepfold", Diary {}, on.outside_change: catch_up())
 pub var place = @saved.value.place
 pub var builder = builder_for(@saved.value.place)
 
-pub live best_walls = @saved.value.entry(@place).best_walls
+pub live diary = @saved.value
+pub live best_walls = @diary.entry(@place).best_walls
 pub live best = score_of(@place, @best_walls)
 
 // The dog's test of the walls that are standing, and how far it has played.
@@ -24,6 +25,13 @@ pub live counted = @trial?.counted(@seconds) else []
 pub live tally = @counted.sum(square => @builder.fold.hill.worth(square))
 
 fn builder_for(hill: Place) -> Builder { Builder(hill.fold_of(@saved.value.entry(hill).walls)) }
+
+pub fn go_to(hill: Place) {
+  if hill == @place { return }
+  call_off_dog()
+  (@place, @builder) = (hill, builder_for(hill))
+  @saved.change(it => it.place = hill)
+}
 
 // Takes up the walls that another tab has built on this hill. Undo is forgotten, or it would erase
 // them.
@@ -42,7 +50,7 @@ pub fn build(change: fn(edit Builder)) {
   (here, walls) = (@place, @builder.fold.walls)
   if walls == before { return }
   call_off_dog()
-  @saved.change(diary => diary.keep_walls(here, walls))
+  @saved.change(it => it.keep_walls(here, walls))
 }
 
 pub fn rebuild(walls: [Wall]) {
@@ -75,7 +83,7 @@ pub fn hurry_dog() {
 fn finish_trial() {
   @seconds = @trial?.seconds() else return
   (here, walls) = (@place, @builder.fold.walls)
-  @saved.change(diary => diary.keep_if_best(here, walls))
+  @saved.change(it => it.keep_if_best(here, walls))
 }
 
 fn call_off_dog() {

@@ -1,4 +1,5 @@
 // The button that sends the dog, and his report in words.
+import icons { Icon }
 import widgets/shortcuts { KeyCaps }
 import ./art/animals { Dog }
 import ./commands { Command }
@@ -59,6 +60,11 @@ view Report(verdict: Verdict) {
     :sound(score) => {
       <Score/>
       <p>{remark_on(score)}</p>
+      if game.place.next() is some(next) {
+        <button on.click={game.go_to(next)}>
+          "On to {next.title}"<Icon name={icons.arrow_right}/>
+        </button>
+      }
     }
   }
 }

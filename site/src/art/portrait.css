@@ -1,0 +1,2 @@
+.portrait { display: block; width: 100%; height: auto; border-radius: 8px }
+.portrait :global(*) { animation: none !important }

@@ -1,0 +1,55 @@
+import test_tabs { BrowserTab, css, open_tab, wait }
+import ./playing { build_first_fold, lay, run_dog, standing }
+
+with test_tabs
+
+fn go_to(tab: BrowserTab, place: Str) {
+  tab.click("Hills")
+  tab.click(css("[data-place={place}]"))
+}
+
+test "each hill keeps its own walls, and the page reopens on the last one" {
+  tab = open_tab("/")
+  lay(tab, "Rod", "E7")
+  go_to(tab, "raven_scar")
+  expect tab.count(css(".cart button")) == 12 and tab.count(css("#hill [data-square]")) == 18 * 13
+  expect standing(tab, "rod") == "" and tab.is_disabled("Undo") and tab.is_disabled("Turn")
+  lay(tab, "Rod", "P6")
+  tab.reload()
+  expect tab.texts(css("h2")) == ["Raven Scar"] and standing(tab, "rod") == "O6 P6 Q6"
+  go_to(tab, "home_paddock")
+  expect standing(tab, "rod") == "D7 E7 F7"
+}
+
+test "a sound fold leads on to the next hill, and is shown among the hills" {
+  tab = open_tab("/")
+  build_first_fold(tab)
+  run_dog(tab)
+  tab.click("On to Giant’s Marbles")
+  expect tab.texts(css("h2")) == ["Giant’s Marbles"] and tab.count(css(".score, .counted")) == 0
+  tab.click("Hills")
+  expect tab.texts(css(".hill-card small"))[..3] == ["Best: 52", "7 sections", "10 sections"]
+  expect tab.count(css(".hill-card .earned")) == 2
+  expect tab.count(css("[data-place=home_paddock] .stonework")) == 3
+}
+
+test "leaving a hill calls the dog off, so its score can't land on another" {
+  tab = open_tab("/")
+  build_first_fold(tab)
+  tab.click("Send the dog")
+  go_to(tab, "mire_foot")
+  wait(6s)
+  expect tab.count(css(".running-dog, .counted, .earned")) == 0
+}
+
+test "the old shepherd's fold is shown only when it's asked for, and leaves the player's alone" {
+  tab = open_tab("/")
+  lay(tab, "Rod", "E7")
+  tab.click("Old shepherd’s fold")
+  expect tab.is_visible("68 points") and tab.count(css("dialog .stonework")) == 0
+  tab.click("Show me how")
+  expect tab.count(css("dialog .stonework")) == 4
+  tab.press("r")
+  tab.click("Close")
+  expect standing(tab, "rod") == "D7 E7 F7" and tab.count(css("dialog")) == 0
+}
