@@ -6,6 +6,7 @@ import ./cart { Cart, DraggedSection }
 import ./commands
 import ./game
 import ./goals { Goals }
+import ./help { Legend }
 import ./outcome { Outcome }
 import ./sheets { Sheet, Sheets }
 import ./tools { Tools }
@@ -14,7 +15,7 @@ view Page() {
   <div class="page" on.keydown={commands.hear(event)}>
     <Masthead/>
     <main class="game">
-      <Board/>
+      <div class="hillside"><Board/><Legend/></div>
       <div class="panel">
         <hgroup><h2>{game.place.title}</h2><p>{game.place.advice}</p></hgroup>
         <Goals/>
@@ -34,6 +35,7 @@ view Masthead() {
     <h1>"The Widest Sheepfold"</h1>
     <Opener sheet={:hills} label="Hills"><Icon name={icons.mountain}/></Opener>
     <Opener sheet={:old_fold} label="Old shepherd’s fold"><Icon name={icons.trophy}/></Opener>
+    <Opener sheet={:help} label="How to play"><Icon name={icons.circle_question_mark}/></Opener>
   </header>
 }
 

@@ -33,7 +33,7 @@ pub view Findings(trial: Trial) {
   </g>
 }
 
-view Trail(points: List<Point>) {
+pub view Trail(points: List<Point>) {
   live line = points.map(point => "{point.x} {point.y}").join(",")
 
   <polyline class="trail-edge" points={@line}/>

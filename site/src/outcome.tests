@@ -1,5 +1,6 @@
 import test_tabs { css, open_tab, wait }
-import ./playing { build_first_fold, lay, report, run_dog, squares_drawn, trail }
+import ./hills/place { Place }
+import ./playing { build_first_fold, lay, open_with, report, run_dog, squares_drawn, trail }
 
 with test_tabs
 
@@ -66,4 +67,14 @@ test "with reduced motion, the report comes at once" {
   build_first_fold(tab)
   tab.click("Send the dog")
   expect report(tab)[0] == "52 points of grazing"
+}
+
+test "on every hill, the old shepherd's walls are given his score and three stars" {
+  (place, score) = each(Place.all.map(it => (it, [68, 98, 144, 216, 202, 162, 164, 133][Int(it)])))
+  tab = open_with(place, place.old_fold().walls)
+  run_dog(tab)
+  expect report(tab)[0] == "{score} points of grazing"
+  expect report(tab)[2] == "That’s as wide as the old shepherd’s own fold!"
+  expect tab.texts(css(".counted text")).sum(text => text.to_int() else 0) == score
+  expect tab.count(css(".outcome .earned")) == 3
 }

@@ -1,7 +1,11 @@
 // What the page's tests share: ways to play, and to read the drawing back.
-import test_tabs { BrowserTab, css }
+import json
+import test_tabs { BrowserTab, css, open_tab }
+import ./hills/diary { Diary }
+import ./hills/place { Place }
 import ./rules/helpers { at, names }
 import ./rules/square { Square }
+import ./rules/wall { Wall }
 
 // The squares that a patch is drawn on, in reading order. Each box in its path starts in one.
 pub fn squares_drawn(tab: BrowserTab, selector: Str) -> Text {
@@ -79,4 +83,14 @@ pub fn report(tab: BrowserTab) -> List<Text> { tab.texts(css(".outcome :is(h3, p
 pub fn trail(tab: BrowserTab, within: Str) -> Text {
   points = tab.attribute(css("{within} .trail"), "points") else panic("there's no trail")
   names(points.split(',').list().map(point => square_at(point)))
+}
+
+// Opens the page on a hill where these walls are already standing.
+pub fn open_with(place: Place, walls: [Wall]) -> BrowserTab {
+  var diary = Diary { place }
+  diary.keep_walls(place, walls)
+  tab = open_tab("/")
+  tab.store(:local, "sheepfold", json.encode(diary))
+  tab.reload()
+  tab
 }

@@ -1,13 +1,14 @@
-// The dialogs: the choice of hills, and the old shepherd's fold.
+// The dialogs: the choice of hills, the old shepherd's fold, and the rules.
 import icons { Icon }
 import widgets/dialog { Dialog }
 import ./art/portrait { Portrait }
 import ./game
 import ./goals { Stars }
+import ./help { Help }
 import ./hills/diary { score_of }
 import ./hills/place { Place }
 
-pub type Sheet = hills | old_fold
+pub type Sheet = hills | old_fold | help
 
 var shown: Sheet? = none
 
@@ -21,6 +22,7 @@ pub view Sheets() {
   match sheet {
     :hills => <Frame title="Choose a hill" is_wide={true}><Hills/></Frame>
     :old_fold => <Frame title="The old shepherd’s fold"><OldFold/></Frame>
+    :help => <Frame title="How to play"><Help/></Frame>
   }
 }
 

@@ -53,3 +53,12 @@ test "the old shepherd's fold is shown only when it's asked for, and leaves the 
   tab.click("Close")
   expect standing(tab, "rod") == "D7 E7 F7" and tab.count(css("dialog")) == 0
 }
+
+test "the key gives each grass's worth, and the help has the rules and the keys" {
+  tab = open_tab("/")
+  expect tab.texts(css(".legend li"))[..3] == ["Thin 1", "Fair 2", "Lush 3"]
+  tab.click("How to play")
+  expect tab.count(css("dialog figure .stonework")) == 4 and tab.has_text(css("dialog dl"), "Turn")
+  tab.press("escape")
+  expect tab.count(css("dialog")) == 0
+}

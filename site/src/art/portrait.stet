@@ -5,7 +5,7 @@ import ./stonework { Stonework }
 import ./terrain { Terrain }
 import ../rules/fold { Fold }
 
-pub view Portrait(fold: Fold, label: Str? = none) {
+pub view Portrait(fold: Fold, children: view(), label: Str? = none) {
   <svg
     class="portrait"
     viewBox="0 0 {fold.hill.width * cell} {fold.hill.height * cell}"
@@ -15,6 +15,7 @@ pub view Portrait(fold: Fold, label: Str? = none) {
   >
     <Terrain hill={fold.hill}/>
     for wall in fold.walls key wall.section.name { <Stonework wall={wall}/> }
+    children()
     <Flock hill={fold.hill}/>
   </svg>
 }

@@ -3,19 +3,28 @@ import ./geometry { cell, centered_on, patch, scatter }
 import ../rules/hill { Ground, Hill }
 import ../rules/square { Square }
 
-fn squares_of(hill: Hill, grounds: [Ground]) -> List<Square> {
-  hill.ground.keys().filter(square => grounds.has(hill.ground[square]))
+fn squares_of(land: Map<Square, Ground>, grounds: [Ground]) -> List<Square> {
+  land.keys().filter(square => grounds.has(land[square]))
 }
 
-pub view Terrain(hill: Hill) {
+pub view Terrain(hill: Hill) { <Land land={hill.ground} width={hill.width} height={hill.height}/> }
+
+// One square by itself, for the key to the map.
+pub view Swatch(ground: Ground) {
+  <svg viewBox="0 0 {cell} {cell}" aria-hidden="true">
+    <Land land={Map.of([ground], it => (Square { x: 0, y: 0 }, it))} width={1} height={1}/>
+  </svg>
+}
+
+view Land(land: Map<Square, Ground>, width: Int, height: Int) {
   <g class="terrain">
-    <rect class="thin" width={hill.width * cell} height={hill.height * cell}/>
-    <path class="fair" d={patch(squares_of(hill, [:fair, :lush, :spring]), inset: 5)}/>
-    <path class="lush" d={patch(squares_of(hill, [:lush]), inset: 5)}/>
-    <path class="grid" d={grid_lines(hill)}/>
-    <Bog squares={squares_of(hill, [:bog])}/>
-    <Cliffs squares={squares_of(hill, [:cliff])}/>
-    for square, ground in hill.ground key square.name() {
+    <rect class="thin" width={width * cell} height={height * cell}/>
+    <path class="fair" d={patch(squares_of(land, [:fair, :lush, :spring]), inset: 5)}/>
+    <path class="lush" d={patch(squares_of(land, [:lush]), inset: 5)}/>
+    <path class="grid" d={grid_lines(width, height)}/>
+    <Bog squares={squares_of(land, [:bog])}/>
+    <Cliffs squares={squares_of(land, [:cliff])}/>
+    for square, ground in land key square.name() {
       <g transform={centered_on(square)} data-square={square.name()} data-ground={ground.name}>
         match ground {
           :thin | :fair | :lush => <Grass square={square} ground={ground}/>
@@ -29,10 +38,10 @@ pub view Terrain(hill: Hill) {
   </g>
 }
 
-fn grid_lines(hill: Hill) -> Text {
+fn grid_lines(width: Int, height: Int) -> Text {
   var path = ""
-  for x in 1..hill.width { path.add("M{x * cell} 0v{hill.height * cell}") }
-  for y in 1..hill.height { path.add("M0 {y * cell}h{hill.width * cell}") }
+  for x in 1..width { path.add("M{x * cell} 0v{height * cell}") }
+  for y in 1..height { path.add("M0 {y * cell}h{width * cell}") }
   path
 }
 
