@@ -20,8 +20,28 @@ html, body { background: var(--paper) }
 .masthead { display: flex; align-items: center; gap: 0.5rem; min-height: 4rem }
 .masthead h1 { margin: 0 auto 0 0; font-size: 1.6rem }
 
-.game { display: grid; grid-template-columns: minmax(0, 1fr) 21rem; gap: 1.5rem; align-items: start }
+.game { display: grid; grid-template-columns: minmax(0, 1fr) 22rem; gap: 1.5rem; align-items: start }
 
-.panel { display: grid; gap: 0.75rem }
+.panel { display: grid; gap: 0.65rem }
 .panel h2 { margin: 0; font: 700 1.5rem var(--font-heading) }
 .panel p { margin: 0 }
+
+/* In a short window the panel is wider, so that the cart takes two rows and the report stays in view. */
+@media (height < 52rem) {
+  :root { --cart-columns: 6 }
+  .game { grid-template-columns: minmax(0, 1fr) clamp(20rem, 32vw, 27rem) }
+}
+
+/* In one column, the hill's name goes above the board and the key to the map goes last. */
+@media (width < 56rem) and (orientation: portrait) {
+  :root { --cart-columns: 6 }
+  .page { padding-inline: 0.5rem }
+  .masthead { min-height: 3rem; gap: 0 }
+  .masthead h1 { font-size: 1.2rem }
+  .game { grid-template-columns: minmax(0, 1fr); gap: 0.5rem }
+  .hillside, .panel { display: contents }
+  .panel hgroup { order: -1 }
+  .panel h2 { font-size: 1.15rem }
+  .panel hgroup p { font-size: 0.85rem }
+  .legend { order: 1 }
+}

@@ -1,4 +1,6 @@
 import test_tabs { css, open_tab }
+import ./hills/place { Place }
+import ./playing { open_with, run_dog }
 
 with test_tabs
 
@@ -8,4 +10,20 @@ test "the hill is drawn as its map says, with a tuft for each point" {
   expect tab.attribute(css("#hill [data-square=C4]"), "data-ground") == "spring"
   expect ["A1", "C2", "E2"].map(name => tab.count(css("#hill [data-square={name}] .tuft")))
     == [1, 2, 3]
+}
+
+test "on a phone, the hill, the cart and the dog's button are all on the first screen" {
+  tab = open_with(:raven_scar, [])
+  tab.resize(375, 720)
+  expect not tab.overflows_horizontally(css("html"))
+  button = tab.bounding_box("Send the dog")
+  expect button.y + button.height <= 720.0
+}
+
+test "on a small laptop, the whole report is in view" {
+  tab = open_with(:raven_scar, Place.raven_scar.old_fold().walls)
+  tab.resize(1280, 680)
+  run_dog(tab)
+  report = tab.bounding_box(css(".outcome"))
+  expect report.y + report.height <= 680.0
 }

@@ -1,4 +1,4 @@
-.cart { display: grid; grid-template-columns: repeat(4, 1fr); gap: 0.375rem }
+.cart { display: grid; grid-template-columns: repeat(var(--cart-columns, 4), minmax(0, 1fr)); gap: 0.375rem }
 
 button {
   height: auto;

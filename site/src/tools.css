@@ -5,3 +5,8 @@
 
 button { padding-inline: 0.4rem; gap: 0.35rem; background: var(--sheet); border: 1px solid var(--rule) }
 button:hover:enabled { border-color: var(--primary) }
+
+@media (width < 34rem) {
+  .tools { grid-template-columns: repeat(6, minmax(0, 1fr)) }
+  button { flex-direction: column; gap: 0.1rem; height: 3.1rem; padding: 0; font-size: 0.72rem }
+}

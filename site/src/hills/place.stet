@@ -11,11 +11,11 @@ pub table Place  | title: Str        | advice: Str {
   home_paddock   | "Home Paddock"    | "The cliff is half a fold already. Wall in the rest."
   giants_marbles | "Giant’s Marbles" | "A boulder is a square of wall that costs you nothing."
   mire_foot      | "Mire Foot"       | "Bog won’t bear a wall or stop a ewe. Build around it."
-  raven_scar     | "Raven Scar"      | "The whole dozen, and more good grass than they can hold."
+  raven_scar     | "Raven Scar"      | "The whole dozen, and more grass than they can hold."
   two_springs    | "Two Springs"     | "One fold or two, so long as every ewe can drink."
   bare_tops      | "Bare Tops"       | "No cliffs up here. Every stone has to earn its place."
-  the_stray      | "The Stray"       | "One ewe has wandered, and she needs a way to the water."
-  black_moss     | "Black Moss"      | "The sweetest grass grows on the very brink of the bog."
+  the_stray      | "The Stray"       | "One ewe has wandered, and she needs water too."
+  black_moss     | "Black Moss"      | "The bog cuts deep, and there’s little wall to spare."
 }
 
 pub Place is Json
