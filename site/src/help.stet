@@ -47,7 +47,9 @@ pub view Help() {
       "tuft. Grass under a wall doesn’t count."
     </p>
     <h3>"Keys"</h3>
-    <p>"Tab to a section and press Enter to take it, and Enter again to lay it. A right click turns it."</p>
+    <p>
+      "Tab to a section and press Enter to take it, and Enter again to lay it. A right click turns it."
+    </p>
     <shortcuts.Sheet commands={Command.all.filter(it => it.keys != "").map(it => it.shortcut())}/>
   </div>
 }
@@ -68,7 +70,8 @@ view Joints() {
 }
 
 fn joint_at(column: Int) -> Fold {
-  var fold = Fold(Hill.read(". . . . .\n. . . . .\n* E : . .\n* * : : .") catch _ { panic("bad map") })
+  var fold =
+    Fold(Hill.read(". . . . .\n. . . . .\n* E : . .\n* * : : .") catch _ { panic("bad map") })
   _ = fold.lay(Wall { section: :rod, at: Square { x: 1, y: 1 } })
   _ = fold.lay(Wall { section: :stub, at: Square { x: column, y: 2 }, turns: 1 })
   fold

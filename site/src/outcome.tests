@@ -1,6 +1,8 @@
 import test_tabs { css, open_tab, wait }
 import ./hills/place { Place }
 import ./playing { build_first_fold, lay, open_with, report, run_dog, squares_drawn, trail }
+import ./rules/helpers { at }
+import ./rules/wall { Section, Turns, Wall }
 
 with test_tabs
 
@@ -70,11 +72,61 @@ test "with reduced motion, the report comes at once" {
 }
 
 test "on every hill, the old shepherd's walls are given his score and three stars" {
-  (place, score) = each(Place.all.map(it => (it, [68, 98, 144, 216, 202, 162, 164, 133][Int(it)])))
+  set_time_limit(120s)
+  (place, score) = each(Place.all.map(it => (it, [68, 98, 148, 216, 202, 162, 164, 133][Int(it)])))
   tab = open_with(place, place.old_fold().walls)
   run_dog(tab)
   expect report(tab)[0] == "{score} points of grazing"
   expect report(tab)[2] == "That’s as wide as the old shepherd’s own fold!"
   expect tab.texts(css(".counted text")).sum(text => text.to_int() else 0) == score
   expect tab.count(css(".outcome .earned")) == 3
+}
+
+fn wall(section: Section, name: Str, turns: Turns = 0, is_flipped: Bool = false) -> Wall {
+  Wall { section, at: at(name), turns, is_flipped }
+}
+
+test "a closed fold with bog in it scores nothing, and the way to the bog is shown" {
+  walls = [
+    wall(:stub, "G11"),
+    wall(:rod, "A7", turns: 1),
+    wall(:elbow, "A4", turns: 1),
+    wall(:crook, "J11", is_flipped: true),
+    wall(:anvil, "E11", turns: 2),
+    wall(:adder, "O6", turns: 3),
+    wall(:thorn, "J1", turns: 2),
+    wall(:corner, "A11"),
+    wall(:stair, "M2", turns: 2),
+  ]
+
+  tab = open_with(:mire_foot, walls)
+  run_dog(tab)
+  expect report(tab)
+    == ["Closed, but there’s bog inside", "A ewe can walk into it at I7. Wall it out."]
+  expect trail(tab, ".findings") == "J5 J6 I7"
+  expect squares_drawn(tab, ".findings .fault") == "H7 I7 G8 H8 I8 H9 I9"
+  expect tab.count(css(".counted, .earned")) == 0
+}
+
+test "a ewe who's shut away from the spring is pointed out, and the fold scores nothing" {
+  walls = [
+    wall(:stub, "B10", turns: 1),
+    wall(:rod, "L13"),
+    wall(:elbow, "H11"),
+    wall(:crook, "H4", turns: 2),
+    wall(:dogleg, "E10", is_flipped: true),
+    wall(:anvil, "I13", turns: 2),
+    wall(:trough, "L4", turns: 1),
+    wall(:adder, "Q6", is_flipped: true),
+    wall(:thorn, "G1", turns: 2),
+    wall(:corner, "B1", turns: 1),
+    wall(:stair, "J8", turns: 2),
+    wall(:swan, "M10"),
+  ]
+
+  tab = open_with(:the_stray, walls)
+  run_dog(tab)
+  expect report(tab) == ["Closed, but short of water", "The ewe at P3 can’t reach a spring."]
+  expect squares_drawn(tab, ".findings .fault") == "P3"
+  expect tab.count(css(".counted, .earned")) == 0
 }

@@ -7,7 +7,9 @@ fn squares_of(land: Map<Square, Ground>, grounds: [Ground]) -> List<Square> {
   land.keys().filter(square => grounds.has(land[square]))
 }
 
-pub view Terrain(hill: Hill) { <Land land={hill.ground} width={hill.width} height={hill.height}/> }
+pub view Terrain(hill: Hill) {
+  <Land land={hill.ground} width={hill.width} height={hill.height}/>
+}
 
 // One square by itself, for the key to the map.
 pub view Swatch(ground: Ground) {

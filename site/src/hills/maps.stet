@@ -34,9 +34,9 @@ pub const mire_foot = """
   . o . . : : : : : : : : . . .
   . : : . E : . ~ ~ : * * : . .
   . * * : : . ~ ~ ~ * * * : # .
-  . * * * : . ~ ~ ~ : * * # # .
-  . : * o . . . ~ ~ ~ . # # . .
-  . . . . . . . . ~ ~ . . . . .
+  . * * * : . : ~ ~ : * * # # .
+  . : * o . . . : : : . # # . .
+  . . . . . . . . . . . . . . .
   """
 
 pub const raven_scar = """

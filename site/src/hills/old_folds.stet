@@ -27,14 +27,14 @@ pub const giants_marbles: List<Wall> = [
 pub const mire_foot: List<Wall> = [
   wall(:stub, 1, 3, turns: 1),
   wall(:rod, 0, 6, turns: 1),
-  wall(:elbow, 10, 8, turns: 2),
-  wall(:crook, 9, 6, turns: 3, is_flipped: true),
-  wall(:anvil, 5, 9, turns: 2),
-  wall(:adder, 14, 5, turns: 3, is_flipped: true),
-  wall(:thorn, 8, 0, turns: 2, is_flipped: true),
-  wall(:corner, 13, 0, turns: 2),
+  wall(:elbow, 9, 5, turns: 2),
+  wall(:crook, 13, 1, turns: 3, is_flipped: true),
+  wall(:anvil, 13, 5, turns: 3),
+  wall(:adder, 9, 0, turns: 2, is_flipped: true),
+  wall(:thorn, 9, 9, turns: 1, is_flipped: true),
+  wall(:corner, 0, 10),
   wall(:stair, 6, 6, turns: 1),
-  wall(:swan, 1, 9, turns: 1, is_flipped: true),
+  wall(:swan, 4, 9, is_flipped: true),
 ]
 
 pub const raven_scar: List<Wall> = [

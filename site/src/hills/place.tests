@@ -2,7 +2,7 @@ import ../rules/helpers { at }
 import ../rules/square { Square }
 
 test "the old shepherd's scores are those that a separate program counted" {
-  expect Place.all.map(place => place.old_score()) == [68, 98, 144, 216, 202, 162, 164, 133]
+  expect Place.all.map(place => place.old_score()) == [68, 98, 148, 216, 202, 162, 164, 133]
 }
 
 test "all of the old shepherd's walls fit, and after three lessons there are a dozen" {
