@@ -5,6 +5,7 @@ import ./board { Board }
 import ./cart { Cart, DraggedSection }
 import ./commands
 import ./game
+import ./gestures
 import ./goals { Goals }
 import ./help { Legend }
 import ./outcome { Outcome }
@@ -12,7 +13,8 @@ import ./sheets { Sheet, Sheets }
 import ./tools { Tools }
 
 view Page() {
-  <div class="page" on.keydown={commands.hear(event)}>
+  // A drag's end is heard here, in case the element that it began on has gone.
+  <div class="page" on.keydown={commands.hear(event)} on.pointerup={gestures.release(event)} on.pointercancel={gestures.cancel(event)}>
     <Masthead/>
     <main class="game">
       <div class="hillside"><Board/><Legend/></div>

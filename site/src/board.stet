@@ -23,8 +23,6 @@ pub view Board() {
       class.carrying={game.builder.is_carrying()}
       on.pointerdown={gestures.press_hill(event)}
       on.pointermove={gestures.move(event)}
-      on.pointerup={gestures.release(event)}
-      on.pointercancel={gestures.cancel(event)}
       on.pointerleave={gestures.leave_hill()}
       on.contextmenu.prevent={gestures.right_click(event)}
       on.keydown.enter={game.build(it => it.set_down())}

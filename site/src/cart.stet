@@ -25,8 +25,6 @@ view CartSection(section: Section) {
     aria-pressed={@is_held}
     on.pointerdown={gestures.press_cart(event, section)}
     on.pointermove={gestures.move(event)}
-    on.pointerup={gestures.release(event)}
-    on.pointercancel={gestures.cancel(event)}
     on.click={if event.click_count == 0 { choose_by_key(section) }}
   >
     <SectionPicture wall={@held else @standing else Wall { section, at: Square { x: 0, y: 0 } }}/>

@@ -8,7 +8,12 @@ import ./rules/wall { Section }
 // A press that wanders no farther than this, in pixels, is a click.
 const click_slack = 6.0
 
-pub data Drag { press: PointerEvent, latest: PointerEvent, has_moved: Bool = false }
+pub data Drag {
+  press: PointerEvent,
+  latest: PointerEvent,
+  has_moved: Bool = false,
+  has_been_on_hill: Bool = false,
+}
 
 // Only the first pointer that's pressed is followed, so a second finger changes nothing.
 pub var drag: Drag? = none
@@ -27,8 +32,9 @@ fn line_at(units: F64, count: Int) -> Int {
   ((units - F64(margin)) / F64(cell)).floor().to_int_clamped(0, count - 1)
 }
 
+// On a Mac, a click with Ctrl is a right click.
 fn can_begin(event: PointerEvent) -> Bool {
-  event.button == 0 and (@drag is none or is_dragging(event))
+  event.button == 0 and not event.ctrl and (@drag is none or is_dragging(event))
 }
 
 fn is_dragging(event: PointerEvent) -> Bool { @drag?.press.id == event.id }
@@ -42,34 +48,44 @@ pub fn press_cart(event: PointerEvent, section: Section) {
 pub fn press_hill(event: PointerEvent) {
   if not can_begin(event) { return }
   square = square_under(event) else return
-  @drag = Drag { press: event, latest: event }
+  @drag = Drag { press: event, latest: event, has_been_on_hill: true }
   game.build(it => it.press(square))
 }
 
 pub fn move(event: PointerEvent) {
-  if edit @drag is some(drag) {
-    if drag.press.id != event.id { return }
-    distance = (event.client_x - drag.press.client_x).hypot(event.client_y - drag.press.client_y)
-    drag.latest = event
-    drag.has_moved = drag.has_moved or distance > click_slack
-    if not drag.has_moved { return }
-  } else if not game.builder.is_carrying() or square_under(event) is none {
-    return
-  }
-
-  match square_under(event) {
-    some(square) => game.build(it => it.move_to(square))
-    none => game.build(it => it.lift_off())
+  square = square_under(event)
+  if @drag is none {
+    if game.builder.is_carrying() and square is some(to) { game.build(it => it.move_to(to)) }
+  } else if is_dragging(event) {
+    drag_to(event, square)
   }
 }
 
-// A section that's dragged off the hill goes back in the cart.
+fn drag_to(event: PointerEvent, square: Square?) {
+  Drag { press, has_moved, has_been_on_hill, .. } = @drag else return
+  distance = (event.client_x - press.client_x).hypot(event.client_y - press.client_y)
+  if not has_moved and distance <= click_slack { return }
+  @drag = Drag {
+    press,
+    latest: event,
+    has_moved: true,
+    has_been_on_hill: has_been_on_hill or square is not none,
+  }
+
+  match square {
+    some(to) => game.build(it => it.move_to(to))
+    none => if has_been_on_hill { game.build(it => it.lift_off()) }
+  }
+}
+
+// A section that's dragged off the hill goes back in the cart. One that never got there stays
+// chosen.
 pub fn release(event: PointerEvent) {
   if not is_dragging(event) { return }
-  has_moved = @drag.take()?.has_moved == true
+  has_been_on_hill = @drag.take()?.has_been_on_hill == true
   if square_under(event) is not none {
     game.build(it => it.set_down())
-  } else if has_moved {
+  } else if has_been_on_hill {
     game.build(it => it.put_back())
   }
 }

@@ -1,5 +1,5 @@
 import test_tabs { BrowserTab, css, open_blank_tab, open_tab }
-import ./playing { click_on, held, middle_of, point_to, standing }
+import ./playing { click_on, held, middle_of, open_with, point_to, standing }
 
 with test_tabs
 
@@ -87,4 +87,40 @@ test "a tap lays a section, a second finger is ignored, and a canceled drag chan
   expect held(tab) == "I3 J3 K3"
   tab.cancel_touch()
   expect standing(tab, "rod") == "D7 E7 F7" and held(tab) == ""
+}
+
+test "a press that slips in the cart still chooses the section, and doesn't pull down its wall" {
+  tab = tab_with_rod()
+  for section in ["Elbow", "Rod"] {
+    tab.point_at(section, 10.0, 10.0)
+    tab.pointer_down()
+    tab.point_at(section, 35.0, 35.0)
+    tab.pointer_up()
+    expect tab.attribute(section, "aria-pressed") == "true"
+  }
+
+  expect standing(tab, "rod") == "D7 E7 F7"
+}
+
+test "Escape in the middle of a drag leaves the wall where it stood" {
+  tab = tab_with_rod()
+  tab.pointer_down()
+  point_to(tab, "J3")
+  tab.press("escape")
+  point_to(tab, "J4")
+  tab.pointer_up()
+  expect standing(tab, "rod") == "D7 E7 F7" and held(tab) == ""
+}
+
+test "on a phone, a tap finds the right square in each corner of the largest hill" {
+  tab = open_with(:bare_tops, [])
+  tab.resize(375, 720)
+  for (name, squares) in [
+    ("A1", "A1 B1"), ("Q1", "Q1 R1"), ("A13", "A13 B13"), ("Q13", "Q13 R13"),
+  ] {
+    tab.click("Stub")
+    click_on(tab, name)
+    expect standing(tab, "stub") == squares
+    tab.click("Put back")
+  }
 }
