@@ -14,7 +14,12 @@ import ./tools { Tools }
 
 view Page() {
   // A drag's end is heard here, in case the element that it began on has gone.
-  <div class="page" on.keydown={commands.hear(event)} on.pointerup={gestures.release(event)} on.pointercancel={gestures.cancel(event)}>
+  <div
+    class="page"
+    on.keydown={commands.hear(event)}
+    on.pointerup={gestures.release(event)}
+    on.pointercancel={gestures.cancel(event)}
+  >
     <Masthead/>
     <main class="game">
       <div class="hillside"><Board/><Legend/></div>

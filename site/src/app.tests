@@ -27,3 +27,11 @@ test "on a small laptop, the whole report is in view" {
   report = tab.bounding_box(css(".outcome"))
   expect report.y + report.height <= 680.0
 }
+
+test "clicking about at random breaks nothing" {
+  set_time_limit(120s)
+  tab = open_tab("/")
+  tab.set_frame_rate(4)
+  tab.run_random_steps(80)
+  expect tab.is_visible("The Widest Sheepfold")
+}

@@ -40,19 +40,20 @@ pub view Trail(points: List<Point>) {
   <polyline class="trail" points={@line}/>
 }
 
-// A leak's number is at the edge, where its trail leaves the map, and matches the list beside it.
+// A leak's number matches the report. It's at the gap, since two trails may end at the same place.
 view FoundLeak(leak: Leak, number: Int, hill: Hill) {
   live exit = leak.route[leak.route.size - 1]
+  live crossing = leak.route.first_where(square => leak.gap.has(square)) else @exit
 
   <g class="leak" data-leak={number}>
     <Fault squares={leak.gap}/>
     <Trail points={leak.route.map(square => middle(square))}/>
-    <g transform={centered_on(@exit)}>
-      <path
-        class="arrow"
-        transform="rotate({outward(hill, @exit)})"
-        d="M6-4h14v-6l15 10-15 10v-6h-14z"
-      />
+    <path
+      class="arrow"
+      transform="{centered_on(@exit)} rotate({outward(hill, @exit)})"
+      d="M-3-4h21v-6l15 10-15 10v-6h-21z"
+    />
+    <g class="marker" transform={centered_on(@crossing)}>
       <circle class="number" r="10"/>
       <text class="number">"{number}"</text>
     </g>

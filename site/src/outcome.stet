@@ -33,7 +33,8 @@ pub view Outcome() {
       }
     } else {
       <p>
-        "Shut the ewes in with a spring, and keep the bog out. Walls must meet side to side: a ewe can squeeze between two corners."
+        <strong>"Wall in the ewes and a spring, with all the grass you can. "</strong>
+        "Keep any bog outside, and join your walls side to side: a ewe can squeeze between corners."
       </p>
     }
   </div>

@@ -31,6 +31,7 @@ test "each leak is listed, and drawn as a trail from a ewe to the edge" {
   expect report(tab) == ["The dog found 2 leaks", "A diagonal squeeze from G5 to H6", "A gap at D8"]
   expect trail(tab, "[data-leak='1']") == "E5 F5 G5 H6 H7 H8"
   expect trail(tab, "[data-leak='2']") == "E5 E6 E7 D8"
+  expect tab.attribute(css(".marker", text: "1"), "transform") == "translate(300 220)"
   expect squares_drawn(tab, "[data-leak='2'] .fault") == "D8"
   expect tab.count(css(".counted")) == 0
 }

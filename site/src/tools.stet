@@ -35,7 +35,11 @@ view Tool(command: Command, children: view(), shows_key: Bool = false) {
 }
 
 fn hint(builder: Builder) -> Text {
-  hand = builder.hand else return "Pick a section of wall, or drag one onto the hill."
+  hand = builder.hand else {
+    if builder.fold.walls.is_empty() { return "Pick a section of wall, or drag one onto the hill." }
+    return "Drag a wall to move it, or pick one to turn or flip."
+  }
+
   (name, square) = (hand.wall.section.label, hand.grip.name())
   if builder.obstacle() is some(obstacle) {
     return "{name} won’t fit at {square}: {reason(obstacle)}."

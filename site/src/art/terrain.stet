@@ -74,7 +74,7 @@ view Reeds(square: Square) {
   <g transform="scale({scatter(square, 1, 2) * 2 - 1} 1) translate(0 {scatter(square, 2, 7) - 3})">
     <ellipse class="puddle" cx="3" cy="6" rx={8 + scatter(square, 3, 4)} ry="4"/>
     <path class="glint" d="M2 5.5h6"/>
-    if scatter(square, 4, 3) > 0 {
+    if scatter(square, 4, 3) < 2 {
       <path class="reed" d="M-7 6q0-7-3-13M-5 6q0-9 1-15M-3 6q1-5 5-8"/>
       <path class="bulrush" d="M-9.5-6l-1.5-4M-4.2-8l.6-4.5"/>
     }
