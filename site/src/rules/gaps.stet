@@ -3,7 +3,6 @@
 // That's a minimum cut. Trails are laid from outside the map to the ewes, no two through the same
 // square, until no more will fit. The squares where the last search is held up are the gaps.
 import ./hill { Hill }
-import ./routes { explore }
 import ./square { Square }
 
 // Each square has a way in and a way out, with room for one trail between them.
@@ -79,13 +78,24 @@ fn is_held_up_at(before: Map<Door, Door>, square: Square) -> Bool {
   before.has(Door { square, side: :way_in }) and not before.has(Door { square, side: :way_out })
 }
 
-// Squares that touch are one gap. The gaps come in reading order, and a closed fold has none.
+// The gaps come in reading order, and a closed fold has none.
 pub fn find_gaps(hill: Hill, open: Set<Square>) -> List<List<Square>> {
   squares = squares_to_fill(hill, open)
   var gaps = List<List<Square>>()
   for square in squares {
-    if not gaps.any(gap => gap.has(square)) { gaps.push(explore(Set.of(squares), [square]).keys()) }
+    if not gaps.any(gap => gap.has(square)) { gaps.push(joined_to(square, squares)) }
   }
 
   gaps
+}
+
+// Squares are one gap only if they share a side, or the holes on both sides of a boulder would be
+// one.
+fn joined_to(first: Square, squares: [Square]) -> List<Square> {
+  var gap: List<Square> = [first]
+  loop {
+    grown = squares.filter(a => gap.any(b => (a.x - b.x).abs() + (a.y - b.y).abs() <= 1))
+    if grown.size == gap.size { return gap }
+    gap = grown
+  }
 }

@@ -1,6 +1,7 @@
 import random
 import ./fold { Fold }
 import ./helpers { names, rocky_hill }
+import ./routes { explore }
 
 fn gaps_in(map: Str) -> List<Text> {
   hill = Hill.read(map)
@@ -22,6 +23,19 @@ test "each hole in the wall is one gap, however wide it is" {
     """
 
   expect gaps_in(map) == ["D2", "H4 H5"]
+}
+
+test "the holes on either side of a boulder are two gaps, though their corners touch" {
+  map = """
+    . # # # # #
+    . . . . . #
+    . o . . . #
+    . . . E . #
+    # . . . . #
+    # # # # # #
+    """
+
+  expect gaps_in(map) == ["B2", "A3 A4"]
 }
 
 test "a missing corner is a gap" {
