@@ -21,6 +21,11 @@ pub fn Diary.keep_walls(edit self, place: Place, walls: [Wall]) {
 
 // A fold that only equals the best doesn't replace it.
 pub fn Diary.keep_if_best(edit self, place: Place, walls: [Wall]) {
+  // A best score never goes down.
+  claim if score_of(place, old @entry(place).best_walls) is some(before) {
+    score_of(place, @entry(place).best_walls) is some(after) and after >= before
+  }
+
   score = score_of(place, walls) else return
   if score_of(place, @entry(place).best_walls) is some(best) and best >= score { return }
   @entries.get_or_insert(place, Entry {}).best_walls = walls

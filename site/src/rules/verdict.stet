@@ -1,5 +1,5 @@
 // What the dog makes of a fold.
-import ./fold { Fold }
+import ./fold { Fold, is_open }
 import ./gaps { find_gaps }
 import ./hill { Ground, Hill }
 import ./leaks { Leak, find_leaks, is_way_out }
@@ -64,6 +64,19 @@ pub fn inspect(fold: Fold) -> Report {
     }
   }
 
+  // The bog that's reported can be walked to, and the ewes that are called thirsty really are.
+  claim if result.verdict is :boggy(route) {
+    any goal: Square {
+      hill.ground.get(goal) == :bog and leads(ground, hill.ewes, route, goal)
+    }
+  }
+
+  claim if result.verdict is :dry(thirsty) {
+    every ewe in hill.ewes {
+      thirsty.has(ewe) == not can_reach_any(hill, ground, [ewe], :spring)
+    }
+  }
+
   open = fold.open_ground()
   reach = explore(open, fold.hill.ewes).keys()
   leaks = find_leaks(fold.hill, open, find_gaps(fold.hill, open))
@@ -96,4 +109,23 @@ fn route_to(ground: Ground, hill: Hill, open: Set<Square>, starts: [Square]) -> 
 // A fold that has a fault has no score.
 pub fn Report.score(self) -> Int? {
   if @verdict is :sound(score) { score } else { none }
+}
+
+// What would really hurt: the game gives a score, and then a ewe wanders off the map or into a bog.
+// This is worded from the walls and the map themselves, and not from what the search makes of them.
+pub proof fn no_ewe_is_lost(fold: Fold, walk: [Square]) {
+  require inspect(fold).score() is not none
+  require walk.size > 0 and fold.hill.ewes.has(walk[0])
+  require every square in walk { is_open(fold, square) }
+  require every step in 1..walk.size {
+    max((walk[step].x - walk[step - 1].x).abs(), (walk[step].y - walk[step - 1].y).abs()) == 1
+  }
+
+  spec end = walk[walk.size - 1]
+  claim end.x != 0 and end.x != fold.hill.width - 1
+  claim end.y != 0 and end.y != fold.hill.height - 1
+  claim fold.hill.ground.get(end) != :bog
+
+  prove leads(fold.open_ground(), fold.hill.ewes, walk, end)
+  prove not is_way_out(fold.hill, fold.open_ground(), walk)
 }

@@ -31,8 +31,6 @@ fn Section.stones(self) -> List<Square> {
   stones.map(stone => stone.shifted(-handle.x, -handle.y))
 }
 
-pub fn Section.size(self) -> Int { @stones().size }
-
 pub type Turns = Int where 0 <= it < 4
 
 // A section is flipped first, then given its quarter turns clockwise, and then moved to `at`.
