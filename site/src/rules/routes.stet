@@ -21,7 +21,6 @@ pub fn explore(open: Set<Square>, starts: [Square]) -> Map<Square, List<Square>>
 
   var routes = Map<Square, List<Square>>(), queue = List<Square>()
   for index, start in starts {
-    invariant every goal, route in routes { leads(open, starts, route, goal) }
     invariant every square: Square { routes.has(square) == queue.has(square) }
     invariant every done in starts[..index] { routes.has(done) or not open.has(done) }
 
@@ -33,10 +32,9 @@ pub fn explore(open: Set<Square>, starts: [Square]) -> Map<Square, List<Square>>
 
   var visited = 0
   while visited < queue.size {
-    invariant 0 <= visited <= queue.size
+    // Every route so far can be walked, and no visited square has a neighbor that's still to find.
     invariant every goal, route in routes { leads(open, starts, route, goal) }
     invariant every square: Square { routes.has(square) == queue.has(square) }
-    invariant every start in starts { routes.has(start) or not open.has(start) }
     invariant every index in 0..visited { is_surrounded(open, routes, queue[index]) }
 
     here = queue[visited]

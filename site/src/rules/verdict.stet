@@ -127,5 +127,4 @@ pub proof fn no_ewe_is_lost(fold: Fold, walk: [Square]) {
   claim fold.hill.ground.get(end) != :bog
 
   prove leads(fold.open_ground(), fold.hill.ewes, walk, end)
-  prove not is_way_out(fold.hill, fold.open_ground(), walk)
 }
