@@ -1,6 +1,6 @@
 import test_tabs { css, open_tab }
 import ./hills/place { Place }
-import ./playing { open_with, run_dog }
+import ./playing { open_with, run_dog, squares_drawn }
 
 with test_tabs
 
@@ -10,6 +10,13 @@ test "the hill is drawn as its map says, with a tuft for each point" {
   expect tab.attribute(css("#hill [data-square=C4]"), "data-ground") == "spring"
   expect ["A1", "C2", "E2"].map(name => tab.count(css("#hill [data-square={name}] .tuft")))
     == [1, 2, 3]
+}
+
+test "the lush grass and the ewes are drawn where the map has them" {
+  tab = open_tab("/")
+  expect squares_drawn(tab, "#hill .lush") == "E2 F2 E3 F3 H4 I4 H5 I5 D7 E7 D8 E8"
+  places = ["D3", "E5"].map(name => tab.attribute(css("[data-ewe={name}]"), "transform") else "")
+  expect places[0].starts_with("translate(140 100)") and places[1].starts_with("translate(180 180)")
 }
 
 test "on a phone, the hill, the cart and the dog's button are all on the first screen" {

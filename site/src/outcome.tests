@@ -1,7 +1,10 @@
 import test_tabs { css, open_tab, wait }
 import ./hills/place { Place }
-import ./playing { build_first_fold, lay, open_with, report, run_dog, squares_drawn, trail }
-import ./rules/helpers { at }
+import ./playing {
+  build_first_fold, lay, open_with, report, run_dog, square_at, squares_drawn, trail,
+}
+import ./rules/helpers { at, names }
+import ./rules/square { Square }
 import ./rules/wall { Section, Turns, Wall }
 
 with test_tabs
@@ -130,4 +133,43 @@ test "a ewe who's shut away from the spring is pointed out, and the fold scores 
   expect report(tab) == ["Closed, but short of water", "The ewe at P3 can’t reach a spring."]
   expect squares_drawn(tab, ".findings .fault") == "P3"
   expect tab.count(css(".counted, .earned")) == 0
+}
+
+test "a wide gap is listed by its squares, and a hill with no walls is open hillside" {
+  tab = open_tab("/")
+  run_dog(tab)
+  expect report(tab) == ["The dog found 1 leak", "Open hillside, 8 squares across"]
+  build_first_fold(tab)
+  lay(tab, "Crook", "J2")
+  lay(tab, "Elbow", "B8")
+  lay(tab, "Rod", "K6")
+  run_dog(tab)
+  expect report(tab) == ["The dog found 2 leaks", "A gap across G3, G4 and G5", "A gap at D8"]
+  expect tab.attribute(css("[data-leak='2'] .arrow"), "transform")
+    == "translate(140 300) rotate(90)"
+}
+
+test "the dog is drawn along the leak, a square after another" {
+  tab = open_tab("/")
+  build_first_fold(tab)
+  lay(tab, "Rod", "H4")
+  tab.click("Send the dog")
+  var visited = Set<Square>()
+  while tab.count(css(".running-dog")) == 1 {
+    transform = tab.attribute(css(".running-dog"), "transform") else ""
+    visited.add(square_at(transform.cut(')').0.replace("translate(", "")))
+    wait(40ms)
+  }
+
+  expect names(visited.keys()) == "E5 F5 G5 H6 H7 H8"
+}
+
+test "once the grass is counted, only what's outside the fold is in shade" {
+  tab = open_tab("/")
+  build_first_fold(tab)
+  run_dog(tab)
+  shaded = squares_drawn(tab, ".findings .shade").words().list()
+
+  // Of the 88 squares, 16 are rock, 12 are wall and 26 are inside.
+  expect shaded.size == 34 and shaded.has("H4") and not shaded.has("F4")
 }
