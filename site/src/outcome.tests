@@ -1,4 +1,4 @@
-import test_tabs { css, open_tab, wait }
+import test_tabs { BrowserTab, css, open_tab, wait }
 import ./hills/place { Place }
 import ./playing {
   build_first_fold, lay, open_with, report, run_dog, square_at, squares_drawn, trail,
@@ -172,4 +172,58 @@ test "once the grass is counted, only what's outside the fold is in shade" {
 
   // Of the 88 squares, 16 are rock, 12 are wall and 26 are inside.
   expect shaded.size == 34 and shaded.has("H4") and not shaded.has("F4")
+}
+
+// Builds the old shepherd's fold, all but these sections, and sends the dog.
+fn old_fold_tested(place: Place, left_out: [Section]) -> BrowserTab {
+  tab = open_with(place, place.old_fold().walls.filter(wall => not left_out.has(wall.section)))
+  run_dog(tab)
+  tab
+}
+
+fn marked(tab: BrowserTab, leak: Int) -> Text { squares_drawn(tab, "[data-leak='{leak}'] .fault") }
+
+test "a hole beside the bog is marked on the grass, and a wall there mends it" {
+  tab = old_fold_tested(:mire_foot, [:elbow])
+  expect report(tab) == ["The dog found 1 leak", "A gap across I6, J6 and J7"]
+  expect marked(tab, 1) == "I6 J6 J7"
+  lay(tab, "Elbow", "J6", pose: "r r")
+  run_dog(tab)
+  expect report(tab)[0] == "148 points of grazing"
+}
+
+test "a gap keeps to the grass, even if a line across the bog is as short or shorter" {
+  (place, section, words, squares) = each(
+    (Place.raven_scar, Section.crook, "A gap across D8, D9, C10 and D10", "D8 D9 C10 D10"),
+    (Place.the_stray, Section.crook, "A gap across L7, L8, L9 and M9", "L7 L8 L9 M9"),
+    (Place.black_moss, Section.rod, "A gap across L5, L6 and L7", "L5 L6 L7"),
+  )
+
+  tab = old_fold_tested(place, [section])
+  expect report(tab) == ["The dog found 1 leak", words]
+  expect marked(tab, 1) == squares
+}
+
+test "a spring is never marked as a gap" {
+  tab = open_with(:two_springs, [])
+  run_dog(tab)
+  expect report(tab)
+    == ["The dog found 3 leaks"] + [8, 15, 8].map(size => "Open hillside, {size} squares across")
+  expect marked(tab, 1) == "D4 E4 F4 D5 F5 D6 E6 F6"
+  expect marked(tab, 3) == "D8 E8 F8 D9 F9 D10 E10 F10"
+  expect not marked(tab, 2).contains("D7")
+}
+
+test "a gap may lie beyond the bog, and then the dog runs across the bog to it" {
+  tab = old_fold_tested(:mire_foot, [:stair])
+  expect report(tab) == ["The dog found 1 leak", "A gap across F11, G11, H11 and I11"]
+  expect marked(tab, 1) == "F11 G11 H11 I11"
+  path = trail(tab, "[data-leak='1']").words().list().map(name => at(name))
+  expect path.any(square => Place.mire_foot.hill().is_made_of(square, :bog))
+}
+
+test "two holes that are far from any bog are marked where they are" {
+  tab = old_fold_tested(:raven_scar, [:stub, :rod])
+  expect report(tab)
+    == ["The dog found 2 leaks", "A gap across N1, O1 and P1", "A gap across D13 and E13"]
 }
