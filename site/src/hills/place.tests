@@ -25,3 +25,13 @@ test "walls that don't belong on a hill are left out" {
   far_away = Wall { section: :crook, at: Square { x: Int.max_value(), y: 0 } }
   expect Place.home_paddock.fold_of([rod, not_given, on_the_rod, far_away]).walls == [rod]
 }
+
+test "whichever section is missing from an old fold, a wall could stand on every gap" {
+  (place, missing) = each(Place.all.flat_map(it => it.old_fold().walls.map(wall => (it, wall))))
+  var fold = place.old_fold()
+  fold.remove(missing.section)
+  :leaky(leaks) = inspect(fold).verdict else panic("it should leak")
+  marked = leaks.flat_map(leak => leak.gap)
+  expect marked.all(square => fold.obstacle_on(square, missing.section) is none)
+  expect marked.size <= missing.squares().size
+}

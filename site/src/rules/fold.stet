@@ -64,6 +64,11 @@ spec fn is_free_for(fold: Fold, square: Square, section: Section) -> Bool {
     and every wall in fold.walls { wall.section == section or not wall.squares().has(square) }
 }
 
+// A wall could stand on this square, as the fold is now.
+pub spec fn has_room_on(fold: Fold, square: Square) -> Bool {
+  is_free_grass(fold.hill, square) and every wall in fold.walls { not wall.squares().has(square) }
+}
+
 spec fn has_room_for(fold: Fold, wall: Wall) -> Bool {
   stands_on_free_grass(fold.hill, wall)
     and every other in fold.walls { other.section == wall.section or are_apart(other, wall) }

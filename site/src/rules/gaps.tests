@@ -72,19 +72,40 @@ fn without(open: Set<Square>, filled: [Square]) -> Set<Square> {
   rest
 }
 
-// Some square of any way out has to be filled, so this tries each in turn.
-fn can_be_closed(hill: Hill, open: Set<Square>, squares: Int) -> Bool {
-  route = way_out(hill, open) else return true
-  squares > 0 and route[1..].any(square => {
-    not hill.ewes.has(square) and can_be_closed(hill, without(open, [square]), squares - 1)
-  })
+// Every way to close the fold with at most this many squares of grass. Some square of any way out
+// has to be filled, so this tries each in turn.
+fn ways_to_close(hill: Hill, open: Set<Square>, squares: Int) -> List<List<Square>> {
+  route = way_out(hill, open) else return [[]]
+  if squares == 0 { return [] }
+  route
+    .filter(square => hill.ground[square] is :thin | :fair | :lush and not hill.ewes.has(square))
+    .flat_map(square => {
+      ways_to_close(hill, without(open, [square]), squares - 1).map(rest => rest + [square])
+    })
 }
 
-test "filling the gaps closes the fold, and no fewer squares would" {
+fn reach_after(hill: Hill, open: Set<Square>, filled: [Square]) -> List<Square> {
+  explore(without(open, filled), hill.ewes).keys()
+}
+
+test "the gaps are the fewest squares of grass that close the fold, and the farthest of those" {
   var rng = random.new(each(0..150))
-  hill = rocky_hill(rng.next() | (rng.next() & rng.next()))
+  rocks = rng.next() | (rng.next() & rng.next())
+  hill = rocky_hill(rocks, wet: each(0, rng.next() & rng.next()))
   open = Fold(hill).open_ground()
   filled = find_gaps(hill, open).flat_map(gap => gap)
+  grass = open.keys().filter(square => hill.worth(square) > 0 and not hill.ewes.has(square))
+  if way_out(hill, without(open, grass)) is not none {
+    // No walls could close this one, so there's nothing to suggest.
+    expect filled.is_empty()
+    return
+  }
+
+  expect filled.all(square => grass.has(square))
   expect way_out(hill, without(open, filled)) is none
-  expect filled.is_empty() or not can_be_closed(hill, open, filled.size - 1)
+  reach = reach_after(hill, open, filled)
+  for other in ways_to_close(hill, open, filled.size) {
+    expect other.size == filled.size
+    expect reach_after(hill, open, other).all(square => reach.has(square))
+  }
 }

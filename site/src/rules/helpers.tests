@@ -10,8 +10,8 @@ pub fn at(name: Str) -> Square {
 pub fn names(squares: [Square]) -> Text { squares.map(square => square.name()).join(" ") }
 
 // A hill of 7 by 6, whose rock is chosen by the bits of `rocks`. It has two ewes, a spring and a
-// bog.
-pub fn rocky_hill(rocks: u64) -> Hill {
+// bog. The bits of `wet` turn more of its grass into bog and springs.
+pub fn rocky_hill(rocks: u64, wet: u64 = 0) -> Hill {
   var map = ""
   for y in 0..6 {
     for x in 0..7 {
@@ -20,6 +20,7 @@ pub fn rocky_hill(rocks: u64) -> Hill {
         "D3" => "S "
         "F2" => "~ "
         _ if (rocks >> (y * 7 + x)) & 1 == 1 => "# "
+        _ if (wet >> (y * 7 + x)) & 1 == 1 => ["S ", "~ ", "~ "][(x + y) % 3]
         else => [". ", ": ", "* "][(x + y) % 3]
       })
     }

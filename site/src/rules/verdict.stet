@@ -1,8 +1,8 @@
 // What the dog makes of a fold.
-import ./fold { Fold, is_open }
+import ./fold { Fold, has_room_on, is_open }
 import ./gaps { find_gaps }
 import ./hill { Ground, Hill }
-import ./leaks { Leak, find_leaks, is_way_out }
+import ./leaks { Leak, find_leaks, goes_through, is_way_out }
 import ./routes { can_reach, explore, leads }
 import ./square { Square }
 
@@ -53,7 +53,20 @@ pub fn inspect(fold: Fold) -> Report {
     score == result.reach.sum(square => hill.worth(square))
   }
 
-  // Each leak can be walked, and there's no way out but through their gaps.
+  // A wall could stand on every square of a gap. The one exception is a leak with no such square
+  // anywhere on its route, which no player could ever mend.
+  claim if result.verdict is :leaky(leaks) {
+    every leak in leaks {
+      (every square in leak.gap { has_room_on(fold, square) })
+        or every square in leak.route { not has_room_on(fold, square) }
+    }
+  }
+
+  // Each leak can be walked through its gap, and there's no way out but through those gaps.
+  claim if result.verdict is :leaky(leaks) {
+    every leak in leaks { goes_through(leak.route, leak.gap) }
+  }
+
   claim if result.verdict is :leaky(leaks) {
     (every leak in leaks { is_way_out(hill, ground, leak.route) }) and every route: List<Square> {
       if is_way_out(hill, ground, route) {
