@@ -187,6 +187,9 @@ test "a hole beside the bog is marked on the grass, and a wall there mends it" {
   tab = old_fold_tested(:mire_foot, [:elbow])
   expect report(tab) == ["The dog found 1 leak", "A gap across I6, J6 and J7"]
   expect marked(tab, 1) == "I6 J6 J7"
+
+  // His path still crosses the bog, at I8 and I9.
+  expect trail(tab, "[data-leak='1']") == "J5 J6 J7 I8 I9 I10 I11"
   lay(tab, "Elbow", "J6", pose: "r r")
   run_dog(tab)
   expect report(tab)[0] == "148 points of grazing"
@@ -214,12 +217,13 @@ test "a spring is never marked as a gap" {
   expect not marked(tab, 2).contains("D7")
 }
 
-test "a gap may lie beyond the bog, and then the dog runs across the bog to it" {
+test "a gap may lie beyond the bog, though filling it would leave the bog inside" {
   tab = old_fold_tested(:mire_foot, [:stair])
   expect report(tab) == ["The dog found 1 leak", "A gap across F11, G11, H11 and I11"]
   expect marked(tab, 1) == "F11 G11 H11 I11"
-  path = trail(tab, "[data-leak='1']").words().list().map(name => at(name))
-  expect path.any(square => Place.mire_foot.hill().is_made_of(square, :bog))
+
+  // The shortest way out passes the corner of the bog at G8.
+  expect trail(tab, "[data-leak='1']") == "E7 F8 G9 G10 G11"
 }
 
 test "two holes that are far from any bog are marked where they are" {

@@ -1,4 +1,5 @@
 import ../rules/helpers { at }
+import ../rules/routes { explore }
 import ../rules/square { Square }
 
 test "the old shepherd's scores are those that a separate program counted" {
@@ -34,4 +35,14 @@ test "whichever section is missing from an old fold, a wall could stand on every
   marked = leaks.flat_map(leak => leak.gap)
   expect marked.all(square => fold.obstacle_on(square, missing.section) is none)
   expect marked.size <= missing.squares().size
+}
+
+test "filling the gap that Mire Foot's Stair leaves closes the fold, with the bog inside" {
+  var fold = Place.mire_foot.old_fold()
+  fold.remove(:stair)
+  :leaky([leak]) = inspect(fold).verdict else panic("it should have one leak")
+  open = Set.of(fold.open_ground().keys().filter(square => not leak.gap.has(square)))
+  reach = explore(open, fold.hill.ewes).keys()
+  expect not reach.any(square => fold.hill.is_edge(square))
+  expect reach.any(square => fold.hill.is_made_of(square, :bog))
 }

@@ -1,8 +1,11 @@
-// Works out where a fold's gaps are: the fewest squares that would have to be filled to close it.
+// Works out where a fold's gaps are: the fewest squares that a wall could stand on to close it.
 //
 // That's a minimum cut. Trails are laid from outside the map to the ewes, no two through the same
-// square, until no more will fit. The squares where the last search is held up are the gaps.
+// square of grass, until no more will fit. The squares where the last search is held up are the
+// gaps. Bog and springs can't be filled, so a trail crosses them in one stride and never stops
+// there.
 import ./hill { Hill }
+import ./routes { explore }
 import ./square { Square }
 
 // Each square has a way in and a way out, with room for one trail between them.
@@ -12,8 +15,28 @@ data Door { square: Square, side: Side }
 // Every trail begins here, which stands for all the world beyond the edge.
 const outside = Door { square: Square { x: -1, y: -1 }, side: :way_out }
 
+// The grass that's one stride from the outside, and from each open square of grass.
+fn strides_on(hill: Hill, open: Set<Square>) -> Map<Square, List<Square>> {
+  grass = Set.of(open.keys().filter(square => hill.ground[square].is_grass()))
+  wet = Set.of(open.keys().filter(square => not grass.has(square)))
+  Map.of([outside.square] + grass.keys(), from => {
+    near = if from == outside.square {
+      open.keys().filter(square => hill.is_edge(square))
+    } else {
+      from.neighbors()
+    }
+
+    across = explore(wet, near).keys().flat_map(square => square.neighbors())
+    (from, Set.of((near + across).filter(square => grass.has(square))).keys())
+  })
+}
+
 // `came_from` has the square before each one that a trail passes through.
-type Trails { hill: read Hill, open: read Set<Square>, came_from: Map<Square, Square> = Map() }
+type Trails {
+  hill: read Hill,
+  strides: Map<Square, List<Square>>,
+  came_from: Map<Square, Square> = Map(),
+}
 
 // A new trail may follow an old one backward, which hands the rest of that one over to it.
 fn Trails.doors_after(self, door: Door) -> List<Door> {
@@ -21,14 +44,9 @@ fn Trails.doors_after(self, door: Door) -> List<Door> {
     return [Door { square: @came_from.get(door.square) else door.square, side: :way_out }]
   }
 
-  var squares = if door == outside {
-    @hill.ground.keys().filter(square => @hill.is_edge(square))
-  } else {
-    door.square.neighbors()
-  }
-
+  var squares = copy @strides[door.square]
   if @came_from.has(door.square) { squares.push(door.square) }
-  squares.filter(square => @open.has(square)).map(square => Door { square, side: :way_in })
+  squares.map(square => Door { square, side: :way_in })
 }
 
 // `before` has the door that led to each one that was reached.
@@ -66,7 +84,10 @@ fn Trails.add(edit self, before: Map<Door, Door>, end: Door) {
 
 // Where there's a choice, these are the squares that are farthest from the ewes.
 fn squares_to_fill(hill: Hill, open: Set<Square>) -> List<Square> {
-  var trails = Trails { hill, open }
+  var trails = Trails { hill, strides: strides_on(hill, open) }
+
+  // If a ewe can get out without setting foot on any other grass, no walls would close the fold.
+  if trails.strides[outside.square].any(square => hill.ewes.has(square)) { return [] }
   loop {
     Search { before, ewe } = trails.search()
     end = ewe else return hill.ground.keys().filter(square => is_held_up_at(before, square))
@@ -78,7 +99,7 @@ fn is_held_up_at(before: Map<Door, Door>, square: Square) -> Bool {
   before.has(Door { square, side: :way_in }) and not before.has(Door { square, side: :way_out })
 }
 
-// The gaps come in reading order, and a closed fold has none.
+// The gaps come in reading order, and there are none if the fold is closed or never could be.
 pub fn find_gaps(hill: Hill, open: Set<Square>) -> List<List<Square>> {
   squares = squares_to_fill(hill, open)
   var gaps = List<List<Square>>()

@@ -62,6 +62,10 @@ test "a neck inside the fold isn't taken for the gap beyond it" {
   expect gaps_in(map) == ["G3"]
 }
 
+test "bog on the edge is no place for a gap, which is on the grass before it" {
+  expect gaps_in("# # # # #\n# # # . ~\n# E . . ~\n# # # # #") == ["C3"]
+}
+
 fn way_out(hill: Hill, open: Set<Square>) -> List<Square>? {
   explore(open, hill.ewes).values().first_where(route => route.any(square => hill.is_edge(square)))
 }

@@ -32,6 +32,10 @@ pub fn Hill.is_made_of(self, square: Square, ground: Ground) -> Bool {
   @ground.get(square) == ground
 }
 
+pub fn Hill.can_bear_wall(self, square: Square) -> Bool {
+  @ground.get(square) is some(ground) and ground.is_grass() and not @ewes.has(square)
+}
+
 pub fn Hill.worth(self, square: Square) -> Int { @ground.get(square)?.worth else 0 }
 
 pub type BadMap = ragged | unknown_mark(Text) | no_ewes | ewe_on_edge

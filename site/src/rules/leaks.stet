@@ -68,17 +68,26 @@ pub fn find_leaks(hill: Hill, open: Set<Square>, gaps: [List<Square>]) -> List<L
     }
   }
 
+  // A wall could stand on each gap, unless there's nowhere on its route that one could.
+  claim every leak in result {
+    (every square in leak.gap { open.has(square) and hill.can_bear_wall(square) })
+      or every square in leak.route { not hill.can_bear_wall(square) }
+  }
+
   var leaks = List<Leak>()
   for gap in gaps {
+    if not gap.all(square => open.has(square) and hill.can_bear_wall(square)) { continue }
     others = gaps.flat_map(other => other).filter(square => not gap.has(square))
     route = way_out(hill, open, others) else continue
     if route.any(square => gap.has(square)) { leaks.push(Leak { gap, route }) }
   }
 
-  // If the suggestions missed a way out, its gap is where it leaves the map.
+  // If the suggestions missed a way out, its gap is the last place where a wall could stop it. If
+  // there's no such place, it's still a leak, and is shown where it leaves the map.
   loop {
     route = way_out(hill, open, leaks.flat_map(leak => leak.gap)) else return leaks
-    leaks.push(Leak { gap: [route[route.size - 1]], route })
+    last = route.last_where(square => hill.can_bear_wall(square)) else route[route.size - 1]
+    leaks.push(Leak { gap: [last], route })
   }
 }
 

@@ -28,9 +28,27 @@ test "a wrong suggestion is dropped, and a missed leak is still found" {
   expect leaks.any(leak => leak.route.has(at("F4")))
 }
 
+test "a suggestion that no wall could stand on is dropped, and the last grass is marked instead" {
+  hill = Hill.read("# # # # # #\n# E . . S ~\n# # # # # #")
+  leaks = find_leaks(hill, Fold(hill).open_ground(), [[at(each("B2", "E2", "F2"))]])
+  expect leaks.map(leak => (names(leak.gap), names(leak.route))) == [("D2", "B2 C2 D2 E2 F2")]
+}
+
+test "a way out that's all bog and water can't be mended, but is still shown" {
+  hill = Hill.read("# # # # #\n. . E S ~\n# # # # #")
+  open = Fold(hill).open_ground()
+  leaks = find_leaks(hill, open, find_gaps(hill, open))
+  expect leaks.map(leak => names(leak.route)).sorted() == ["C2 B2 A2", "C2 D2 E2"]
+  expect leaks.map(leak => names(leak.gap)).sorted() == ["A2", "E2"]
+}
+
 test "each gap gets one route, which goes through no other gap" {
   var rng = random.new(each(0..150))
-  hill = rocky_hill(rng.next() | (rng.next() & rng.next()))
+  rocks = rng.next() | (rng.next() & rng.next())
+
+  // The bog is kept off the edge, so that each of these folds could be closed.
+  inland: u64 = 0b0111110_0111110_0111110_0111110_0000000
+  hill = rocky_hill(rocks, wet: each(0, inland & rng.next()))
   open = Fold(hill).open_ground()
   gaps = find_gaps(hill, open)
   leaks = find_leaks(hill, open, gaps)
