@@ -1,5 +1,5 @@
 // A hillside as nature left it, before any wall is built.
-import ./square { Square }
+import ./square { Square, touches }
 
 pub table Ground | label: Str   | worth: Int {
   thin           | "thin grass" | 1
@@ -22,9 +22,22 @@ pub type Hill {
   pub readonly ground: Map<Square, Ground>,
   pub readonly ewes: List<Square>,
 }
+  // The map is a rectangle with no holes in it, so the only way off it is over its rim.
+  claim every square: Square {
+    @ground.has(square) == (0 <= square.x < @width and 0 <= square.y < @height)
+  }
+  // There's a flock to shut in, and it stands on grass. A ewe on rock could never get out.
+  claim @ewes.size > 0 and every ewe in @ewes { @ground.get(ewe) is some(:thin | :fair | :lush) }
 
 // A ewe who gets to one of these squares walks off the map.
 pub fn Hill.is_edge(self, square: Square) -> Bool {
+  claim if @ground.has(square) {
+    result == any beyond: Square { touches(square, beyond) and not @ground.has(beyond) }
+  } by {
+    prove touches(square, Square { x: square.x - 1, y: square.y - 1 })
+    prove touches(square, Square { x: square.x + 1, y: square.y + 1 })
+  }
+
   square.x == 0 or square.y == 0 or square.x == @width - 1 or square.y == @height - 1
 }
 
@@ -36,7 +49,16 @@ pub fn Hill.can_bear_wall(self, square: Square) -> Bool {
   @ground.get(square) is some(ground) and ground.is_grass() and not @ewes.has(square)
 }
 
-pub fn Hill.worth(self, square: Square) -> Int { @ground.get(square)?.worth else 0 }
+pub fn Hill.worth(self, square: Square) -> Int {
+  claim result == match @ground.get(square) {
+    some(:thin) => 1
+    some(:fair) => 2
+    some(:lush) => 3
+    else => 0
+  }
+
+  @ground.get(square)?.worth else 0
+}
 
 pub type BadMap = ragged | unknown_mark(Text) | no_ewes | ewe_on_edge
 
@@ -57,16 +79,26 @@ table ground_marked(mark: Str) -> Ground? {
 pub fn Hill.read(map: Str) -> Hill {
   rows = map.lines().map(line => line.words().list())
   width = rows.first()?.size else 0
-  var hill = Hill { width, height: rows.size, ground: Map(), ewes: [] }
+  var ground = Map<Square, Ground>(), ewes = List<Square>()
   for y, marks in rows {
+    invariant every square: Square {
+      ground.has(square) == (0 <= square.x < width and 0 <= square.y < y)
+    }
+
     if marks.size != width { fail BadMap.ragged }
     for x, mark in marks {
-      hill.ground[Square { x, y }] = ground_marked(mark) else fail BadMap.unknown_mark(mark)
-      if mark == ewe_mark { hill.ewes.push(Square { x, y }) }
+      invariant every square: Square {
+        ground.has(square)
+          == (0 <= square.x < width and 0 <= square.y < y or 0 <= square.x < x and square.y == y)
+      }
+
+      ground[Square { x, y }] = ground_marked(mark) else fail BadMap.unknown_mark(mark)
+      if mark == ewe_mark { ewes.push(Square { x, y }) }
     }
   }
 
-  if hill.ewes.is_empty() { fail BadMap.no_ewes }
+  if ewes.is_empty() { fail BadMap.no_ewes }
+  hill = Hill { width, height: rows.size, ground, ewes }
   if hill.ewes.any(ewe => hill.is_edge(ewe)) { fail BadMap.ewe_on_edge }
   hill
 }
