@@ -16,6 +16,17 @@ pub spec fn goes_through(route: [Square], gap: [Square]) -> Bool {
   any square in route { gap.has(square) }
 }
 
+pub spec fn is_shortest_way_out(
+  hill: Hill,
+  open: Set<Square>,
+  avoided: [Square],
+  route: [Square],
+) -> Bool {
+  is_way_out(hill, open, route) and not goes_through(route, avoided) and every other: List<Square> {
+    if is_way_out(hill, open, other) { goes_through(other, avoided) or route.size <= other.size }
+  }
+}
+
 fn without(squares: Set<Square>, left_out: [Square]) -> Set<Square> {
   claim every square: Square {
     result.has(square) == (squares.has(square) and not left_out.has(square))
@@ -28,7 +39,7 @@ fn without(squares: Set<Square>, left_out: [Square]) -> Set<Square> {
 
 // The shortest way out that keeps off the squares in `avoided`.
 fn way_out(hill: Hill, open: Set<Square>, avoided: [Square]) -> List<Square>? {
-  claim if result is some(route) { is_way_out(hill, open, route) }
+  claim if result is some(route) { is_shortest_way_out(hill, open, avoided, route) }
   claim if result is none {
     every route: List<Square> {
       if is_way_out(hill, open, route) { goes_through(route, avoided) }
@@ -37,21 +48,18 @@ fn way_out(hill: Hill, open: Set<Square>, avoided: [Square]) -> List<Square>? {
 
   allowed = without(open, avoided)
   routes = explore(allowed, hill.ewes)
-  for goal, route in routes {
-    if hill.is_edge(goal) { return route }
-  }
-
+  exits = routes.keys().filter(goal => hill.is_edge(goal))
   prove every route: List<Square> {
-    if is_way_out(hill, open, route) { goes_through(route, avoided) }
-  } by {
-    if not goes_through(route, avoided) {
-      prove every square in route { allowed.has(square) }
-      prove leads(allowed, hill.ewes, route, route[route.size - 1])
-      prove routes.has(route[route.size - 1])
+    if is_way_out(hill, open, route) and not goes_through(route, avoided) {
+      exits.has(route[route.size - 1]) and routes[route[route.size - 1]].size <= route.size
     }
+  } by {
+    prove every square in route { allowed.has(square) }
+    prove leads(allowed, hill.ewes, route, route[route.size - 1])
   }
 
-  none
+  nearest = try exits.min_by(exit => routes[exit].size)
+  routes[nearest]
 }
 
 // Finds a route through each of `gaps`. They're only suggestions, so nothing here trusts them.

@@ -18,11 +18,17 @@ pub spec fn can_reach(open: Set<Square>, starts: [Square], goal: Square) -> Bool
 pub fn explore(open: Set<Square>, starts: [Square]) -> Map<Square, List<Square>> {
   claim every goal, route in result { leads(open, starts, route, goal) }
   claim every goal: Square { result.has(goal) == can_reach(open, starts, goal) }
+  claim every goal, route in result {
+    every other: List<Square> {
+      if leads(open, starts, other, goal) { route.size <= other.size }
+    }
+  }
 
   var routes = Map<Square, List<Square>>(), queue = List<Square>()
   for index, start in starts {
     invariant every square: Square { routes.has(square) == queue.has(square) }
     invariant every done in starts[..index] { routes.has(done) or not open.has(done) }
+    invariant every _, route in routes { route.size == 1 }
 
     if open.has(start) and not routes.has(start) {
       routes[start] = [start]
@@ -36,6 +42,15 @@ pub fn explore(open: Set<Square>, starts: [Square]) -> Map<Square, List<Square>>
     invariant every goal, route in routes { leads(open, starts, route, goal) }
     invariant every square: Square { routes.has(square) == queue.has(square) }
     invariant every index in 0..visited { is_surrounded(open, routes, queue[index]) }
+    invariant every start in starts { has_route(routes, start, 1) or not open.has(start) }
+
+    // No route is more than a step longer than any that's still waiting.
+    invariant every later in 0..queue.size {
+      every earlier in 0..later { routes[queue[earlier]].size <= routes[queue[later]].size }
+    }
+
+    invariant visited == queue.size
+      or every _, route in routes { route.size <= routes[queue[visited]].size + 1 }
 
     here = queue[visited]
     fresh = here.neighbors().filter(next => open.has(next) and not routes.has(next))
@@ -44,14 +59,12 @@ pub fn explore(open: Set<Square>, starts: [Square]) -> Map<Square, List<Square>>
     visited += 1
   }
 
-  prove every goal: Square { routes.has(goal) or not can_reach(open, starts, goal) } by {
-    prove every route: List<Square> {
-      routes.has(goal) or not leads(open, starts, route, goal)
-    } by {
-      if leads(open, starts, route, goal) {
-        never_leaves(open, starts, routes, route, route.size - 1)
-      }
+  prove every goal: Square {
+    every route: List<Square> {
+      if leads(open, starts, route, goal) { has_route(routes, goal, route.size) }
     }
+  } by {
+    never_leaves(open, starts, routes, route, route.size - 1)
   }
 
   routes
@@ -76,18 +89,22 @@ fn step_out(edit routes: Map<Square, List<Square>>, here: Square, fresh: [Square
   for next in fresh { routes[next] = so_far + [next] }
 }
 
-// Every open square next to this one has been found.
+spec fn has_route(routes: Map<Square, List<Square>>, goal: Square, most_squares: Int) -> Bool {
+  routes.get(goal) is some(route) and route.size <= most_squares
+}
+
+// Every open square next to this one has been found, and is at most a step farther away.
 spec fn is_surrounded(
   open: Set<Square>,
   routes: Map<Square, List<Square>>,
   square: Square,
 ) -> Bool {
-  every next: Square {
-    if touches(square, next) and open.has(next) { routes.has(next) }
+  routes.get(square) is some(route) and every next: Square {
+    if touches(square, next) and open.has(next) { has_route(routes, next, route.size + 1) }
   }
 }
 
-// Once every square that was found is surrounded, no route can step outside them.
+// Once every square that was found is surrounded, no route can step outside them, or get ahead.
 proof fn never_leaves(
   open: Set<Square>,
   starts: [Square],
@@ -96,12 +113,12 @@ proof fn never_leaves(
   step: Int,
 ) {
   require 0 <= step < route.size and leads(open, starts, route, route[route.size - 1])
-  require every start in starts { routes.has(start) or not open.has(start) }
+  require every start in starts { has_route(routes, start, 1) or not open.has(start) }
   require every square: Square {
     if routes.has(square) { is_surrounded(open, routes, square) }
   }
 
-  claim routes.has(route[step])
+  claim has_route(routes, route[step], step + 1)
 
   if step > 0 { never_leaves(open, starts, routes, route, step - 1) }
 }
