@@ -27,7 +27,7 @@ pub spec fn is_shortest_way_out(
   }
 }
 
-fn without(squares: Set<Square>, left_out: [Square]) -> Set<Square> {
+pub fn without(squares: Set<Square>, left_out: [Square]) -> Set<Square> {
   claim every square: Square {
     result.has(square) == (squares.has(square) and not left_out.has(square))
   }
