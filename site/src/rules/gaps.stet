@@ -6,7 +6,7 @@
 // there.
 import ./hill { Hill }
 import ./routes { explore }
-import ./square { Square }
+import ./square { Square, has_no_repeats }
 
 // Each square has a way in and a way out, with room for one trail between them.
 type Side = way_in | way_out
@@ -82,8 +82,9 @@ fn Trails.add(edit self, before: Map<Door, Door>, end: Door) {
   }
 }
 
-// Where there's a choice, these are the squares that are farthest from the ewes.
-fn squares_to_fill(hill: Hill, open: Set<Square>) -> List<Square> {
+// Where there's a choice, these are the squares that are farthest from the ewes. They come in
+// reading order, and there are none if the fold is closed or never could be.
+pub fn squares_to_fill(hill: Hill, open: Set<Square>) -> List<Square> {
   var trails = Trails { hill, strides: strides_on(hill, open) }
 
   // If a ewe can get out without setting foot on any other grass, no walls would close the fold.
@@ -99,24 +100,74 @@ fn is_held_up_at(before: Map<Door, Door>, square: Square) -> Bool {
   before.has(Door { square, side: :way_in }) and not before.has(Door { square, side: :way_out })
 }
 
-// The gaps come in reading order, and there are none if the fold is closed or never could be.
 pub fn find_gaps(hill: Hill, open: Set<Square>) -> List<List<Square>> {
-  squares = squares_to_fill(hill, open)
-  var gaps = List<List<Square>>()
-  for square in squares {
-    if not gaps.any(gap => gap.has(square)) { gaps.push(joined_to(square, squares)) }
-  }
-
-  gaps
+  runs_of(squares_to_fill(hill, open))
 }
 
-// Squares are one gap only if they share a side, or the holes on both sides of a boulder would be
-// one.
+// Sorts squares into gaps, each of which is a run of squares that share sides. Corners aren't
+// enough, or the holes on both sides of a boulder would be one gap.
+pub fn runs_of(squares: [Square]) -> List<List<Square>> {
+  claim every square in squares {
+    any run in result { run.has(square) }
+  }
+
+  claim every run in result {
+    run.size > 0 and every square in run { squares.has(square) }
+  }
+
+  claim if has_no_repeats(squares) {
+    every run in result { has_no_repeats(run) }
+  }
+
+  claim every later in 0..result.size {
+    every earlier in 0..later { are_separate(result[earlier], result[later]) }
+  }
+
+  var runs = List<List<Square>>(), left: List<Square> = squares
+  while left.first() is some(first) {
+    invariant every square in squares {
+      left.has(square) or any run in runs { run.has(square) }
+    }
+
+    invariant every square in left { squares.has(square) }
+    invariant every run in runs {
+      run.size > 0 and every square in run { squares.has(square) }
+    }
+
+    invariant if has_no_repeats(squares) {
+      has_no_repeats(left) and every run in runs { has_no_repeats(run) }
+    }
+
+    invariant every run in runs { are_separate(run, left) }
+    invariant every later in 0..runs.size {
+      every earlier in 0..later { are_separate(runs[earlier], runs[later]) }
+    }
+
+    run = joined_to(first, left)
+    left = left.filter(square => not run.has(square))
+    runs.push(run)
+  }
+
+  runs
+}
+
+// No square of one is in the other, or shares a side with it.
+pub spec fn are_separate(these: [Square], those: [Square]) -> Bool {
+  every a in these {
+    every b in those { (a.x - b.x).abs() + (a.y - b.y).abs() > 1 }
+  }
+}
+
 fn joined_to(first: Square, squares: [Square]) -> List<Square> {
-  var gap: List<Square> = [first]
+  proved require squares.has(first)
+  claim result.has(first) and every square in result { squares.has(square) }
+  claim every square in squares { result.has(square) or are_separate(result, [square]) }
+  claim if has_no_repeats(squares) { has_no_repeats(result) }
+
+  var run: List<Square> = [first]
   loop {
-    grown = squares.filter(a => gap.any(b => (a.x - b.x).abs() + (a.y - b.y).abs() <= 1))
-    if grown.size == gap.size { return gap }
-    gap = grown
+    grown = squares.filter(a => run.any(b => (a.x - b.x).abs() + (a.y - b.y).abs() <= 1))
+    if grown == run { return run }
+    run = grown
   }
 }

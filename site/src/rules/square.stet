@@ -9,6 +9,12 @@ pub spec fn touches(a: Square, b: Square) -> Bool {
   a != b and -1 <= a.x - b.x <= 1 and -1 <= a.y - b.y <= 1
 }
 
+pub spec fn has_no_repeats(squares: [Square]) -> Bool {
+  every later in 0..squares.size {
+    every earlier in 0..later { squares[earlier] != squares[later] }
+  }
+}
+
 pub fn Square.shifted(self, right: Int, down: Int) -> Square {
   Square { x: @x + right, y: @y + down }
 }
