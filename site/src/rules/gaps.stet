@@ -100,10 +100,6 @@ fn is_held_up_at(before: Map<Door, Door>, square: Square) -> Bool {
   before.has(Door { square, side: :way_in }) and not before.has(Door { square, side: :way_out })
 }
 
-pub fn find_gaps(hill: Hill, open: Set<Square>) -> List<List<Square>> {
-  runs_of(squares_to_fill(hill, open))
-}
-
 // Sorts squares into gaps, each of which is a run of squares that share sides. Corners aren't
 // enough, or the holes on both sides of a boulder would be one gap.
 pub fn runs_of(squares: [Square]) -> List<List<Square>> {

@@ -5,7 +5,7 @@ import ./routes { explore }
 
 fn gaps_in(map: Str) -> List<Text> {
   hill = Hill.read(map)
-  find_gaps(hill, Fold(hill).open_ground()).map(gap => names(gap))
+  runs_of(squares_to_fill(hill, Fold(hill).open_ground())).map(gap => names(gap))
 }
 
 test "a closed fold has no gaps" { expect gaps_in("# # #\n# E #\n# # #").is_empty() }
@@ -97,7 +97,7 @@ test "the gaps are the fewest squares of grass that close the fold, and the fart
   rocks = rng.next() | (rng.next() & rng.next())
   hill = rocky_hill(rocks, wet: each(0, rng.next() & rng.next()))
   open = Fold(hill).open_ground()
-  filled = find_gaps(hill, open).flat_map(gap => gap)
+  filled = squares_to_fill(hill, open)
   grass = open.keys().filter(square => hill.worth(square) > 0 and not hill.ewes.has(square))
   if way_out(hill, without(open, grass)) is not none {
     // No walls could close this one, so there's nothing to suggest.

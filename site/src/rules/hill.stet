@@ -46,6 +46,8 @@ pub fn Hill.is_made_of(self, square: Square, ground: Ground) -> Bool {
 }
 
 pub fn Hill.can_bear_wall(self, square: Square) -> Bool {
+  claim result == (@ground.get(square) is some(:thin | :fair | :lush) and not @ewes.has(square))
+
   @ground.get(square) is some(ground) and ground.is_grass() and not @ewes.has(square)
 }
 

@@ -11,17 +11,14 @@ pub spec fn would_close(hill: Hill, open: Set<Square>, marked: [Square]) -> Bool
   }
 }
 
-// A route of any length. Two lists that are joined in a proof might not fit in a List.
-spec data Walk { route: List<Square> }
-
 // With walls on all the other marked squares, a ewe would still get out.
 pub spec fn is_needed(hill: Hill, open: Set<Square>, marked: [Square], square: Square) -> Bool {
-  any walk: Walk {
-    is_way_out(hill, open, walk.route) and meets_only(walk.route, marked, square)
+  any route: List<Square> {
+    is_way_out(hill, open, route) and meets_only(route, marked, square)
   }
 }
 
-spec fn meets_only(route: [Square], marked: [Square], square: Square) -> Bool {
+pub spec fn meets_only(route: [Square], marked: [Square], square: Square) -> Bool {
   every step in route { step == square or not marked.has(step) }
 }
 
@@ -49,16 +46,16 @@ pub fn only_needed(hill: Hill, open: Set<Square>, marked: [Square]) -> List<Squa
   }
 
   prove every square in needed {
-    every there: Walk {
-      every back: Walk {
-        if comes_first_to(open, hill.ewes, there.route, marked, square)
-            and comes_first_to(open, edge, back.route, inner, square) {
+    every there: List<Square> {
+      every back: List<Square> {
+        if comes_first_to(open, hill.ewes, there, marked, square)
+            and comes_first_to(open, edge, back, inner, square) {
           is_needed(hill, open, needed, square)
         }
       }
     }
   } by {
-    meet_halfway(hill, open, edge, there.route, back.route, needed, square)
+    meet_halfway(hill, open, edge, there, back, needed, square)
   }
 
   needed
@@ -71,14 +68,15 @@ spec fn comes_first_to(
   marked: [Square],
   square: Square,
 ) -> Bool {
-  leads(open, starts, route, square) and meets_only(route, marked, square)
+  // The limit lets a proof join two of these into one list.
+  leads(open, starts, route, square) and meets_only(route, marked, square) and route.size <= 1 << 32
 }
 
 // The marked squares that can be walked to from `starts` without crossing another.
 fn first_met(open: Set<Square>, starts: [Square], marked: [Square]) -> List<Square> {
   claim every square in result {
     marked.has(square)
-      and any walk: Walk { comes_first_to(open, starts, walk.route, marked, square) }
+      and any route: List<Square> { comes_first_to(open, starts, route, marked, square) }
   }
 
   claim every route: List<Square> {
@@ -101,21 +99,16 @@ fn first_met(open: Set<Square>, starts: [Square], marked: [Square]) -> List<Squa
     }
 
     invariant every done in met {
-      marked.has(done) and any walk: Walk { comes_first_to(open, starts, walk.route, marked, done) }
+      marked.has(done)
+        and any route: List<Square> { comes_first_to(open, starts, route, marked, done) }
     }
 
     if not open.has(square) { continue }
     if starts.has(square) {
-      prove comes_first_to(open, starts, Walk { route: [square] }.route, marked, square)
+      prove comes_first_to(open, starts, [square], marked, square)
       met.push(square)
     } else if square.neighbors().first_where(from => routes.has(from)) is some(from) {
-      prove comes_first_to(
-        open,
-        starts,
-        Walk { route: routes[from] + [square] }.route,
-        marked,
-        square,
-      )
+      prove comes_first_to(open, starts, routes[from] + [square], marked, square)
       met.push(square)
     }
   }
@@ -162,6 +155,6 @@ proof fn meet_halfway(
   claim is_needed(hill, open, marked, square)
 
   walks_back(open, edge, back, [square])
-  spec walk = Walk { route: there + back.reversed()[1..] }
-  prove is_way_out(hill, open, walk.route) and meets_only(walk.route, marked, square)
+  spec route = there + back.reversed()[1..]
+  prove is_way_out(hill, open, route) and meets_only(route, marked, square)
 }

@@ -16,7 +16,10 @@ pub spec fn can_reach(open: Set<Square>, starts: [Square], goal: Square) -> Bool
 
 // Finds a shortest route to each square that can be reached. The nearest squares come first.
 pub fn explore(open: Set<Square>, starts: [Square]) -> Map<Square, List<Square>> {
-  claim every goal, route in result { leads(open, starts, route, goal) }
+  claim every goal, route in result {
+    leads(open, starts, route, goal) and route.size <= result.size
+  }
+
   claim every goal: Square { result.has(goal) == can_reach(open, starts, goal) }
   claim every goal, route in result {
     every other: List<Square> {
@@ -39,7 +42,10 @@ pub fn explore(open: Set<Square>, starts: [Square]) -> Map<Square, List<Square>>
   var visited = 0
   while visited < queue.size {
     // Every route so far can be walked, and no visited square has a neighbor that's still to find.
-    invariant every goal, route in routes { leads(open, starts, route, goal) }
+    invariant every goal, route in routes {
+      leads(open, starts, route, goal) and route.size <= routes.size
+    }
+
     invariant every square: Square { routes.has(square) == queue.has(square) }
     invariant every index in 0..visited { is_surrounded(open, routes, queue[index]) }
     invariant every start in starts { has_route(routes, start, 1) or not open.has(start) }
@@ -84,6 +90,9 @@ fn step_out(edit routes: Map<Square, List<Square>>, here: Square, fresh: [Square
       (old routes).get(goal) == route
     }
   }
+
+  claim routes.size >= (old routes).size
+  claim if any square in fresh { not (old routes).has(square) } { routes.size > (old routes).size }
 
   so_far = copy routes[here]
   for next in fresh { routes[next] = so_far + [next] }

@@ -1,10 +1,14 @@
 // What the dog makes of a fold.
 import ./fold { Fold, has_room_on, is_open }
-import ./gaps { find_gaps }
+import ./gaps { squares_to_fill }
 import ./hill { Ground, Hill }
-import ./leaks { Leak, find_leaks, goes_through, is_way_out }
+import ./leaks {
+  Leak, find_leaks, goes_through, has_shortest_route, is_past_mending, is_way_out, keep_apart,
+  marked_by,
+}
+import ./needed { is_needed }
 import ./routes { can_reach, explore, leads }
-import ./square { Square }
+import ./square { Square, has_no_repeats }
 
 // Only the first fault is reported, since a leaky fold lets the flock into every bog on the hill.
 pub type Verdict =
@@ -54,11 +58,30 @@ pub fn inspect(fold: Fold) -> Report {
   }
 
   // A wall could stand on every square of a gap. The one exception is a leak with no such square
-  // anywhere on its route, which no player could ever mend.
+  // anywhere on its route, which no player could ever mend. It's marked just where it leaves the
+  // map.
   claim if result.verdict is :leaky(leaks) {
     every leak in leaks {
-      (every square in leak.gap { has_room_on(fold, square) })
-        or every square in leak.route { not has_room_on(fold, square) }
+      (every square in leak.gap { has_room_on(fold, square) }) or is_past_mending(hill, leak)
+    }
+  }
+
+  // No square is marked twice, and none in vain: with walls on all the others, a ewe would get out.
+  claim if result.verdict is :leaky(leaks) {
+    (every leak in leaks { has_no_repeats(leak.gap) })
+      and every square in marked_by(leaks) { is_needed(hill, ground, marked_by(leaks), square) }
+  }
+
+  // Each route goes through no gap but its own, so no leak is listed twice.
+  claim if result.verdict is :leaky(leaks) {
+    every later in 0..leaks.size {
+      every earlier in 0..later { keep_apart(leaks[earlier], leaks[later]) }
+    }
+  }
+
+  claim if result.verdict is :leaky(leaks) {
+    every leak in leaks {
+      is_past_mending(hill, leak) or has_shortest_route(hill, ground, marked_by(leaks), leak)
     }
   }
 
@@ -92,7 +115,7 @@ pub fn inspect(fold: Fold) -> Report {
 
   open = fold.open_ground()
   reach = explore(open, fold.hill.ewes).keys()
-  leaks = find_leaks(fold.hill, open, find_gaps(fold.hill, open))
+  leaks = find_leaks(fold.hill, open, squares_to_fill(fold.hill, open))
   if not leaks.is_empty() { return Report { reach, verdict: :leaky(leaks) } }
   if route_to(:bog, fold.hill, open, fold.hill.ewes) is some(route) {
     return Report { reach, verdict: :boggy(route) }
