@@ -8,7 +8,7 @@ import ./leaks {
 }
 import ./needed { is_needed }
 import ./routes { can_reach, explore, leads }
-import ./square { Square, has_no_repeats }
+import ./square { Square, has_no_repeats, touches }
 
 // Only the first fault is reported, since a leaky fold lets the flock into every bog on the hill.
 pub type Verdict =
@@ -43,6 +43,8 @@ pub fn inspect(fold: Fold) -> Report {
   // A fold is scored just when it's closed, has no bog, and gives every ewe water.
   claim (result.verdict is :sound(_)) == is_sound(hill, ground)
   claim (result.verdict is :leaky(_)) == not is_closed(hill, ground)
+  claim (result.verdict is :boggy(_))
+    == (is_closed(hill, ground) and can_reach_any(hill, ground, hill.ewes, :bog))
 
   // The score counts each square that the flock can reach once, and no others.
   claim every square: Square {
@@ -108,8 +110,8 @@ pub fn inspect(fold: Fold) -> Report {
   }
 
   claim if result.verdict is :dry(thirsty) {
-    every ewe in hill.ewes {
-      thirsty.has(ewe) == not can_reach_any(hill, ground, [ewe], :spring)
+    every ewe: Square {
+      thirsty.has(ewe) == (hill.ewes.has(ewe) and not can_reach_any(hill, ground, [ewe], :spring))
     }
   }
 
@@ -144,6 +146,11 @@ fn route_to(ground: Ground, hill: Hill, open: Set<Square>, starts: [Square]) -> 
 
 // A fold that has a fault has no score.
 pub fn Report.score(self) -> Int? {
+  claim match @verdict {
+    :sound(score) => result == score
+    else => result is none
+  }
+
   if @verdict is :sound(score) { score } else { none }
 }
 
@@ -162,5 +169,23 @@ pub proof fn no_ewe_is_lost(fold: Fold, walk: [Square]) {
   claim end.y != 0 and end.y != fold.hill.height - 1
   claim fold.hill.ground.get(end) != :bog
 
+  prove every step in 1..walk.size { touches(walk[step - 1], walk[step]) }
   prove leads(fold.open_ground(), fold.hill.ewes, walk, end)
+  prove not is_way_out(fold.hill, fold.open_ground(), walk)
+}
+
+// It would hurt too if the dog marked a square that won't bear a wall, when some walls would do.
+// If he ever marks one, then that hill leaks whatever is built on it.
+pub proof fn no_walls_could_close(fold: Fold, other: Fold, leak: Leak, square: Square) {
+  require inspect(fold).verdict is :leaky(leaks) and leaks.has(leak)
+  require leak.gap.has(square) and not has_room_on(fold, square)
+  require identical(other.hill, fold.hill)
+  claim not is_closed(other.hill, other.open_ground())
+
+  prove is_past_mending(fold.hill, leak)
+  prove is_way_out(fold.hill, fold.open_ground(), leak.route)
+  prove every step in leak.route { is_open(fold, step) }
+  prove every step in leak.route { not fold.hill.can_bear_wall(step) }
+  prove every step in leak.route { is_open(other, step) }
+  prove is_way_out(other.hill, other.open_ground(), leak.route)
 }
