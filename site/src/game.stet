@@ -20,9 +20,13 @@ pub var trial: Trial? = none
 pub var seconds = 0.0
 pub var best_before_trial: Int? = none
 
-pub live is_dog_out = @trial is some(trial) and @seconds < trial.seconds()
+pub live is_dog_out = @trial is some(trial) and not trial.is_over(@seconds)
 pub live counted = @trial?.counted(@seconds) else []
-pub live tally = @counted.sum(square => @builder.fold.hill.worth(square))
+pub live tally = @trial?.tally(@seconds) else 0
+
+// What the dog found is only ever shown over the walls that he tested.
+tested claim if @trial is some(trial) { trial.fold == @builder.fold }
+tested claim @builder.fold.hill == @place.hill()
 
 fn builder_for(hill: Place) -> Builder { Builder(hill.fold_of(@saved.value.entry(hill).walls)) }
 

@@ -99,6 +99,6 @@ view Score() {
 }
 
 fn term_for(ground: Ground) -> Text {
-  count = game.counted.count(square => game.builder.fold.hill.is_made_of(square, ground))
+  count = game.trial?.count_of(ground, game.seconds) else 0
   "{count} {ground.name} × {ground.worth}"
 }

@@ -25,6 +25,32 @@ test "the dog runs his lap before any grass is counted, and then the sum is show
     == ["1", "2", "3"]
 }
 
+test "all through the count, the figure and its stars match the squares that are lit" {
+  tab = open_tab("/")
+  tab.set_frame_rate(10)
+  build_first_fold(tab)
+  tab.click("Send the dog")
+  var figures = List<Int>()
+  while tab.is_visible("Skip ahead") {
+    wait(100ms)
+    lit = tab.texts(css(".counted text"))
+    if lit.is_empty() {
+      expect tab.count(css(".score")) == 0
+      continue
+    }
+
+    (lush, fair, thin) =
+      (lit.count(it => it == "3"), lit.count(it => it == "2"), lit.count(it => it == "1"))
+    figure = 3 * lush + 2 * fair + thin
+    expect report(tab)[..2]
+      == ["{figure} points of grazing", "{lush} lush × 3 + {fair} fair × 2 + {thin} thin × 1"]
+    expect tab.count(css(".outcome .earned")) == if figure >= 48 { 2 } else { 1 }
+    figures.push(figure)
+  }
+
+  expect figures.size >= 10 and figures == figures.sorted() and figures.last() == 52
+}
+
 test "each leak is listed, and drawn as a trail from a ewe to the edge" {
   tab = open_tab("/")
   lay(tab, "Rod", "H4", pose: "r")

@@ -62,6 +62,20 @@ pub fn Hill.worth(self, square: Square) -> Int {
   @ground.get(square)?.worth else 0
 }
 
+pub fn Hill.count_of(self, ground: Ground, squares: [Square]) -> Int {
+  claim result == squares.count(square => @ground.get(square) == ground)
+
+  squares.count(square => @is_made_of(square, ground))
+}
+
+pub fn Hill.worth_of(self, squares: [Square]) -> Int {
+  claim result == squares.sum(square => @worth(square))
+  claim result
+    == 3 * @count_of(:lush, squares) + 2 * @count_of(:fair, squares) + @count_of(:thin, squares)
+
+  squares.sum(square => @worth(square))
+}
+
 pub type BadMap = ragged | unknown_mark(Text) | no_ewes | ewe_on_edge
 
 const ewe_mark = "E"

@@ -1,6 +1,7 @@
 // The dog's test of a fold, as it plays out in time: first his runs, and then the count.
 import ./fold { Fold }
-import ./laps { laps_of }
+import ./hill { Ground }
+import ./laps { is_walk_within, laps_of }
 import ./square { Square }
 import ./verdict { Report, inspect }
 
@@ -13,9 +14,25 @@ const counting_seconds = 1.5
 // He stops for breath after each run, for as long as this many steps would take.
 const rest_steps = 2
 
-pub type Trial { pub readonly report: Report, pub readonly runs: List<List<Square>> }
+pub type Trial {
+  pub readonly fold: Fold,
+  pub readonly report: Report,
+  pub readonly runs: List<List<Square>>,
+}
+  claim @report == inspect(@fold)
+  claim if @report.verdict is :sound(score) {
+    score == @report.reach.sum(square => @fold.hill.worth(square))
+  }
+  // The dog runs the very routes that he reports. If there are none, he stays inside the fold.
+  claim match @report.verdict {
+    :leaky(leaks) => @runs == leaks.map(leak => leak.route)
+    :boggy(route) => @runs == [route]
+    :dry(_) | :sound(_) => every run in @runs { is_walk_within(@report.reach, run) }
+  }
 
-pub fn Trial.new(fold: Fold) -> Trial {
+pub fn Trial.new(take fold: Fold) -> Trial {
+  claim identical(result.fold, old fold)
+
   report = inspect(fold)
   runs: List<List<Square>> = match report.verdict {
     :leaky(leaks) => leaks.map(leak => leak.route)
@@ -23,7 +40,7 @@ pub fn Trial.new(fold: Fold) -> Trial {
     :dry(_) | :sound(_) => laps_of(report.reach)
   }
 
-  Trial { report, runs }
+  Trial { fold, report, runs }
 }
 
 fn steps_in(runs: [List<Square>]) -> F64 { F64(runs.sum(run => run.size + rest_steps)) }
@@ -35,6 +52,8 @@ fn Trial.running_seconds(self) -> F64 {
 pub fn Trial.seconds(self) -> F64 {
   @running_seconds() + if @report.verdict is :sound(_) { counting_seconds } else { 0.0 }
 }
+
+pub fn Trial.is_over(self, seconds: F64) -> Bool { seconds >= @seconds() }
 
 // The dog is on this run, `share` of the way from its square number `step` to the next.
 pub data Progress { run: Int, step: Int, share: F64 }
@@ -61,8 +80,31 @@ pub fn Trial.progress(self, seconds: F64) -> Progress? {
 
 // The squares that have been counted so far. No grass is counted until the dog has passed the fold.
 pub fn Trial.counted(self, seconds: F64) -> List<Square> {
+  claim result.size <= @report.reach.size and result == @report.reach[..result.size]
+  claim if @report.score() is none or @progress(seconds) is not none { result.is_empty() }
+  claim if @report.score() is not none and @is_over(seconds) { result == @report.reach }
+
   if @report.verdict is not :sound(_) { return [] }
-  if seconds >= @seconds() { return @report.reach }
+  if @is_over(seconds) { return @report.reach }
+  if not (seconds >= @running_seconds()) { return [] }
   share = (seconds - @running_seconds()) / counting_seconds
   @report.reach[..(share * F64(@report.reach.size)).floor().to_int_clamped(0, @report.reach.size)]
+}
+
+pub fn Trial.count_of(self, ground: Ground, seconds: F64) -> Int {
+  @fold.hill.count_of(ground, @counted(seconds))
+}
+
+// The figure that the player sees, which climbs as the grass is counted.
+pub fn Trial.tally(self, seconds: F64) -> Int {
+  claim match @report.score() {
+    some(score) => if @is_over(seconds) { result == score } else { 0 <= result <= score }
+    none => result == 0
+  }
+
+  // The sum that's written out under it comes to the same.
+  claim result
+    == 3 * @count_of(:lush, seconds) + 2 * @count_of(:fair, seconds) + @count_of(:thin, seconds)
+
+  @fold.hill.worth_of(@counted(seconds))
 }

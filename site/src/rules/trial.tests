@@ -18,3 +18,14 @@ test "the count begins after the lap, and spreads out from the ewes" {
   expect trial.progress(1.8) is none and names(trial.counted(1.8)) == "E2 D2"
   expect names(trial.counted(trial.seconds())) == "E2 D2 C2 B2"
 }
+
+test "the tally climbs from nothing to the score, a square at a time" {
+  trial = trial_of("# # # # # #\n# . * S E #\n# # # # # #")
+  tallies = List.filled_by(60, tick => trial.tally(F64(tick) / 20.0))
+  expect Set.of(tallies).keys() == [0, 2, 5, 6] and tallies == tallies.sorted()
+}
+
+test "a closed fold with bog in it, or no water, gets no tally" {
+  trial = trial_of(each("# # # # #\n# E S ~ #\n# # # # #", "# # # # #\n# E * * #\n# # # # #"))
+  expect trial.runs.size == 1 and trial.tally(trial.seconds()) == 0
+}

@@ -125,7 +125,7 @@ pub fn inspect(fold: Fold) -> Report {
 
   thirsty = fold.hill.ewes.filter(ewe => route_to(:spring, fold.hill, open, [ewe]) is none)
   if not thirsty.is_empty() { return Report { reach, verdict: :dry(thirsty) } }
-  Report { reach, verdict: :sound(reach.sum(square => fold.hill.worth(square))) }
+  Report { reach, verdict: :sound(fold.hill.worth_of(reach)) }
 }
 
 // The shortest route to ground of some kind.
