@@ -19,7 +19,7 @@ pub table Section | label: Str | sketch: Str {
 }
 
 // Each stone's place, measured from the one that the section is held by.
-fn Section.stones(self) -> List<Square> {
+fn Section.read_sketch(self) -> List<Square> {
   var stones = List<Square>(), handle = Square { x: 0, y: 0 }
   for y, row in @sketch.split('/').list() {
     for x, mark in row.bytes {
@@ -30,6 +30,8 @@ fn Section.stones(self) -> List<Square> {
 
   stones.map(stone => stone.shifted(-handle.x, -handle.y))
 }
+
+const stones_by_section: List<List<Square>> = Section.all.map(section => section.read_sketch())
 
 pub type Turns = Int where 0 <= it < 4
 
@@ -47,19 +49,42 @@ fn Wall.place_of(self, stone: Square) -> Square {
   }
 }
 
-pub fn Wall.squares(self) -> List<Square> { @section.stones().map(stone => @place_of(stone)) }
+pub fn Wall.squares(self) -> List<Square> {
+  claim result.has(@at)
 
+  stones_by_section[Int(@section)].map(stone => @place_of(stone))
+}
+
+// These say where each stone goes, so a section never changes its shape as it's moved.
 pub fn Wall.shifted(self, right: Int, down: Int) -> Wall {
+  claim result.section == @section and result.squares().size == @squares().size
+  claim every stone, was in @squares() {
+    result.squares()[stone].x == was.x + right and result.squares()[stone].y == was.y + down
+  }
+
   Wall { ..self, at: @at.shifted(right, down) }
 }
 
 // Gives the wall a quarter turn clockwise, about `pivot`.
 pub fn Wall.turned(self, pivot: Square) -> Wall {
+  claim result.section == @section and result.squares().size == @squares().size
+
+  // What was above the pivot is now to its right, and what was to its right is now below it.
+  claim every stone, was in @squares() {
+    result.squares()[stone].x - pivot.x == pivot.y - was.y
+      and result.squares()[stone].y - pivot.y == was.x - pivot.x
+  }
+
   Wall { ..self, at: @at.turned(pivot), turns: (@turns + 1) % 4 }
 }
 
 // Swaps the wall's left and right as they're seen, whichever way it has been turned.
 pub fn Wall.flipped(self, pivot: Square) -> Wall {
+  claim result.section == @section and result.squares().size == @squares().size
+  claim every stone, was in @squares() {
+    result.squares()[stone].x - pivot.x == pivot.x - was.x and result.squares()[stone].y == was.y
+  }
+
   Wall { ..self, at: @at.flipped(pivot), turns: (4 - @turns) % 4, is_flipped: not @is_flipped }
 }
 
