@@ -1,8 +1,8 @@
 // A fold that's being built: its walls, the section in the player's hand, and the steps to undo.
 import extra/undo
-import ./fold { Fold, Obstacle }
+import ./fold { Fold, Obstacle, has_room_for }
 import ./square { Square }
-import ./wall { Section, Wall }
+import ./wall { Section, Wall, covers }
 
 // A section that's set down where it doesn't fit is stuck there until it's moved, turned or
 // flipped.
@@ -16,6 +16,39 @@ pub type Builder {
   pub readonly fold: Fold,
   pub readonly hand: Hand? = none,
   history: undo.History<Fold>,
+}
+  // The hand is on its wall, and is right about whether that stands or is stuck.
+  claim if @hand is some(hand) { covers(hand.wall, hand.grip) }
+  claim if @hand is some(hand) and hand.stage == :laid { @fold.walls.has(hand.wall) }
+  claim if @hand is some(hand) and hand.stage == :stuck { not has_room_for(@fold, hand.wall) }
+  claim @history.max_steps > 0
+  // Whatever changes the walls is one step to undo, and anything else is none.
+  claim every method except [undo, redo] {
+    if @fold == old @fold {
+      identical(@history, old @history)
+    } else {
+      fold_after_undo(self) == old @fold
+    }
+  }
+
+// Neither the walls nor the steps to undo are any different.
+spec fn only_hand_differs(a: Builder, b: Builder) -> Bool {
+  identical(a.fold, b.fold) and identical(a.history, b.history)
+}
+
+spec fn walls_besides(fold: Fold, section: Section) -> [Wall] {
+  fold.walls.filter(wall => wall.section != section)
+}
+
+// `wall` has taken the place of its section's old wall if there was room, and nothing else is
+// changed.
+spec fn is_laid_if_room(before: Fold, wall: Wall, after: Fold) -> Bool {
+  identical(after.hill, before.hill)
+    and if has_room_for(before, wall) and not before.walls.has(wall) {
+      after.walls == walls_besides(before, wall.section) + [wall]
+    } else {
+      after.walls == before.walls
+    }
 }
 
 pub fn Builder.new(take fold: Fold) -> Builder {
@@ -35,6 +68,8 @@ pub fn Builder.obstacle(self) -> Obstacle? {
 
 // Takes hold of a section, whether it's in the cart or already standing.
 pub fn Builder.choose(edit self, section: Section) {
+  claim only_hand_differs(self, old self) and @is_holding(section)
+
   if @is_holding(section) { return }
   center = Square { x: @fold.hill.width / 2, y: @fold.hill.height / 2 }
   @hand = match @fold.wall_of(section) {
@@ -45,6 +80,8 @@ pub fn Builder.choose(edit self, section: Section) {
 
 // A press brings the section that's being carried to that square, or takes hold of the wall there.
 pub fn Builder.press(edit self, square: Square) {
+  claim only_hand_differs(self, old self)
+
   if not @is_carrying() {
     @hand = @fold.wall_on(square).map(wall => Hand { wall, grip: square, stage: :laid })
   } else if edit @hand is some(hand) {
@@ -54,6 +91,13 @@ pub fn Builder.press(edit self, square: Square) {
 }
 
 pub fn Builder.move_to(edit self, square: Square) {
+  claim only_hand_differs(self, old self)
+  claim if old @hand is some(was) {
+    @hand is some(hand)
+      and hand.grip == square
+      and hand.wall == was.wall.shifted(square.x - was.grip.x, square.y - was.grip.y)
+  }
+
   Hand { wall, grip, stage } = @hand else return
   if square == grip and stage != :off_the_hill { return }
   moved = wall.shifted(square.x - grip.x, square.y - grip.y)
@@ -62,41 +106,86 @@ pub fn Builder.move_to(edit self, square: Square) {
 
 // Moves the section a step, but never lets its grip leave the map.
 pub fn Builder.nudge(edit self, right: Int, down: Int) {
+  claim only_hand_differs(self, old self)
+
   square = (@hand else return).grip.shifted(right, down)
   if @fold.hill.ground.has(square) { @move_to(square) }
 }
 
 pub fn Builder.lift_off(edit self) {
+  claim only_hand_differs(self, old self)
+
   if edit @hand is some(hand) { hand.stage = :off_the_hill }
 }
 
 pub fn Builder.set_down(edit self) {
+  claim match old @hand {
+    some(was) if was.stage != :off_the_hill => is_laid_if_room(old @fold, was.wall, @fold)
+      and @hand == Hand { ..was, stage: if @fold.walls.has(was.wall) { :laid } else { :stuck } }
+    else => identical(self, old self)
+  }
+
   Hand { wall, grip, stage } = @hand else return
   if stage == :off_the_hill { return }
   if not @fold.walls.has(wall) { @history.change(edit @fold, fold => _ = fold.lay(wall)) }
   @hand = Hand { wall, grip, stage: if @fold.walls.has(wall) { :laid } else { :stuck } }
 }
 
-pub fn Builder.turn(edit self) { @reshape(hand => hand.wall.turned(hand.grip)) }
+pub fn Builder.turn(edit self) {
+  claim match old @hand {
+    some(was) => is_reshaped(old self, was, was.wall.turned(was.grip), self)
+    none => identical(self, old self)
+  }
 
-pub fn Builder.flip(edit self) { @reshape(hand => hand.wall.flipped(hand.grip)) }
+  @reshape(hand => hand.wall.turned(hand.grip))
+}
+
+pub fn Builder.flip(edit self) {
+  claim match old @hand {
+    some(was) => is_reshaped(old self, was, was.wall.flipped(was.grip), self)
+    none => identical(self, old self)
+  }
+
+  @reshape(hand => hand.wall.flipped(hand.grip))
+}
+
+spec fn is_reshaped(before: Builder, was: Hand, wall: Wall, after: Builder) -> Bool {
+  after.hand is some(hand) and hand.wall == wall and hand.grip == was.grip and match was.stage {
+    :stuck | :laid =>
+      is_laid_if_room(before.fold, wall, after.fold) and hand.stage is :stuck | :laid
+    :off_the_hill | :hovering => only_hand_differs(after, before) and hand.stage == was.stage
+  }
+}
 
 // A section that has been set down is set down again, so it's laid as soon as it fits.
 fn Builder.reshape(edit self, reshaped: fn(Hand) -> Wall) {
   hand = @hand else return
-  @hand = Hand { ..hand, wall: reshaped(hand) }
-  if hand.stage is :stuck | :laid { @set_down() }
+  is_down = hand.stage is :stuck | :laid
+  @hand = Hand { ..hand, wall: reshaped(hand), stage: if is_down { :hovering } else { hand.stage } }
+  if is_down { @set_down() }
 }
 
-pub fn Builder.let_go(edit self) { @hand = none }
+pub fn Builder.let_go(edit self) {
+  claim only_hand_differs(self, old self) and @hand is none
+
+  @hand = none
+}
 
 pub fn Builder.put_back(edit self) {
+  claim @hand is none and identical(@fold.hill, old @fold.hill)
+  claim @fold.walls == match old @hand {
+    some(was) => walls_besides(old @fold, was.wall.section)
+    none => old @fold.walls
+  }
+
   hand = @hand.take() else return
   @history.change(edit @fold, fold => fold.remove(hand.wall.section))
 }
 
 // Puts up other walls in place of these, as one step.
 pub fn Builder.rebuild(edit self, other: Fold) {
+  claim @fold == other and @hand is none
+
   @let_go()
   @history.change(edit @fold, fold => fold = copy other)
 }
@@ -106,9 +195,24 @@ pub fn Builder.can_undo(self) -> Bool { @history.can_undo() }
 pub fn Builder.can_redo(self) -> Bool { @history.can_redo() }
 
 pub fn Builder.undo(edit self) {
-  if @history.undo(edit @fold) { @let_go() }
+  claim if old @can_undo() { fold_after_redo(self) == old @fold } else { identical(self, old self) }
+
+  if @history.undo(edit @fold) { @hand = none }
 }
 
 pub fn Builder.redo(edit self) {
-  if @history.redo(edit @fold) { @let_go() }
+  claim if old @can_redo() { fold_after_undo(self) == old @fold } else { identical(self, old self) }
+
+  if @history.redo(edit @fold) { @hand = none }
+}
+
+// A claim can't make a call that edits, so these make it on a copy.
+fn fold_after_undo(take builder: Builder) -> Fold {
+  builder.undo()
+  builder.fold
+}
+
+fn fold_after_redo(take builder: Builder) -> Fold {
+  builder.redo()
+  builder.fold
 }

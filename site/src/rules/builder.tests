@@ -83,28 +83,61 @@ type Act =
   | set_down
   | turn
   | flip
+  | nudge_right
+  | lift_off
+  | let_go
+  | put_back
+  | clear
   | undo
   | redo
+
+fn perform(edit builder: Builder, act: Act) {
+  match act {
+    :choose(section) => builder.choose(section)
+    :press(x, y) => builder.press(Square { x, y })
+    :move(x, y) => builder.move_to(Square { x, y })
+    :set_down => builder.set_down()
+    :turn => builder.turn()
+    :flip => builder.flip()
+    :nudge_right => builder.nudge(1, 0)
+    :lift_off => builder.lift_off()
+    :let_go => builder.let_go()
+    :put_back => builder.put_back()
+    :clear => builder.rebuild(Fold(Hill.read(map)))
+    :undo => builder.undo()
+    :redo => builder.redo()
+  }
+}
 
 test "whatever is done, the hand is on its wall and is right about whether it's laid" (
   acts: List<Act>,
 ) {
   var builder = with_rod_at("B1")
   for act in acts {
-    match act {
-      :choose(section) => builder.choose(section)
-      :press(x, y) => builder.press(Square { x, y })
-      :move(x, y) => builder.move_to(Square { x, y })
-      :set_down => builder.set_down()
-      :turn => builder.turn()
-      :flip => builder.flip()
-      :undo => builder.undo()
-      :redo => builder.redo()
-    }
-
+    perform(edit builder, act)
     hand = builder.hand else continue
     expect hand.wall.squares().has(hand.grip)
     if hand.stage == :laid { expect builder.fold.walls.has(hand.wall) }
     if hand.stage == :stuck { expect builder.obstacle() is not none }
+  }
+}
+
+test "undo and redo walk up and down a plain list of the folds that have stood" (acts: List<Act>) {
+  var builder = with_rod_at("B1")
+  var folds: List<Fold> = [Fold(Hill.read(map)), builder.fold], now = 1
+  for act in acts {
+    perform(edit builder, act)
+    if act == :undo {
+      now = max(now - 1, 0)
+    } else if act == :redo {
+      now = min(now + 1, folds.size - 1)
+    } else if builder.fold != folds[now] {
+      now += 1
+      folds.truncate(now)
+      folds.push(builder.fold)
+    }
+
+    expect builder.fold == folds[now]
+    expect builder.can_undo() == (now > 0) and builder.can_redo() == (now < folds.size - 1)
   }
 }

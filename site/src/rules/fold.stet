@@ -69,7 +69,7 @@ pub spec fn has_room_on(fold: Fold, square: Square) -> Bool {
   is_free_grass(fold.hill, square) and every wall in fold.walls { not wall.squares().has(square) }
 }
 
-spec fn has_room_for(fold: Fold, wall: Wall) -> Bool {
+pub spec fn has_room_for(fold: Fold, wall: Wall) -> Bool {
   stands_on_free_grass(fold.hill, wall)
     and every other in fold.walls { other.section == wall.section or are_apart(other, wall) }
 }

@@ -49,8 +49,24 @@ fn Wall.place_of(self, stone: Square) -> Square {
   }
 }
 
+// Some stone of the wall is on this square. This goes from the square back to the sketch.
+pub spec fn covers(wall: Wall, square: Square) -> Bool {
+  (right, down) = (square.x - wall.at.x, square.y - wall.at.y)
+  (x, y) = match wall.turns {
+    0 => (right, down)
+    1 => (down, -right)
+    2 => (-right, -down)
+    else => (-down, right)
+  }
+
+  any stone in stones_by_section[Int(wall.section)] {
+    stone.x == (if wall.is_flipped { -x } else { x }) and stone.y == y
+  }
+}
+
 pub fn Wall.squares(self) -> List<Square> {
   claim result.has(@at)
+  claim every square: Square { result.has(square) == covers(self, square) }
 
   stones_by_section[Int(@section)].map(stone => @place_of(stone))
 }
