@@ -6,7 +6,7 @@ import ./rules/builder { Builder }
 import ./rules/trial { Trial }
 import ./rules/wall { Wall }
 
-live saved = storage.slot("sheepfold", Diary {}, on.outside_change: catch_up())
+live saved = storage.slot("sheepfold", Diary(), on.outside_change: catch_up())
 
 pub var place = @saved.value.place
 pub var builder = builder_for(@saved.value.place)
@@ -34,7 +34,7 @@ pub fn go_to(hill: Place) {
   if hill == @place { return }
   call_off_dog()
   (@place, @builder) = (hill, builder_for(hill))
-  @saved.change(it => it.place = hill)
+  @saved.change(it => it.go_to(hill))
 }
 
 // Takes up the walls that another tab has built on this hill. Undo is forgotten, or it would erase

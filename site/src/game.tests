@@ -76,6 +76,25 @@ test "saved text that's damaged, or claims a fold that leaks, earns nothing" {
   expect tab.is_visible("Your best: 52")
 }
 
+test "a diary that the first release saved is still read" {
+  walls = `[{"section":"crook","at":{"x":2,"y":6},"turns":1,"is_flipped":true}]`
+  widest = [
+    `{"section":"rod","at":{"x":6,"y":3},"turns":1,"is_flipped":false}`,
+    `{"section":"corner","at":{"x":6,"y":7},"turns":0,"is_flipped":true}`,
+    `{"section":"crook","at":{"x":2,"y":7},"turns":0,"is_flipped":false}`,
+  ]
+
+  entry = `{"walls":` + walls + `,"best_walls":[` + widest.join(",") + "]}"
+  tab = open_tab("/")
+  tab.store(
+    :local,
+    "sheepfold",
+    `{"place":"home_paddock","entries":[["home_paddock",` + entry + "]]}",
+  )
+  tab.reload()
+  expect standing(tab, "crook") == "C6 C7 C8 D8" and tab.is_visible("Your best: 52")
+}
+
 test "the game goes on when nothing can be saved" {
   tab = open_tab("/")
   tab.set_storage_full(true)

@@ -87,7 +87,8 @@ pub fn trail(tab: BrowserTab, within: Str) -> Text {
 
 // Opens the page on a hill where these walls are already standing.
 pub fn open_with(place: Place, walls: [Wall]) -> BrowserTab {
-  var diary = Diary { place }
+  var diary = Diary()
+  diary.go_to(place)
   diary.keep_walls(place, walls)
   tab = open_tab("/")
   tab.store(:local, "sheepfold", json.encode(diary))

@@ -2,7 +2,7 @@
 import json { Json }
 import ./maps
 import ./old_folds
-import ../rules/fold { Fold }
+import ../rules/fold { Fold, has_room_for }
 import ../rules/hill { Hill }
 import ../rules/verdict { inspect }
 import ../rules/wall { Section, Wall }
@@ -49,11 +49,41 @@ pub fn Place.hill(self) -> Hill {
 // The player has the same sections that the old shepherd had.
 pub fn Place.sections(self) -> List<Section> { old_walls_of(self).map(wall => wall.section) }
 
+pub spec fn is_fold_on(place: Place, fold: Fold) -> Bool {
+  identical(fold.hill, place.hill())
+    and every wall in fold.walls { place.sections().has(wall.section) }
+}
+
 // Builds these walls on this hill. They may have come from storage, so any that don't belong are
 // left out.
 pub fn Place.fold_of(self, walls: [Wall]) -> Fold {
+  claim identical(result.hill, @hill())
+  claim every wall in result.walls { walls.has(wall) and @sections().has(wall.section) }
+
+  // A fold that could have been built here comes back whole.
+  claim every built: Fold {
+    if is_fold_on(self, built) and built.walls == walls { result.walls == walls }
+  }
+
   var fold = Fold(@hill())
-  for wall in walls {
+  for index, wall in walls {
+    invariant identical(fold.hill, @hill())
+    invariant every laid in fold.walls { walls.has(laid) and @sections().has(laid.section) }
+    invariant every built: Fold {
+      if is_fold_on(self, built) and built.walls == walls { fold.walls == walls[..index] }
+    }
+
+    prove every built: Fold {
+      if is_fold_on(self, built) and built.walls == walls {
+        fold.hill.ground.has(wall.at)
+          and has_room_for(fold, wall)
+          and fold.walls.filter(other => other.section != wall.section) == walls[..index]
+      }
+    } by {
+      prove built.walls[index] == wall
+      prove every other in fold.walls { other.section != wall.section }
+    }
+
     if @sections().has(wall.section) and fold.hill.ground.has(wall.at) { _ = fold.lay(wall) }
   }
 
@@ -73,6 +103,19 @@ pub fn Place.targets(self) -> List<Int> {
   [0, (@old_score() * 7).ceil_div(10), (@old_score() * 9).ceil_div(10)]
 }
 
-pub fn Place.stars_for(self, score: Int) -> Int { @targets().count(target => score >= target) }
+pub fn Place.stars_for(self, score: Int) -> Int {
+  claim if score >= 0 {
+    result
+      == if 100 * score >= 90 * @old_score() {
+        3
+      } else if 100 * score >= 70 * @old_score() {
+        2
+      } else {
+        1
+      }
+  }
+
+  @targets().count(target => score >= target)
+}
 
 pub fn Place.next(self) -> Place? { Place.all.get(Int(self) + 1) }

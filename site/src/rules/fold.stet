@@ -6,6 +6,7 @@ import ./wall { Section, Wall }
 pub type Fold { pub readonly hill: Hill, pub readonly walls: List<Wall> }
   // Walls stand only on grass, and never on a ewe.
   claim every wall in @walls { stands_on_free_grass(@hill, wall) }
+  claim every wall in @walls { @hill.ground.has(wall.at) }
   // No section is used twice, and no two walls share a square.
   claim every later in 0..@walls.size {
     every earlier in 0..later { are_apart(@walls[earlier], @walls[later]) }
