@@ -60,6 +60,13 @@ pub data Progress { run: Int, step: Int, share: F64 }
 
 // This is none once he has finished.
 pub fn Trial.progress(self, seconds: F64) -> Progress? {
+  // He's always on one of his runs, and never glides on past its last square.
+  claim if result is some(now) {
+    0 <= now.run < @runs.size
+      and 0 <= now.step < @runs[now.run].size
+      and (now.step < @runs[now.run].size - 1 or now.share == 0.0)
+  }
+
   if seconds >= @running_seconds() { return none }
   var steps = steps_in(@runs) * seconds / @running_seconds()
   for run, route in @runs {

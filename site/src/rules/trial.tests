@@ -29,3 +29,24 @@ test "a closed fold with bog in it, or no water, gets no tally" {
   trial = trial_of(each("# # # # #\n# E S ~ #\n# # # # #", "# # # # #\n# E * * #\n# # # # #"))
   expect trial.runs.size == 1 and trial.tally(trial.seconds()) == 0
 }
+
+test "he covers nine squares a second, and rests at the end of each run" {
+  trial = trial_of("# # # # #\n. . E . .\n# # # # #")
+  (steps, run, step, share) = each(
+    (0.25, 0, 0, 0.25),
+    (1.75, 0, 1, 0.75),
+    (2.5, 0, 2, 0.0),
+    (4.75, 0, 2, 0.0),
+    (5.25, 1, 0, 0.25),
+    (6.5, 1, 1, 0.5),
+  )
+
+  now = trial.progress(steps / 9.0) else panic("he stopped")
+  expect (now.run, now.step) == (run, step) and (now.share - share).abs() < 1e-9
+}
+
+test "on a long run he speeds up, and is done in three and a half seconds" {
+  trial = trial_of("{"# ".repeat(69)}\n# E {". ".repeat(67)}\n{"# ".repeat(69)}")
+  expect trial.runs.map(run => run.size) == [68] and trial.seconds() == 3.5
+  expect trial.progress(1.775)?.step == 35
+}
