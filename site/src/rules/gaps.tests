@@ -1,4 +1,5 @@
 import random
+import ../hills/place { Place }
 import ./fold { Fold }
 import ./helpers { names, rocky_hill }
 import ./routes { explore }
@@ -66,6 +67,20 @@ test "bog on the edge is no place for a gap, which is on the grass before it" {
   expect gaps_in("# # # # #\n# # # . ~\n# E . . ~\n# # # # #") == ["C3"]
 }
 
+// Drawn hills hardly ever need this. If the square isn't freed, E2 and G2 stand in for F1.
+test "a square is free again once a later trail has turned an earlier one away from it" {
+  map = """
+    # # # # # . # # # # #
+    # # . . . # . . # # #
+    . # . . # # . # . . #
+    . . . # E # # . . . .
+    # . . # . . # E # . #
+    . # . # # # # # . # #
+    """
+
+  expect gaps_in(map) == ["F1", "D3", "K4", "I6"]
+}
+
 fn way_out(hill: Hill, open: Set<Square>) -> List<Square>? {
   explore(open, hill.ewes).values().first_where(route => route.any(square => hill.is_edge(square)))
 }
@@ -112,4 +127,67 @@ test "the gaps are the fewest squares of grass that close the fold, and the fart
     expect other.size == filled.size
     expect reach_after(hill, open, other).all(square => reach.has(square))
   }
+}
+
+type Node = beyond | flock | entering(Square) | leaving(Square)
+
+fn connect(edit room: Map<Node, Map<Node, Int>>, from: Node, to: Node, trails: Int) {
+  room.get_or_insert(from, Map()).get_or_insert(to, 0) += trails
+}
+
+// The textbook minimum cut, for hills that are too large to try every way. It has no strides: a
+// square that can't be filled just has room for any number of trails.
+fn textbook_cut(hill: Hill, open: Set<Square>) -> List<Square> {
+  var room = Map<Node, Map<Node, Int>>()
+  for square in open {
+    connect(
+      edit room,
+      :entering(square),
+      :leaving(square),
+      if hill.can_bear_wall(square) { 1 } else { 999 },
+    )
+    if hill.is_edge(square) { connect(edit room, :beyond, :entering(square), 999) }
+    if hill.ewes.has(square) { connect(edit room, :leaving(square), :flock, 999) }
+    for next in square.neighbors() {
+      if open.has(next) { connect(edit room, :leaving(square), :entering(next), 999) }
+    }
+  }
+
+  loop {
+    var before = Map<Node, Node>(), waiting: List<Node> = [:beyond]
+    before[:beyond] = :beyond
+    while waiting.pop() is some(node) {
+      onward = room.get(node) else continue
+      for next, left in onward {
+        if left == 0 or before.has(next) { continue }
+        before[next] = node
+        waiting.push(next)
+      }
+    }
+
+    if not before.has(:flock) {
+      return hill.ground.keys()
+        .filter(square => before.has(:entering(square)) and not before.has(:leaving(square)))
+    }
+
+    var node = Node.flock
+    while node != :beyond {
+      connect(edit room, before[node], node, -1)
+      connect(edit room, node, before[node], 1)
+      node = before[node]
+    }
+  }
+}
+
+test "on the real hills, with squares blocked at random, the gaps are the textbook's" {
+  set_time_limit(120s)
+  var rng = random.new(each(0..200))
+  fold = Fold(Place.all[rng.below(8)].hill())
+  percent_blocked = 20 + rng.below(35)
+  var open = Set<Square>()
+  for square in fold.open_ground() {
+    if fold.hill.ewes.has(square) or rng.below(100) >= percent_blocked { open.add(square) }
+  }
+
+  expect names(squares_to_fill(fold.hill, open)) == names(textbook_cut(fold.hill, open))
 }
