@@ -1,6 +1,7 @@
 // The stars that a hill has to offer, and how near the player has come to them.
 import icons { Icon }
 import ./game
+import ./hills/place { Place }
 
 pub view Stars(earned: Int) {
   <span class="stars" role="img" aria-label="{earned} of 3 stars">
@@ -17,7 +18,7 @@ pub view Goals() {
     <ul aria-label="Stars to earn">
       for index, target in game.place.targets() key index {
         <li>
-          <Star is_earned={game.best is some(best) and best >= target}/>
+          <Star is_earned={game.best is some(best) and index < game.place.stars_for(best)}/>
           if index == 0 { "Any fold" } else { "{target}" }
         </li>
       }
@@ -36,17 +37,17 @@ pub view Goals() {
 }
 
 // What a score means, and what to aim for next.
-pub fn remark_on(score: Int) -> Text {
-  old_score = game.place.old_score()
+pub fn remark_on(place: Place, score: Int, best_before: Int?) -> Text {
+  old_score = place.old_score()
   if score > old_score { return "You’ve beaten the old shepherd’s {old_score}!" }
   if score == old_score { return "That’s as wide as the old shepherd’s own fold!" }
-  news = match game.best_before_trial {
+  news = match best_before {
     some(best) if score > best => "A new best! "
     some(best) if score < best => return "Your best here is {best}."
     else => ""
   }
 
-  match game.place.targets().first_where(target => target > score) {
+  match place.targets().first_where(target => target > score) {
     some(target) => "{news}Find {target - score} more for the next star."
     none => "{news}The old shepherd found {old_score}."
   }

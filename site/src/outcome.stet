@@ -60,7 +60,7 @@ view Report(verdict: Verdict) {
     }
     :sound(score) => {
       <Score/>
-      <p>{remark_on(score)}</p>
+      <p>{remark_on(game.place, score, game.best_before_trial)}</p>
       if game.place.next() is some(next) {
         <button on.click={game.go_to(next)}>
           "On to {next.title}"<Icon name={icons.arrow_right}/>
