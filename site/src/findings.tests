@@ -1,6 +1,6 @@
 import test_tabs { BrowserTab, css, open_tab, wait }
-import ./playing { build_first_fold, lay, trail }
-import ./rules/helpers { at }
+import ./playing { build_first_fold, lay, square_at }
+import ./rules/helpers { at, names }
 
 const route: List<Square> = [at("C2"), at("D3"), at("D2"), at("C2"), at("C1")]
 
@@ -48,4 +48,33 @@ test "on the page he moves a little at every frame, with his trail right behind 
     expect points[points.size - 1] == dog_at(tab)
     wait(40ms)
   }
+}
+
+test "he runs the leaks in turn, and each is numbered only once he has been through it"
+    with test_tabs {
+  tab = open_tab("/")
+  lay(tab, "Rod", "H4", pose: "r")
+  lay(tab, "Corner", "G8", pose: "f")
+  lay(tab, "Elbow", "B8")
+  tab.click("Send the dog")
+  var visits = Set<(Text, Square)>(), facing_left = Set<Square>()
+  while tab.count(css(".running-dog")) == 1 {
+    square = square_at(dog_at(tab))
+    visits.add((tab.texts(css(".marker")).join(" "), square))
+    if (tab.attribute(css(".running-dog"), "transform") else "").contains("scale(-") {
+      facing_left.add(square)
+    }
+
+    wait(40ms)
+  }
+
+  expect visits.keys().map(((numbered, square)) => "{numbered}:{square.name()}").join(" ")
+    == ":E5 :F5 :G5 :H6 :H7 :H8 1:E5 1:E6 1:E7 1:D8"
+  expect names(facing_left.keys()) == "E7 D8"
+  expect tab.texts(css(".marker")) == ["1", "2"]
+}
+
+test "a leak's arrow points off whichever side of the map it leaves by" {
+  hill = Hill.read(". . . .\n. E . .\n. . . .")
+  expect ["D2", "B3", "A2", "B1"].map(name => outward(hill, at(name))) == [0, 90, 180, 270]
 }

@@ -130,7 +130,10 @@ test "a closed fold with bog in it scores nothing, and the way to the bog is sho
   ]
 
   tab = open_with(:mire_foot, walls)
-  run_dog(tab)
+  tab.click("Send the dog")
+  wait(150ms)
+  expect trail(tab, ".findings") == "J5 J6 J6" and tab.count(css(".findings .fault")) == 0
+  tab.click("Skip ahead")
   expect report(tab)
     == ["Closed, but there’s bog inside", "A ewe can walk into it at I7. Wall it out."]
   expect trail(tab, ".findings") == "J5 J6 I7"
@@ -256,4 +259,12 @@ test "two holes that are far from any bog are marked where they are" {
   tab = old_fold_tested(:raven_scar, [:stub, :rod])
   expect report(tab)
     == ["The dog found 2 leaks", "A gap across N1, O1 and P1", "A gap across D13 and E13"]
+}
+
+test "a gap of up to six squares is listed, and a wider one is open hillside" {
+  fold = Place.home_paddock.fold_of([])
+  words = [6, 7].map(
+    width => describe(Leak { gap: List.filled_by(width, x => Square { x, y: 7 }), route: [] }, fold)
+  )
+  expect words == ["A gap across A8, B8, C8, D8, E8 and F8", "Open hillside, 7 squares across"]
 }

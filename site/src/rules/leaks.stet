@@ -324,8 +324,25 @@ fn squares_to_mend(
   needed
 }
 
+spec fn is_squeeze_at(gap: [Square], open: Set<Square>, from: Square, to: Square) -> Bool {
+  (gap.has(from) or gap.has(to)) and every corner: Square {
+    if corner.x == from.x and corner.y == to.y or corner.x == to.x and corner.y == from.y {
+      not open.has(corner)
+    }
+  }
+}
+
 // The step by which the route slips between two corners at its gap, if it does.
 pub fn Leak.squeeze(self, open: Set<Square>) -> (Square, Square)? {
+  claim match result {
+    some((from, to)) => any step in 1..@route.size {
+      @route[step - 1] == from and @route[step] == to and is_squeeze_at(@gap, open, from, to)
+    }
+    none => every step in 1..@route.size {
+      not is_squeeze_at(@gap, open, @route[step - 1], @route[step])
+    }
+  }
+
   for step in 1..@route.size {
     (from, to) = (@route[step - 1], @route[step])
     is_pinched =
