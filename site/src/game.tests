@@ -61,6 +61,32 @@ test "two tabs on one hill build the same fold, and one's dog is called off by t
   expect first.is_disabled("Undo") and first.count(css(".score")) == 0 and stars_won(first) == 0
 }
 
+test "two tabs on different hills leave each other's dog, undo and best score alone" {
+  (first, second) = (open_tab("/"), open_tab("/"))
+  second.click("Hills")
+  second.click(css("[data-place=raven_scar]"))
+  first.set_frame_rate(4)
+  build_first_fold(first)
+  first.click("Send the dog")
+  lay(second, "Rod", "P6")
+  wait(6s)
+  expect report(first)[0] == "52 points of grazing" and not first.is_disabled("Undo")
+  expect stars_won(second) == 0 and not second.is_disabled("Undo")
+  first.reload()
+  expect standing(first, "rod") == "O6 P6 Q6"
+  first.click("Hills")
+  expect first.texts(css("[data-place=home_paddock] small")) == ["Best: 52"]
+}
+
+test "choosing the hill that's being played keeps its report and its undo" {
+  tab = open_tab("/")
+  build_first_fold(tab)
+  run_dog(tab)
+  tab.click("Hills")
+  tab.click(css("[data-place=home_paddock]"))
+  expect report(tab)[0] == "52 points of grazing" and not tab.is_disabled("Undo")
+}
+
 test "saved text that's damaged, or claims a fold that leaks, earns nothing" {
   rod = `{"section":"rod","at":{"x":4,"y":6}}`
   tab = open_tab("/")

@@ -124,3 +124,35 @@ test "on a phone, a tap finds the right square in each corner of the largest hil
     tab.click("Put back")
   }
 }
+
+test "a press that slips just over a square's border doesn't move the wall" {
+  tab = tab_with_rod()
+  (x, y) = middle_of("E7")
+  tab.point_at(css("#hill"), x + 19.0, y)
+  tab.pointer_down()
+  tab.point_at(css("#hill"), x + 21.0, y)
+  tab.pointer_up()
+  expect standing(tab, "rod") == "D7 E7 F7"
+}
+
+test "a click with Ctrl doesn't lay the section in hand" {
+  tab = open_tab("/")
+  tab.click("Rod")
+  tab.key_down("ctrl")
+  click_on(tab, "E7")
+  expect held(tab) == "D7 E7 F7" and standing(tab, "rod") == ""
+}
+
+test "a finger that rests on a wall until the menu is asked for doesn't turn it" {
+  tab = open_blank_tab()
+  tab.add_touch_screen()
+  tab.visit("/")
+  tab.tap("Rod")
+  touch(tab, "J3")
+  tab.finger_up()
+  touch(tab, "J3")
+  point_to(tab, "J3")
+  tab.right_click(css("#hill"))
+  tab.finger_up()
+  expect standing(tab, "rod") == "I3 J3 K3"
+}

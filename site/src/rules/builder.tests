@@ -44,6 +44,14 @@ test "a section that doesn't fit is stuck, and is laid once it's turned to fit" 
   expect standing(builder) == "B3 B4 B5" and not builder.is_carrying()
 }
 
+test "a stuck section is taken by the stone that's pressed, and doesn't jump to it" {
+  var builder = with_rod_at("B4")
+  builder.press(at("C4"))
+  builder.move_to(at("C2"))
+  builder.set_down()
+  expect standing(builder) == "A2 B2 C2"
+}
+
 test "a section that's off the hill can't be set down" {
   var builder = with_rod_at("B1")
   builder.choose(:stub)
