@@ -2,7 +2,7 @@
 import json { Json }
 import ./maps
 import ./old_folds
-import ../rules/fold { Fold, has_room_for }
+import ../rules/fold { Fold }
 import ../rules/hill { Hill }
 import ../rules/verdict { inspect }
 import ../rules/wall { Section, Wall }
@@ -67,21 +67,8 @@ pub fn Place.fold_of(self, walls: [Wall]) -> Fold {
 
   var fold = Fold(@hill())
   for index, wall in walls {
-    invariant identical(fold.hill, @hill())
-    invariant every laid in fold.walls { walls.has(laid) and @sections().has(laid.section) }
     invariant every built: Fold {
       if is_fold_on(self, built) and built.walls == walls { fold.walls == walls[..index] }
-    }
-
-    prove every built: Fold {
-      if is_fold_on(self, built) and built.walls == walls {
-        fold.hill.ground.has(wall.at)
-          and has_room_for(fold, wall)
-          and fold.walls.filter(other => other.section != wall.section) == walls[..index]
-      }
-    } by {
-      prove built.walls[index] == wall
-      prove every other in fold.walls { other.section != wall.section }
     }
 
     if @sections().has(wall.section) and fold.hill.ground.has(wall.at) { _ = fold.lay(wall) }

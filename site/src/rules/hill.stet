@@ -97,10 +97,6 @@ pub fn Hill.read(map: Str) -> Hill {
   width = rows.first()?.size else 0
   var ground = Map<Square, Ground>(), ewes = List<Square>()
   for y, marks in rows {
-    invariant every square: Square {
-      ground.has(square) == (0 <= square.x < width and 0 <= square.y < y)
-    }
-
     if marks.size != width { fail BadMap.ragged }
     for x, mark in marks {
       invariant every square: Square {

@@ -55,9 +55,6 @@ fn way_out(hill: Hill, open: Set<Square>, avoided: [Square]) -> List<Square>? {
     if is_way_out(hill, open, route) and not goes_through(route, avoided) {
       exits.has(route[route.size - 1]) and routes[route[route.size - 1]].size <= route.size
     }
-  } by {
-    prove every square in route { allowed.has(square) }
-    prove leads(allowed, hill.ewes, route, route[route.size - 1])
   }
 
   nearest = try exits.min_by(exit => routes[exit].size)
@@ -222,6 +219,8 @@ fn leak_through(hill: Hill, open: Set<Square>, marked: [Square], gap: [Square]) 
   claim result.gap == gap and is_found_in(hill, open, marked, result)
 
   route = way_out(hill, open, marked.filter(square => not gap.has(square)))
+
+  // So the panic below is never reached.
   prove route is not none
   Leak { gap, route: route else panic("a needed square has a way out") }
 }
@@ -257,16 +256,11 @@ fn leaks_past_mending(hill: Hill, open: Set<Square>) -> List<Leak> {
       every square in leak.route { leak.gap.has(square) or not hill.is_edge(square) }
     }
 
-    invariant every later in 0..leaks.size {
-      every earlier in 0..later { keep_apart(leaks[earlier], leaks[later]) }
-    }
-
     exit = route[route.size - 1]
     proof ends_at_first_edge(hill, open, avoided, route)
     leak = Leak { gap: [exit], route }
     prove is_past_mending(hill, leak)
     prove every other in leaks { not goes_through(leak.route, other.gap) }
-    prove every other in leaks { keep_apart(other, leak) }
     leaks.push(leak)
     avoided.push(exit)
   }
@@ -278,7 +272,6 @@ proof fn ends_at_first_edge(hill: Hill, open: Set<Square>, avoided: [Square], ro
   require is_shortest_way_out(hill, open, avoided, route)
   claim every step in 0..route.size - 1 { not hill.is_edge(route[step]) } by {
     prove not hill.is_edge(route[step]) or is_way_out(hill, open, route[..step + 1])
-    prove not goes_through(route[..step + 1], avoided)
   }
 }
 
@@ -314,14 +307,7 @@ fn squares_to_mend(
     )
   }
 
-  needed = only_needed(hill, rest, marked)
-  prove every route: List<Square> {
-    if is_way_out(hill, open, route) { goes_through(route, exits + needed) }
-  } by {
-    if not goes_through(route, exits) { prove is_way_out(hill, rest, route) }
-  }
-
-  needed
+  only_needed(hill, rest, marked)
 }
 
 spec fn is_squeeze_at(gap: [Square], open: Set<Square>, from: Square, to: Square) -> Bool {

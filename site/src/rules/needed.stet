@@ -37,11 +37,8 @@ pub fn only_needed(hill: Hill, open: Set<Square>, marked: [Square]) -> List<Squa
   prove every route: List<Square> {
     if is_way_out(hill, open, route) { goes_through(route, needed) }
   } by {
-    prove goes_through(route, inner)
     prove open.has(route[route.size - 1])
-    prove edge.has(route[route.size - 1])
     walks_back(open, hill.ewes, route, edge)
-    prove goes_through(route.reversed(), inner)
     prove goes_through(route.reversed(), needed)
   }
 
@@ -154,7 +151,6 @@ proof fn meet_halfway(
   require comes_first_to(open, edge, back, marked, square)
   claim is_needed(hill, open, marked, square)
 
-  walks_back(open, edge, back, [square])
   spec route = there + back.reversed()[1..]
   prove is_way_out(hill, open, route) and meets_only(route, marked, square)
 }

@@ -29,7 +29,6 @@ pub fn explore(open: Set<Square>, starts: [Square]) -> Map<Square, List<Square>>
 
   var routes = Map<Square, List<Square>>(), queue = List<Square>()
   for index, start in starts {
-    invariant every square: Square { routes.has(square) == queue.has(square) }
     invariant every done in starts[..index] { routes.has(done) or not open.has(done) }
     invariant every _, route in routes { route.size == 1 }
 

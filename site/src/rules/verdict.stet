@@ -8,7 +8,7 @@ import ./leaks {
 }
 import ./needed { is_needed }
 import ./routes { can_reach, explore, leads }
-import ./square { Square, has_no_repeats, touches }
+import ./square { Square, has_no_repeats }
 
 // Only the first fault is reported, since a leaky fold lets the flock into every bog on the hill.
 pub type Verdict =
@@ -169,9 +169,7 @@ pub proof fn no_ewe_is_lost(fold: Fold, walk: [Square]) {
   claim end.y != 0 and end.y != fold.hill.height - 1
   claim fold.hill.ground.get(end) != :bog
 
-  prove every step in 1..walk.size { touches(walk[step - 1], walk[step]) }
   prove leads(fold.open_ground(), fold.hill.ewes, walk, end)
-  prove not is_way_out(fold.hill, fold.open_ground(), walk)
 }
 
 // It would hurt too if the dog marked a square that won't bear a wall, when some walls would do.
