@@ -1,8 +1,8 @@
 // Thins out a set of squares that would close a fold, until none of them could be spared.
 import ./hill { Hill }
-import ./leaks { goes_through, is_way_out, without }
 import ./routes { explore, leads }
 import ./square { Square, touches }
+import ./ways_out { goes_through, is_way_out, without }
 
 // Walls on these squares would close the fold.
 pub spec fn would_close(hill: Hill, open: Set<Square>, marked: [Square]) -> Bool {

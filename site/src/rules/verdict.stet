@@ -2,13 +2,11 @@
 import ./fold { Fold, has_room_on, is_open }
 import ./gaps { squares_to_fill }
 import ./hill { Ground, Hill }
-import ./leaks {
-  Leak, find_leaks, goes_through, has_shortest_route, is_past_mending, is_way_out, keep_apart,
-  marked_by,
-}
+import ./leaks { Leak, find_leaks, has_shortest_route, is_past_mending, keep_apart, marked_by }
 import ./needed { is_needed }
 import ./routes { can_reach, explore, leads }
 import ./square { Square, has_no_repeats }
+import ./ways_out { goes_through, is_way_out }
 
 // Only the first fault is reported, since a leaky fold lets the flock into every bog on the hill.
 pub type Verdict =
