@@ -8,13 +8,15 @@ import ./rules/square { Square }
 import ./rules/wall { Wall }
 
 // The squares that a patch is drawn on, in reading order. Each box in its path starts in one.
-pub fn squares_drawn(tab: BrowserTab, selector: Str) -> Text {
-  if tab.count(css(selector)) == 0 { return "" }
+pub fn squares_under(tab: BrowserTab, selector: Str) -> List<Square> {
+  if tab.count(css(selector)) == 0 { return [] }
   path = tab.attribute(css(selector), "d") else panic("{selector} isn't a path")
   var squares = Set<Square>()
   for box in path.split('M').list()[1..] { squares.add(square_at(box.cut('h').0)) }
-  names(squares.keys().sorted_by(it => (it.y, it.x)))
+  squares.keys().sorted_by(it => (it.y, it.x))
 }
+
+pub fn squares_drawn(tab: BrowserTab, selector: Str) -> Text { names(squares_under(tab, selector)) }
 
 // The square that has a point such as "60 100".
 pub fn square_at(point: Str) -> Square {
