@@ -60,7 +60,7 @@ view Held(hand: Hand) {
   <g class="held {hand.stage.name}" class.refused={not @blocked.is_empty()}>
     <path class="halo" d={patch(@squares, inset: 5)}/>
     <Stonework wall={hand.wall}/>
-    for square in @blocked key square.name() {
+    for square in @blocked key (square.x, square.y) {
       <g class="blocked" transform={centered_on(square)}>
         <circle r="11"/>
         <path d="M-4-4l8 8m0-8l-8 8"/>

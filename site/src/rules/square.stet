@@ -37,7 +37,7 @@ pub fn Square.neighbors(self) -> List<Square> {
 
 pub fn column_name(x: Int) -> Text { "{Char(u8('A') + u8(x))}" }
 
-// A square's name is as on a map, such as "C4".
+// A square's name is as on a map, such as "C4". One that's off the map may have none, and panic.
 pub fn Square.name(self) -> Text { "{column_name(@x)}{@y + 1}" }
 
 expect Square { x: 0, y: 0 }.name() == "A1"
