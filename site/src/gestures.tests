@@ -156,3 +156,14 @@ test "a finger that rests on a wall until the menu is asked for doesn't turn it"
   tab.finger_up()
   expect standing(tab, "rod") == "I3 J3 K3"
 }
+
+test "a click on a wall that slips off the rim of the board doesn't pull the wall down" {
+  tab = open_tab("/")
+  tab.click("Rod")
+  click_on(tab, "E8")
+  tab.point_at(css("#hill"), 180.0, 343.0)
+  tab.pointer_down()
+  tab.point_at(css("#hill"), 180.0, 345.0)
+  tab.pointer_up()
+  expect standing(tab, "rod") == "D8 E8 F8"
+}
