@@ -167,3 +167,32 @@ test "a click on a wall that slips off the rim of the board doesn't pull the wal
   tab.pointer_up()
   expect standing(tab, "rod") == "D8 E8 F8"
 }
+
+// Presses at a point of the drawing, and lets go a few pixels away.
+fn slip(tab: BrowserTab, x: F64, y: F64, right: F64, down: F64) {
+  tab.point_at(css("#hill"), x, y)
+  tab.pointer_down()
+  tab.point_at(css("#hill"), x + right, y + down)
+  tab.pointer_up()
+}
+
+test "at each rim of the board, a click lays a section or picks its wall, whichever way it slips" {
+  (x, y, turns, squares) = each(
+    (380.0, -23.0, 1, "J1 K1 J2"),
+    (463.0, 100.0, 2, "J3 K3 K4"),
+    (180.0, 343.0, 3, "E7 D8 E8"),
+    (-23.0, 300.0, 0, "A7 A8 B8"),
+  )
+
+  tab = open_tab("/")
+  for (right, down) in [(0.0, 0.0), (2.0, 0.0), (-2.0, 0.0), (0.0, 2.0), (0.0, -2.0)] {
+    tab.click("Elbow")
+    for _ in 0..turns { tab.press("r") }
+    slip(tab, x, y, right, down)
+    expect standing(tab, "elbow") == squares
+    tab.press("escape")
+    slip(tab, x, y, right, down)
+    expect standing(tab, "elbow") == squares and held(tab) == squares
+    tab.click("Put back")
+  }
+}
