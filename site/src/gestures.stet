@@ -79,11 +79,12 @@ fn drag_to(event: PointerEvent, square: Square?) {
 }
 
 // A section that's dragged off the hill goes back in the cart. One that never got there stays
-// chosen.
+// chosen. A click counts where it began, even if it slips over the rim.
 pub fn release(event: PointerEvent) {
   if not is_dragging(event) { return }
-  has_been_on_hill = @drag.take()?.has_been_on_hill == true
-  if square_under(event) is not none {
+  Drag { has_moved, has_been_on_hill, .. } = @drag.take() else return
+  ends_on_hill = if has_moved { square_under(event) is not none } else { has_been_on_hill }
+  if ends_on_hill {
     game.build(it => it.set_down())
   } else if has_been_on_hill {
     game.build(it => it.put_back())

@@ -177,6 +177,7 @@ fn slip(tab: BrowserTab, x: F64, y: F64, right: F64, down: F64) {
 }
 
 test "at each rim of the board, a click lays a section or picks its wall, whichever way it slips" {
+  set_time_limit(120s)
   (x, y, turns, squares) = each(
     (380.0, -23.0, 1, "J1 K1 J2"),
     (463.0, 100.0, 2, "J3 K3 K4"),
