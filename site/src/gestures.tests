@@ -197,3 +197,15 @@ test "at each rim of the board, a click lays a section or picks its wall, whiche
     tab.click("Put back")
   }
 }
+
+// A tab can't press a second button, so this asks for the menu as the browser does: on the element
+// that the drag began on, wherever the pointer is now.
+test "a right click turns a section that's being dragged from the cart" {
+  tab = open_tab("/")
+  tab.hover("Rod")
+  tab.pointer_down()
+  point_to(tab, "J3")
+  tab.fire_event("Rod", "contextmenu")
+  tab.pointer_up()
+  expect standing(tab, "rod") == "J2 J3 J4"
+}
