@@ -209,3 +209,16 @@ test "a right click turns a section that's being dragged from the cart" {
   tab.pointer_up()
   expect standing(tab, "rod") == "J2 J3 J4"
 }
+
+test "in any drag, over the hill or off it, a right click gives the section a quarter turn" {
+  set_time_limit(120s)
+  (start, turned) = each(("Elbow", "J3 K3 J4"), ("Rod", "J2 J3 J4"), (css("#hill"), "J2 J3 J4"))
+  tab = tab_with_rod()
+  if start != css("#hill") { tab.hover(start) }
+  tab.pointer_down()
+  point_to(tab, "J3")
+  if each(false, true) { tab.hover(css("h2")) }
+  tab.fire_event(start, "contextmenu")
+  point_to(tab, "J3")
+  expect held(tab) == turned
+}
