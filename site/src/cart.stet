@@ -12,6 +12,7 @@ pub view Cart() {
   </div>
 }
 
+// A drag that begins here is heard here until it ends, even while it's over the hill.
 view CartSection(section: Section) {
   live is_held = game.builder.is_holding(section)
   live standing = game.builder.fold.wall_of(section)
@@ -25,6 +26,7 @@ view CartSection(section: Section) {
     aria-pressed={@is_held}
     on.pointerdown={gestures.press_cart(event, section)}
     on.pointermove={gestures.move(event)}
+    on.contextmenu.prevent={gestures.right_click(event)}
     on.click={if event.click_count == 0 { choose_by_key(section) }}
   >
     <SectionPicture wall={@held else @standing else Wall { section, at: Square { x: 0, y: 0 } }}/>

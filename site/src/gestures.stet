@@ -107,9 +107,10 @@ pub fn leave_hill() {
 // it.
 pub fn right_click(event: PointerEvent) {
   if event.touch or @drag?.press.touch == true { return }
-  square = square_under(event) else return
-  game.build(it => {
-    it.press(square)
-    it.turn()
-  })
+  if @drag is none {
+    square = square_under(event) else return
+    game.build(it => it.press(square))
+  }
+
+  game.build(it => it.turn())
 }
