@@ -78,6 +78,30 @@ test "two tabs on different hills leave each other's dog, undo and best score al
   expect first.texts(css("[data-place=home_paddock] small")) == ["Best: 52"]
 }
 
+// `tab` and `other` are in different browsers. This gives `tab` what the other saved, and no news
+// of it.
+fn miss_save(tab: BrowserTab, other: BrowserTab) {
+  tab.store(:local, "sheepfold", other.stored(:local, "sheepfold"), is_heard: false)
+}
+
+test "a tab that hasn't heard of another's walls doesn't save over them" {
+  (tab, other) = (open_tab("/"), open_tab("/", browser: "other"))
+  build_first_fold(other)
+  miss_save(tab, other)
+  lay(tab, "Elbow", "J3")
+  tab.reload()
+  expect standing(tab, "rod") == "G3 G4 G5" and standing(tab, "elbow") == "J2 J3 K3"
+}
+
+test "a wall that's laid just after another tab has saved another hill stays up" {
+  (tab, other) = (open_tab("/"), open_tab("/", browser: "other"))
+  other.click("Hills")
+  other.click(css("[data-place=raven_scar]"))
+  miss_save(tab, other)
+  lay(tab, "Elbow", "J3")
+  expect standing(tab, "elbow") == "J2 J3 K3" and not tab.is_disabled("Undo")
+}
+
 test "choosing the hill that's being played keeps its report and its undo" {
   tab = open_tab("/")
   build_first_fold(tab)
