@@ -102,6 +102,33 @@ test "a wall that's laid just after another tab has saved another hill stays up"
   expect standing(tab, "elbow") == "J2 J3 K3" and not tab.is_disabled("Undo")
 }
 
+// The walls on the screen, whether they can be undone, and all that's saved.
+fn state_of(tab: BrowserTab) -> (List<Text>, Bool, Text?) {
+  walls = ["rod", "elbow", "crook", "corner"].map(section => standing(tab, section))
+  (walls, tab.is_disabled("Undo"), tab.stored(:local, "sheepfold"))
+}
+
+test "whatever changes the walls, a tab that missed a save ends up as one that heard of it" {
+  set_time_limit(120s)
+  (deaf, hearing) = (open_tab("/"), open_tab("/", browser: "hearing"))
+  other = open_tab("/", browser: "other")
+  for tab in [deaf, hearing, other] { lay(tab, "Elbow", "J3") }
+  if each(false, true) {
+    other.click("Hills")
+    other.click(css("[data-place=raven_scar]"))
+  }
+
+  lay(other, "Rod", "F8")
+  keys = each("r", "f", "backspace", "ctrl+z", "enter")
+  for tab in [deaf, hearing] {
+    if keys == "enter" { tab.press("down") }
+    tab.store(:local, "sheepfold", other.stored(:local, "sheepfold"), is_heard: tab == hearing)
+    tab.press(keys)
+  }
+
+  expect state_of(deaf) == state_of(hearing)
+}
+
 test "choosing the hill that's being played keeps its report and its undo" {
   tab = open_tab("/")
   build_first_fold(tab)
