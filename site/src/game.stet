@@ -52,6 +52,8 @@ fn catch_up() {
 // Every change to the walls or the hand comes through here. What the dog found stays on show while
 // a section is carried, and goes as soon as the walls are different.
 pub fn build(change: fn(edit Builder)) {
+  // This tab may not have heard of another's save yet, and mustn't build on walls that have gone.
+  @saved.read_again()
   before = copy @builder.fold.walls
   change(edit @builder)
   (here, walls) = (@place, @builder.fold.walls)
