@@ -22,7 +22,11 @@ pub Diary is Json
 
 pub fn Diary.new() -> Diary { Diary {} }
 
-pub fn Diary.go_to(edit self, place: Place) { @place = place }
+pub fn Diary.go_to(edit self, place: Place) {
+  claim @place == place and every hill: Place { @entry(hill) == old @entry(hill) }
+
+  @place = place
+}
 
 pub fn Diary.entry(self, place: Place) -> Entry { @entries.get(place) else Entry {} }
 

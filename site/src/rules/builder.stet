@@ -70,6 +70,13 @@ pub fn Builder.obstacle(self) -> Obstacle? {
 pub fn Builder.choose(edit self, section: Section) {
   claim only_hand_differs(self, old self) and @is_holding(section)
 
+  // A wall is taken up where it stands, so choosing it and setting it down doesn't move it.
+  claim if not old @is_holding(section) {
+    every wall in @fold.walls {
+      if wall.section == section { @hand == Hand { wall, grip: wall.at, stage: :laid } }
+    }
+  }
+
   if @is_holding(section) { return }
   center = Square { x: @fold.hill.width / 2, y: @fold.hill.height / 2 }
   @hand = match @fold.wall_of(section) {
@@ -81,6 +88,14 @@ pub fn Builder.choose(edit self, section: Section) {
 // A press brings the section that's being carried to that square, or takes hold of the wall there.
 pub fn Builder.press(edit self, square: Square) {
   claim only_hand_differs(self, old self)
+  claim match old @hand {
+    some(was) if was.stage != :laid =>
+      @hand is some(hand) and hand.wall.section == was.wall.section and hand.grip == square
+    else => match @hand {
+      some(hand) => hand.stage == :laid and hand.grip == square
+      none => every wall in @fold.walls { not covers(wall, square) }
+    }
+  }
 
   if not @is_carrying() {
     @hand = @fold.wall_on(square).map(wall => Hand { wall, grip: square, stage: :laid })
@@ -107,6 +122,15 @@ pub fn Builder.move_to(edit self, square: Square) {
 // Moves the section a step, but never lets its grip leave the map.
 pub fn Builder.nudge(edit self, right: Int, down: Int) {
   claim only_hand_differs(self, old self)
+  claim if old @hand is some(was) {
+    if @fold.hill.ground.has(was.grip.shifted(right, down)) {
+      @hand is some(hand)
+        and hand.wall == was.wall.shifted(right, down)
+        and hand.grip == was.grip.shifted(right, down)
+    } else {
+      @hand == was
+    }
+  }
 
   square = (@hand else return).grip.shifted(right, down)
   if @fold.hill.ground.has(square) { @move_to(square) }
@@ -114,6 +138,7 @@ pub fn Builder.nudge(edit self, right: Int, down: Int) {
 
 pub fn Builder.lift_off(edit self) {
   claim only_hand_differs(self, old self)
+  claim if old @hand is some(was) { @hand == Hand { ..was, stage: :off_the_hill } }
 
   if edit @hand is some(hand) { hand.stage = :off_the_hill }
 }

@@ -17,10 +17,13 @@ pub spec fn is_walk_within(squares: [Square], route: [Square]) -> Bool {
 // One lap for each separate pen that these squares make up.
 pub fn laps_of(reach: [Square]) -> List<List<Square>> {
   claim every lap in result { is_walk_within(reach, lap) }
+  claim result.is_empty() == reach.is_empty()
 
   inside = Set.of(reach)
   var laps = List<List<Square>>(), done = List<Square>()
-  for square in reach.sorted_by(it => (it.y, it.x)) {
+  for index, square in reach.sorted_by(it => (it.y, it.x)) {
+    invariant if laps.is_empty() { index == 0 and done.is_empty() } else { index > 0 }
+
     if done.has(square) { continue }
     laps.push(lap_from(square, inside))
     done.extend(explore(inside, [square]).keys())
