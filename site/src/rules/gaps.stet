@@ -111,6 +111,7 @@ pub fn runs_of(squares: [Square]) -> List<List<Square>> {
     run.size > 0 and every square in run { squares.has(square) }
   }
 
+  claim every run in result { is_in_one_piece(run) }
   claim if has_no_repeats(squares) {
     every run in result { has_no_repeats(run) }
   }
@@ -134,7 +135,7 @@ pub fn runs_of(squares: [Square]) -> List<List<Square>> {
       has_no_repeats(left) and every run in runs { has_no_repeats(run) }
     }
 
-    invariant every run in runs { are_separate(run, left) }
+    invariant every run in runs { is_in_one_piece(run) and are_separate(run, left) }
     invariant every later in 0..runs.size {
       every earlier in 0..later { are_separate(runs[earlier], runs[later]) }
     }
@@ -154,16 +155,58 @@ pub spec fn are_separate(these: [Square], those: [Square]) -> Bool {
   }
 }
 
+// However these squares are split in two, a square of one part shares a side with one of the other.
+pub spec fn is_in_one_piece(squares: [Square]) -> Bool {
+  every part: Set<Square> {
+    if splits(part, squares) { joins_the_rest(part, squares) }
+  }
+}
+
+spec fn joins_the_rest(part: Set<Square>, squares: [Square]) -> Bool {
+  any a in squares {
+    any b in squares { part.has(a) and not part.has(b) and is_within_a_side(a, b) }
+  }
+}
+
+spec fn is_within_a_side(a: Square, b: Square) -> Bool {
+  (a.x - b.x).abs() + (a.y - b.y).abs() <= 1
+}
+
+proof fn grows_in_one_piece(run: [Square], grown: [Square]) {
+  require is_in_one_piece(run) and every square in run { grown.has(square) }
+  require every a in grown {
+    any b in run { is_within_a_side(a, b) }
+  }
+
+  claim every part: Set<Square> {
+    if splits(part, grown) { joins_the_rest(part, grown) }
+  } by {
+    if splits(part, run) {
+      prove joins_the_rest(part, run)
+    } else if run.any(square => part.has(square)) {
+      prove every square in run { part.has(square) }
+    }
+  }
+}
+
+spec fn splits(part: Set<Square>, squares: [Square]) -> Bool {
+  (any square in squares { part.has(square) }) and any square in squares { not part.has(square) }
+}
+
 fn joined_to(first: Square, squares: [Square]) -> List<Square> {
   proved require squares.has(first)
   claim result.has(first) and every square in result { squares.has(square) }
   claim every square in squares { result.has(square) or are_separate(result, [square]) }
   claim if has_no_repeats(squares) { has_no_repeats(result) }
+  claim is_in_one_piece(result)
 
   var run: List<Square> = [first]
   loop {
+    invariant is_in_one_piece(run)
+
     grown = squares.filter(a => run.any(b => (a.x - b.x).abs() + (a.y - b.y).abs() <= 1))
     if grown == run { return run }
+    proof grows_in_one_piece(run, grown)
     run = grown
   }
 }

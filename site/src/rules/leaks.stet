@@ -1,5 +1,5 @@
 // A fold's leaks: the gaps that the dog marks, and his route through each.
-import ./gaps { are_separate, runs_of }
+import ./gaps { are_separate, is_in_one_piece, runs_of }
 import ./hill { Hill }
 import ./needed { is_needed, meets_only, only_needed, would_close }
 import ./square { Square, has_no_repeats }
@@ -72,6 +72,7 @@ pub fn find_leaks(hill: Hill, open: Set<Square>, suggested: [Square]) -> List<Le
   }
 
   claim every leak in result { has_no_repeats(leak.gap) }
+  claim every leak in result { is_in_one_piece(leak.gap) }
   claim every square in marked_by(result) { is_needed(hill, open, marked_by(result), square) }
   claim every leak in result {
     is_past_mending(hill, leak) or has_shortest_route(hill, open, marked_by(result), leak)
@@ -116,7 +117,7 @@ fn leaks_through(hill: Hill, open: Set<Square>, marked: [Square], needed: [Squar
 
   claim every square: Square { marked_by(result).has(square) == needed.has(square) }
   claim every leak in result {
-    is_found_in(hill, open, marked, leak) and has_no_repeats(leak.gap)
+    is_found_in(hill, open, marked, leak) and has_no_repeats(leak.gap) and is_in_one_piece(leak.gap)
   }
 
   claim every later in 0..result.size {

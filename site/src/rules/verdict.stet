@@ -1,6 +1,6 @@
 // What the dog makes of a fold.
 import ./fold { Fold, has_room_on, is_open }
-import ./gaps { squares_to_fill }
+import ./gaps { is_in_one_piece, squares_to_fill }
 import ./hill { Ground, Hill }
 import ./leaks { Leak, find_leaks, has_shortest_route, is_past_mending, keep_apart, marked_by }
 import ./needed { is_needed }
@@ -70,6 +70,11 @@ pub fn inspect(fold: Fold) -> Report {
   claim if result.verdict is :leaky(leaks) {
     (every leak in leaks { has_no_repeats(leak.gap) })
       and every square in marked_by(leaks) { is_needed(hill, ground, marked_by(leaks), square) }
+  }
+
+  // Marks that don't join up side to side are different leaks, so each gets a route of its own.
+  claim if result.verdict is :leaky(leaks) {
+    every leak in leaks { is_in_one_piece(leak.gap) }
   }
 
   // Each route goes through no gap but its own, so no leak is listed twice.
