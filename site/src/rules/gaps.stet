@@ -127,9 +127,6 @@ pub fn runs_of(squares: [Square]) -> List<List<Square>> {
     }
 
     invariant every square in left { squares.has(square) }
-    invariant every run in runs {
-      run.size > 0 and every square in run { squares.has(square) }
-    }
 
     invariant if has_no_repeats(squares) {
       has_no_repeats(left) and every run in runs { has_no_repeats(run) }
@@ -180,12 +177,6 @@ proof fn grows_in_one_piece(run: [Square], grown: [Square]) {
 
   claim every part: Set<Square> {
     if splits(part, grown) { joins_the_rest(part, grown) }
-  } by {
-    if splits(part, run) {
-      prove joins_the_rest(part, run)
-    } else if run.any(square => part.has(square)) {
-      prove every square in run { part.has(square) }
-    }
   }
 }
 

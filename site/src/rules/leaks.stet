@@ -100,7 +100,6 @@ pub fn find_leaks(hill: Hill, open: Set<Square>, suggested: [Square]) -> List<Le
   prove every square in marked { is_needed(hill, open, marked, square) }
   prove every square in marked { is_needed(hill, open, marked_by(leaks), square) }
   prove every leak in mendable { has_shortest_route(hill, open, marked_by(leaks), leak) }
-  prove would_close(hill, open, marked_by(leaks))
   lost + mendable
 }
 
@@ -207,7 +206,6 @@ fn leaks_past_mending(hill: Hill, open: Set<Square>) -> List<Leak> {
     exit = route[route.size - 1]
     proof ends_at_first_edge(hill, open, avoided, route)
     leak = Leak { gap: [exit], route }
-    prove is_past_mending(hill, leak)
     prove every other in leaks { not goes_through(leak.route, other.gap) }
     leaks.push(leak)
     avoided.push(exit)

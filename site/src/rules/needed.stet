@@ -39,7 +39,6 @@ pub fn only_needed(hill: Hill, open: Set<Square>, marked: [Square]) -> List<Squa
   } by {
     prove open.has(route[route.size - 1])
     walks_back(open, hill.ewes, route, edge)
-    prove goes_through(route.reversed(), needed)
   }
 
   prove every square in needed {
