@@ -28,7 +28,7 @@ pub live tally = @trial?.tally(@seconds) else 0
 tested claim if @trial is some(trial) { trial.fold == @builder.fold }
 tested claim @builder.fold.hill == @place.hill()
 
-// A reload would bring back the walls that are on show.
+// The walls on show are the diary's, so a reload brings them back, unless a save has failed.
 tested claim @builder.fold == @place.fold_of(@diary.entry(@place).walls)
 
 fn builder_for(hill: Place) -> Builder { Builder(hill.fold_of(@saved.value.entry(hill).walls)) }

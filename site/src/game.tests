@@ -179,3 +179,17 @@ test "the game goes on when nothing can be saved" {
   run_dog(tab)
   expect report(tab)[0] == "52 points of grazing"
 }
+
+test "what couldn't be saved outlasts a change of hill, and is saved once there's room" {
+  tab = open_tab("/")
+  tab.set_storage_full(true)
+  build_first_fold(tab)
+  run_dog(tab)
+  tab.click("On to Giant’s Marbles")
+  tab.click("Hills")
+  tab.click(css("[data-place=home_paddock]"))
+  tab.set_storage_full(false)
+  lay(tab, "Elbow", "J3")
+  tab.reload()
+  expect standing(tab, "rod") == "G3 G4 G5" and tab.is_visible("Your best: 52")
+}
