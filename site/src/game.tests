@@ -1,5 +1,7 @@
-import test_tabs { BrowserTab, css, open_tab, wait }
-import ./playing { build_first_fold, lay, report, run_dog, standing }
+import test_tabs { BrowserTab, becomes_true, css, open_tab, wait }
+import ./playing {
+  best_shown, build_first_fold, card_of, choose_hill, lay, report, run_dog, standing,
+}
 
 with test_tabs
 
@@ -38,6 +40,87 @@ test "a better fold is a new best, and a worse one leaves the best to be put up 
   expect report(tab)[2] == "Your best here is 59."
   tab.click("Your best: 59")
   expect standing(tab, "rod") == "H3 H4 H5" and tab.count(css(".score")) == 0
+}
+
+// Sends the dog, and waits until the count has begun but is still under 20.
+fn start_count(tab: BrowserTab) {
+  tab.set_frame_rate(10)
+  tab.click("Send the dog")
+  expect becomes_true(5s, () => tab.count(css(".score")) == 1)
+  expect tab.texts(css(".score strong"))[0].to_int() is some(figure) and figure < 20
+}
+
+test "a fold is kept at its whole score if the player leaves during the count" {
+  tab = open_tab("/")
+  build_first_fold(tab)
+  start_count(tab)
+  choose_hill(tab, "raven_scar")
+  expect card_of(tab, "home_paddock") == ("Best: 52", 2) and best_shown(tab) == ("", 0)
+}
+
+test "a fold is kept at its whole score if the page is reloaded during the count" {
+  tab = open_tab("/")
+  build_first_fold(tab)
+  start_count(tab)
+  tab.reload()
+  expect best_shown(tab) == ("Your best: 52", 2)
+}
+
+test "a fold whose wall is moved during the count can be put up again" {
+  tab = open_tab("/")
+  build_first_fold(tab)
+  start_count(tab)
+  lay(tab, "Rod", "K4")
+  expect standing(tab, "rod") == "K3 K4 K5" and tab.count(css(".score")) == 0
+  tab.click("Your best: 52")
+  expect standing(tab, "rod") == "G3 G4 G5"
+}
+
+test "a dog who's called off while he's running earns nothing" {
+  tab = open_tab("/")
+  tab.set_frame_rate(10)
+  build_first_fold(tab)
+  tab.click("Send the dog")
+  wait(1s)
+  expect tab.count(css(".running-dog")) == 1
+  lay(tab, "Rod", "K4")
+  wait(6s)
+  expect best_shown(tab) == ("", 0)
+  tab.reload()
+  expect best_shown(tab) == ("", 0)
+}
+
+test "the count doesn't give a new best away, and leaving a worse one doesn't lower it" {
+  tab = open_tab("/")
+  build_first_fold(tab)
+  run_dog(tab)
+  widen(tab)
+  start_count(tab)
+  expect card_of(tab, "home_paddock") == ("Best: 52", 2)
+  while tab.is_visible("Skip ahead") {
+    expect best_shown(tab) == ("Your best: 52", 2)
+    wait(100ms)
+  }
+
+  expect best_shown(tab) == ("Your best: 59", 2)
+  expect report(tab)[2] == "A new best! Find 3 more for the next star."
+  tab.click("Clear")
+  build_first_fold(tab)
+  start_count(tab)
+  choose_hill(tab, "raven_scar")
+  expect card_of(tab, "home_paddock") == ("Best: 59", 2)
+}
+
+test "during the count, the old best's button puts up the old best, and the new one is kept" {
+  tab = open_tab("/")
+  build_first_fold(tab)
+  run_dog(tab)
+  widen(tab)
+  start_count(tab)
+  tab.click("Your best: 52")
+  expect standing(tab, "rod") == "G3 G4 G5"
+  tab.click("Your best: 59")
+  expect standing(tab, "rod") == "H3 H4 H5"
 }
 
 test "the walls and the best score outlast a reload" {

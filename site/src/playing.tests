@@ -79,6 +79,25 @@ pub fn run_dog(tab: BrowserTab) {
   tab.click("Skip ahead")
 }
 
+pub fn choose_hill(tab: BrowserTab, place: Str) {
+  tab.click("Hills")
+  tab.click(css("[data-place={place}]"))
+}
+
+// What the list of hills says of one, and how many stars it gives it.
+pub fn card_of(tab: BrowserTab, place: Str) -> (Text, Int) {
+  tab.click("Hills")
+  words = tab.texts(css("[data-place={place}] small"))[0]
+  stars = tab.count(css("[data-place={place}] .earned"))
+  tab.click("Close")
+  (words, stars)
+}
+
+// The button for the best fold, if there is one, and the stars beside it.
+pub fn best_shown(tab: BrowserTab) -> (Text, Int) {
+  (tab.texts(css(".goals button")).join(""), tab.count(css(".goals .earned")))
+}
+
 pub fn report(tab: BrowserTab) -> List<Text> { tab.texts(css(".outcome :is(h3, p, li)")) }
 
 // The squares that a trail is drawn through, in order.

@@ -1,23 +1,18 @@
-import test_tabs { BrowserTab, css, open_tab, wait }
-import ./playing { build_first_fold, lay, run_dog, standing }
+import test_tabs { css, open_tab, wait }
+import ./playing { build_first_fold, choose_hill, lay, run_dog, standing }
 
 with test_tabs
-
-fn go_to(tab: BrowserTab, place: Str) {
-  tab.click("Hills")
-  tab.click(css("[data-place={place}]"))
-}
 
 test "each hill keeps its own walls, and the page reopens on the last one" {
   tab = open_tab("/")
   lay(tab, "Rod", "E7")
-  go_to(tab, "raven_scar")
+  choose_hill(tab, "raven_scar")
   expect tab.count(css(".cart button")) == 12 and tab.count(css("#hill [data-square]")) == 18 * 13
   expect standing(tab, "rod") == "" and tab.is_disabled("Undo") and tab.is_disabled("Turn")
   lay(tab, "Rod", "P6")
   tab.reload()
   expect tab.texts(css("h2")) == ["Raven Scar"] and standing(tab, "rod") == "O6 P6 Q6"
-  go_to(tab, "home_paddock")
+  choose_hill(tab, "home_paddock")
   expect standing(tab, "rod") == "D7 E7 F7"
 }
 
@@ -37,7 +32,7 @@ test "leaving a hill calls the dog off, so its score can't land on another" {
   tab = open_tab("/")
   build_first_fold(tab)
   tab.click("Send the dog")
-  go_to(tab, "mire_foot")
+  choose_hill(tab, "mire_foot")
   wait(6s)
   expect tab.count(css(".running-dog, .counted, .earned")) == 0
 }
