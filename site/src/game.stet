@@ -31,6 +31,11 @@ tested claim @builder.fold.hill == @place.hill()
 // The walls on show are the diary's, so a reload brings them back, unless a save has failed.
 tested claim @builder.fold == @place.fold_of(@diary.entry(@place).walls)
 
+// Once any of a fold's grass has been counted, the diary holds a fold that's worth all of it.
+tested claim if not @counted.is_empty() and @trial?.report.score() is some(score) {
+  score_of(@place, @diary.entry(@place).best_walls) is some(kept) and kept >= score
+}
+
 fn builder_for(hill: Place) -> Builder { Builder(hill.fold_of(@saved.value.entry(hill).walls)) }
 
 pub fn go_to(hill: Place) {

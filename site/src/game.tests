@@ -1,6 +1,6 @@
 import test_tabs { BrowserTab, becomes_true, css, open_tab, wait }
 import ./playing {
-  best_shown, build_first_fold, card_of, choose_hill, lay, report, run_dog, standing,
+  best_shown, build_first_fold, card_of, choose_hill, lay, open_with, report, run_dog, standing,
 }
 
 with test_tabs
@@ -121,6 +121,39 @@ test "during the count, the old best's button puts up the old best, and the new 
   expect standing(tab, "rod") == "G3 G4 G5"
   tab.click("Your best: 59")
   expect standing(tab, "rod") == "H3 H4 H5"
+}
+
+type Interruption = leave | reload | close | redo | clear | change_in_another_tab
+
+test "however and whenever he's interrupted, the fold is kept just if he had finished running" {
+  set_time_limit(120s)
+  tab = open_with(:home_paddock, Place.home_paddock.old_fold().walls)
+  other = open_tab("/")
+  tab.set_frame_rate(4)
+  tab.click("Clear")
+  tab.click("Undo")
+  tab.click("Send the dog")
+
+  // His lap takes 2.2 seconds, and time goes on passing during the steps that interrupt him.
+  (time, has_finished) = each((1.5s, false), (2.55s, true), (3.3s, true))
+  wait(time)
+  expect tab.is_visible("Skip ahead") and has_finished == (tab.count(css(".running-dog")) == 0)
+  match each(Interruption.all) {
+    :leave => choose_hill(tab, "mire_foot")
+    :reload => tab.reload()
+    :close => tab.close()
+    :redo => tab.click("Redo")
+    :clear => tab.click("Clear")
+    :change_in_another_tab => other.click("Clear")
+  }
+
+  wait(2s)
+  other.reload()
+  if has_finished {
+    expect card_of(other, "home_paddock") == ("Best: 68", 3)
+  } else {
+    expect card_of(other, "home_paddock") == ("4 sections", 0)
+  }
 }
 
 test "the walls and the best score outlast a reload" {
