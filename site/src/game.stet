@@ -11,16 +11,18 @@ live saved = storage.slot("sheepfold", Diary(), on.outside_change: catch_up())
 pub var place = @saved.value.place
 pub var builder = builder_for(@saved.value.place)
 
-pub live diary = @saved.value
-pub live best_walls = @diary.entry(@place).best_walls
+live diary = @saved.value
+pub live best_walls = best_walls_on(@place)
 pub live best = score_of(@place, @best_walls)
 
 // The dog's test of the walls that are standing, and how far it has played.
 pub var trial: Trial? = none
 pub var seconds = 0.0
 pub var best_before_trial: Int? = none
+var best_walls_before_trial: List<Wall> = []
 
 pub live is_dog_out = @trial is some(trial) and not trial.is_over(@seconds)
+live has_passed = @trial?.has_passed(@seconds) else false
 pub live counted = @trial?.counted(@seconds) else []
 pub live tally = @trial?.tally(@seconds) else 0
 
@@ -37,6 +39,13 @@ tested claim if not @counted.is_empty() and @trial?.report.score() is some(score
 }
 
 fn builder_for(hill: Place) -> Builder { Builder(hill.fold_of(@saved.value.entry(hill).walls)) }
+
+// The best fold to show. A new one is saved as the count begins, but showing it before the end
+// would give the total away.
+pub fn best_walls_on(hill: Place) -> List<Wall> {
+  if @is_dog_out and hill == @place { return @best_walls_before_trial }
+  @diary.entry(hill).best_walls
+}
 
 pub fn go_to(hill: Place) {
   if hill == @place { return }
@@ -76,12 +85,13 @@ pub action send_dog() {
   restart if running
 
   @builder.let_go()
-  (@trial, @seconds, @best_before_trial) = (Trial(@builder.fold), 0.0, @best)
+  (@best_before_trial, @best_walls_before_trial) = (@best, @best_walls)
+  (@trial, @seconds) = (Trial(@builder.fold), 0.0)
   if not Window.matches_media("(prefers-reduced-motion: reduce)") {
     var last_frame = await Window.next_frame()
     while @is_dog_out {
       now = await Window.next_frame()
-      @seconds += (now - last_frame) / 1000.0
+      play_to(@seconds + (now - last_frame) / 1000.0)
       last_frame = now
     }
   }
@@ -94,8 +104,13 @@ pub fn hurry_dog() {
   finish_trial()
 }
 
-fn finish_trial() {
-  @seconds = @trial?.seconds() else return
+fn finish_trial() { play_to(@trial?.seconds() else return) }
+
+// A fold is saved in the very step that the dog passes it, so nothing can come between the two.
+fn play_to(time: F64) {
+  had_passed = @has_passed
+  @seconds = time
+  if had_passed or not @has_passed { return }
   (here, walls) = (@place, @builder.fold.walls)
   @saved.change(it => it.keep_if_best(here, walls))
 }

@@ -49,7 +49,7 @@ view Hills() {
 }
 
 view HillCard(place: Place) {
-  live best_walls = game.diary.entry(place).best_walls
+  live best_walls = game.best_walls_on(place)
   live best = score_of(place, @best_walls)
 
   <button

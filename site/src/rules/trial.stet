@@ -55,6 +55,14 @@ pub fn Trial.seconds(self) -> F64 {
 
 pub fn Trial.is_over(self, seconds: F64) -> Bool { seconds >= @seconds() }
 
+// He has finished running, and found the fold sound. That's when it's earned, and the count begins.
+pub fn Trial.has_passed(self, seconds: F64) -> Bool {
+  claim if result { @report.score() is not none and @progress(seconds) is none }
+  claim if @report.score() is not none and @is_over(seconds) { result }
+
+  @report.verdict is :sound(_) and seconds >= @running_seconds()
+}
+
 // The dog is on this run, `share` of the way from its square number `step` to the next.
 pub data Progress { run: Int, step: Int, share: F64 }
 
@@ -90,10 +98,10 @@ pub fn Trial.counted(self, seconds: F64) -> List<Square> {
   claim result.size <= @report.reach.size and result == @report.reach[..result.size]
   claim if @report.score() is none or @progress(seconds) is not none { result.is_empty() }
   claim if @report.score() is not none and @is_over(seconds) { result == @report.reach }
+  claim if not @has_passed(seconds) { result.is_empty() }
 
-  if @report.verdict is not :sound(_) { return [] }
+  if not @has_passed(seconds) { return [] }
   if @is_over(seconds) { return @report.reach }
-  if not (seconds >= @running_seconds()) { return [] }
   share = (seconds - @running_seconds()) / counting_seconds
   @report.reach[..(share * F64(@report.reach.size)).floor().to_int_clamped(0, @report.reach.size)]
 }

@@ -19,6 +19,13 @@ test "the count begins after the lap, and spreads out from the ewes" {
   expect names(trial.counted(trial.seconds())) == "E2 D2 C2 B2"
 }
 
+test "a sound fold is passed as the lap ends, before its first square is counted" {
+  trial = trial_of("# # # # # #\n# * * S E #\n# # # # # #")
+  lap = trial.seconds() - 1.5
+  expect not trial.has_passed(0.0) and not trial.has_passed(lap - 0.01)
+  expect trial.has_passed(lap + 0.01) and trial.counted(lap + 0.01).is_empty()
+}
+
 test "the tally climbs from nothing to the score, a square at a time" {
   trial = trial_of("# # # # # #\n# . * S E #\n# # # # # #")
   tallies = List.filled_by(60, tick => trial.tally(F64(tick) / 20.0))
