@@ -1,0 +1,119 @@
+// What the page does with saved text that's damaged.
+import test_tabs { BrowserTab, css, open_tab, wait }
+import ./playing {
+  best_shown, build_first_fold, card_of, choose_hill, lay, open_with, run_dog, standing,
+}
+
+with test_tabs
+
+const notice = "Some saved work couldn’t be read, and has been left out."
+
+const first_fold = `[{"section":"rod","at":{"x":6,"y":3},"turns":1,"is_flipped":false},`
+  + `{"section":"corner","at":{"x":6,"y":7},"turns":0,"is_flipped":true},`
+  + `{"section":"crook","at":{"x":2,"y":7},"turns":0,"is_flipped":false}]`
+
+const two_walls = `[{"section":"rod","at":{"x":15,"y":5},"turns":0,"is_flipped":false},`
+  + `{"section":"stub","at":{"x":9,"y":3},"turns":0,"is_flipped":false}]`
+
+// The first fold is standing and is the best on Home Paddock, and Raven Scar is being played.
+const whole_save = `{"place":"raven_scar","entries":[`
+  + `["home_paddock",{"walls":`
+  + first_fold
+  + `,"best_walls":`
+  + first_fold
+  + `}],`
+  + `["raven_scar",{"walls":`
+  + two_walls
+  + `,"best_walls":[]}]]}`
+
+fn open_on(text: Str) -> BrowserTab {
+  tab = open_tab("/")
+  tab.store(:local, "sheepfold", text)
+  tab.reload()
+  tab
+}
+
+fn hill_shown(tab: BrowserTab) -> Text { tab.texts(css("h2"))[0] }
+
+fn has_first_fold(tab: BrowserTab) -> Bool {
+  ["rod", "corner", "crook"].map(section => standing(tab, section))
+    == ["G3 G4 G5", "G6 G7 E8 F8 G8", "B7 B8 C8 D8"]
+}
+
+fn has_two_walls(tab: BrowserTab) -> Bool {
+  standing(tab, "rod") == "O6 P6 Q6" and standing(tab, "stub") == "J4 K4"
+}
+
+fn expect_home_paddock_as_it_was(tab: BrowserTab) {
+  expect card_of(tab, "home_paddock") == ("Best: 52", 2)
+  choose_hill(tab, "home_paddock")
+  expect has_first_fold(tab)
+}
+
+test "a first visit and a whole save show no notice" {
+  tab = open_tab("/")
+  expect hill_shown(tab) == "Home Paddock" and not tab.is_visible(notice)
+  build_first_fold(tab)
+  run_dog(tab)
+  choose_hill(tab, "raven_scar")
+  lay(tab, "Rod", "P6")
+  lay(tab, "Stub", "J4")
+  expect tab.stored(:local, "sheepfold") == whole_save
+  tab.reload()
+  expect has_two_walls(tab) and not tab.is_visible(notice)
+}
+
+test "a wall that can't be read is all that's lost, and the notice goes once the game has saved" {
+  damaged = whole_save.replace(`"rod","at":{"x":15`, `"road","at":{"x":15`)
+  tab = open_on(damaged)
+  expect hill_shown(tab) == "Raven Scar" and standing(tab, "stub") == "J4 K4"
+  expect standing(tab, "rod") == "" and tab.is_visible(notice)
+  expect card_of(tab, "home_paddock") == ("Best: 52", 2)
+  lay(tab, "Rod", "P6")
+  wait(10m)
+  expect tab.is_visible(notice) and tab.stored(:local, "sheepfold.unread") == damaged
+  tab.reload()
+  expect has_two_walls(tab) and not tab.is_visible(notice)
+  expect_home_paddock_as_it_was(tab)
+}
+
+test "if the hill that was being played can't be read, Home Paddock opens" {
+  tab = open_on(whole_save.replace(`"place":"raven_scar"`, `"place":"nowhere"`))
+  expect hill_shown(tab) == "Home Paddock" and has_first_fold(tab)
+  expect best_shown(tab) == ("Your best: 52", 2) and tab.is_visible(notice)
+  choose_hill(tab, "raven_scar")
+  expect has_two_walls(tab)
+}
+
+test "a record that names no known hill is left out" {
+  tab = open_on(whole_save.replace(`["raven_scar"`, `["nowhere"`))
+  expect hill_shown(tab) == "Raven Scar" and tab.count(css("#hill .wall")) == 0
+  expect tab.is_visible(notice)
+  expect_home_paddock_as_it_was(tab)
+}
+
+test "a best fold that leaks without its lost wall earns nothing, and can be earned again" {
+  tab = open_on(
+    whole_save.replace(`"best_walls":[{"section":"rod"`, `"best_walls":[{"section":"road"`)
+  )
+  expect has_two_walls(tab) and tab.is_visible(notice)
+  expect card_of(tab, "home_paddock") == ("4 sections", 0)
+  choose_hill(tab, "home_paddock")
+  expect has_first_fold(tab) and best_shown(tab) == ("", 0)
+  run_dog(tab)
+  expect best_shown(tab) == ("Your best: 52", 2)
+}
+
+test "text that can't be taken apart starts afresh, with a notice that can be dismissed" {
+  tab = open_on("\{oops")
+  expect hill_shown(tab) == "Home Paddock" and tab.count(css("#hill .wall")) == 0
+  expect tab.is_visible(notice)
+  match each("mouse", "enter", "space") {
+    "mouse" => tab.click("Dismiss")
+    key => tab.press_in("Dismiss", key)
+  }
+
+  expect not tab.is_visible(notice)
+  lay(tab, "Rod", "E7")
+  expect not tab.is_visible(notice) and tab.stored(:local, "sheepfold.unread") == "\{oops"
+}
