@@ -1,30 +1,11 @@
 // What the page does with saved text that's damaged.
 import test_tabs { BrowserTab, css, open_tab, wait }
-import ./playing {
-  best_shown, build_first_fold, card_of, choose_hill, lay, open_with, run_dog, standing,
-}
+import ./hills/samples { home_record, raven_record, whole_save, with_a_word_changed }
+import ./playing { best_shown, build_first_fold, card_of, choose_hill, lay, run_dog, standing }
 
 with test_tabs
 
 const notice = "Some saved work couldn’t be read, and has been left out."
-
-const first_fold = `[{"section":"rod","at":{"x":6,"y":3},"turns":1,"is_flipped":false},`
-  + `{"section":"corner","at":{"x":6,"y":7},"turns":0,"is_flipped":true},`
-  + `{"section":"crook","at":{"x":2,"y":7},"turns":0,"is_flipped":false}]`
-
-const two_walls = `[{"section":"rod","at":{"x":15,"y":5},"turns":0,"is_flipped":false},`
-  + `{"section":"stub","at":{"x":9,"y":3},"turns":0,"is_flipped":false}]`
-
-// The first fold is standing and is the best on Home Paddock, and Raven Scar is being played.
-const whole_save = `{"place":"raven_scar","entries":[`
-  + `["home_paddock",{"walls":`
-  + first_fold
-  + `,"best_walls":`
-  + first_fold
-  + `}],`
-  + `["raven_scar",{"walls":`
-  + two_walls
-  + `,"best_walls":[]}]]}`
 
 fn open_on(text: Str) -> BrowserTab {
   tab = open_tab("/")
@@ -116,4 +97,16 @@ test "text that can't be taken apart starts afresh, with a notice that can be di
   expect not tab.is_visible(notice)
   lay(tab, "Rod", "E7")
   expect not tab.is_visible(notice) and tab.stored(:local, "sheepfold.unread") == "\{oops"
+}
+
+test "whichever word of a record is spoiled, the player is told and the other hill is whole" (
+  is_home: Bool,
+  choice: u8,
+) {
+  set_time_limit(120s)
+  record = if is_home { home_record } else { raven_record }
+  spoiled = with_a_word_changed(record, names: ["road"], values: ["99"])
+  tab = open_on(whole_save.replace(record, spoiled[Int(choice) % spoiled.size]))
+  if is_home { expect has_two_walls(tab) } else { expect_home_paddock_as_it_was(tab) }
+  expect tab.is_visible(notice)
 }

@@ -1,0 +1,32 @@
+// Saved text as the game writes it, and a way to damage it.
+
+const first_fold = `[{"section":"rod","at":{"x":6,"y":3},"turns":1,"is_flipped":false},`
+  + `{"section":"corner","at":{"x":6,"y":7},"turns":0,"is_flipped":true},`
+  + `{"section":"crook","at":{"x":2,"y":7},"turns":0,"is_flipped":false}]`
+
+const two_walls = `[{"section":"rod","at":{"x":15,"y":5},"turns":0,"is_flipped":false},`
+  + `{"section":"stub","at":{"x":9,"y":3},"turns":0,"is_flipped":false}]`
+
+pub const home_record = `["home_paddock",{"walls":` + first_fold + `,"best_walls":` + first_fold + "}]"
+pub const raven_record = `["raven_scar",{"walls":` + two_walls + `,"best_walls":[]}]`
+
+// The first fold is standing and is the best on Home Paddock, and Raven Scar is being played.
+pub const whole_save = `{"place":"raven_scar","entries":[` + home_record + "," + raven_record + "]}"
+
+const word_bytes = ascii_set_where(c => c is 'a'..='z' | '0'..='9' | '_')
+
+// Every way to change one word in quotes to one of `names`, or one bare word to one of `values`.
+pub fn with_a_word_changed(text: Str, names: [Str], values: [Str]) -> List<Text> {
+  var changed = List<Text>()
+  for start in 1..text.size {
+    if word_bytes.has(text[start - 1]) or not word_bytes.has(text[start]) { continue }
+    end = text.bytes.skip(start, word_bytes)
+    for word in if text[start - 1] == '"' { names } else { values } {
+      if word != text[start..end] { changed.push("{text[..start]}{word}{text[end..]}") }
+    }
+  }
+
+  changed
+}
+
+expect with_a_word_changed(`{"x":12}`, ["x", "y"], ["7"]) == [`{"y":12}`, `{"x":7}`]
