@@ -7,7 +7,9 @@ const first_fold = `[{"section":"rod","at":{"x":6,"y":3},"turns":1,"is_flipped":
 const two_walls = `[{"section":"rod","at":{"x":15,"y":5},"turns":0,"is_flipped":false},`
   + `{"section":"stub","at":{"x":9,"y":3},"turns":0,"is_flipped":false}]`
 
-pub const home_record = `["home_paddock",{"walls":` + first_fold + `,"best_walls":` + first_fold + "}]"
+pub const home_record =
+  `["home_paddock",{"walls":` + first_fold + `,"best_walls":` + first_fold + "}]"
+
 pub const raven_record = `["raven_scar",{"walls":` + two_walls + `,"best_walls":[]}]`
 
 // The first fold is standing and is the best on Home Paddock, and Raven Scar is being played.

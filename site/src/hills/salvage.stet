@@ -1,0 +1,108 @@
+// Reads saved text a piece at a time, so that damage costs only the piece that it's in.
+import json
+import ./diary { Diary, score_of }
+import ./place { Place }
+import ../rules/wall { Wall }
+
+// This is none if the text is damaged, which is whenever saving what was read would change it.
+pub fn read_whole(text: Str) -> Diary? {
+  diary = salvage(text)
+  if json.equals(json.encode(diary), text) { diary } else { none }
+}
+
+pub fn salvage(text: Str) -> Diary {
+  // A repeated name or a deep nest spoils only the piece that has it.
+  options = json.Options { allow_duplicates: true, keep_deeper_raw: true }
+  doc = json.parse_with(text, options) catch _ { return Diary() }
+  playing = read_place(doc.at("place")) else Place.home_paddock
+  diary_of(playing, read_each(doc.at("entries"), read_record))
+}
+
+// The walls of a record that can be read, and can stand on the hill that it names.
+data Record { place: Place, walls: List<Wall>, best_walls: List<Wall>, has_misfits: Bool }
+
+fn read_each<T>(list: json.Node, read: fn(json.Node) -> T?) -> List<T> {
+  (list.as_list() else json.no_items).filter_map(read)
+}
+
+fn read_place(node: json.Node) -> Place? { Place.from_name(try node.as_text()) }
+
+fn read_record(pair: json.Node) -> Record? {
+  place = try read_place(pair.item(0))
+  standing = read_each(pair.item(1).at("walls"), read_wall)
+  best = read_each(pair.item(1).at("best_walls"), read_wall)
+  (walls, best_walls) = (place.fold_of(standing).walls, place.fold_of(best).walls)
+  Record { place, walls, best_walls, has_misfits: walls != standing or best_walls != best }
+}
+
+fn read_wall(node: json.Node) -> Wall? {
+  // A misspelt name mustn't be skipped, or its field's default would stand the wall another way.
+  has_pose = node.get("turns") is not none and node.get("is_flipped") is not none
+  node.decode_strict<Wall>(ignores_unknown_names: has_pose) catch _ { return none }
+}
+
+// Damage can give one record another hill's name. A hill's own record is likely to be the one that
+// suits it, and failing that, the one with more to lose.
+fn Record.likelihood(self) -> (Bool, Int) {
+  has_false_best = not @best_walls.is_empty() and score_of(@place, @best_walls) is none
+  (not @has_misfits and not has_false_best, @walls.size + @best_walls.size)
+}
+
+fn standing_on(hill: Place, records: [Record]) -> List<Wall> {
+  claim gets_its_own_walls(hill, records, result)
+
+  match records.filter(record => record.place == hill) {
+    [only] => only.walls
+    rivals => rivals.max_by(record => record.likelihood())?.walls else []
+  }
+}
+
+// Unless two records name a hill, its walls owe nothing to any record but its own.
+spec fn gets_its_own_walls(hill: Place, records: [Record], walls: [Wall]) -> Bool {
+  match records.filter(record => record.place == hill) {
+    [] => walls.is_empty()
+    [only] => walls == only.walls
+    else => true
+  }
+}
+
+fn diary_of(playing: Place, records: [Record]) -> Diary {
+  claim result.place == playing
+  claim every hill: Place { gets_its_own_walls(hill, records, result.entry(hill).walls) }
+
+  // No record can cost another its best score, even one that has taken its hill's name.
+  claim every record in records {
+    if score_of(record.place, record.best_walls) is some(score) {
+      score_of(record.place, result.entry(record.place).best_walls) is some(kept) and kept >= score
+    }
+  }
+
+  // A best fold is sound, and comes from a record that names its hill.
+  claim every hill: Place {
+    result.entry(hill).best_walls.is_empty()
+      or (score_of(hill, result.entry(hill).best_walls) is not none and any record in records {
+        record.place == hill and record.best_walls == result.entry(hill).best_walls
+      })
+  }
+
+  var diary = Diary()
+  diary.go_to(playing)
+  hills = Set.of(records.map(record => record.place)).keys()
+  for index, hill in hills {
+    invariant every done in hills[..index] {
+      gets_its_own_walls(done, records, diary.entry(done).walls)
+    }
+
+    invariant every other: Place { hills.has(other) or diary.entry(other).walls.is_empty() }
+
+    diary.keep_walls(hill, standing_on(hill, records))
+  }
+
+  for record in records {
+    invariant every hill: Place { gets_its_own_walls(hill, records, diary.entry(hill).walls) }
+
+    diary.keep_if_best(record.place, record.best_walls)
+  }
+
+  diary
+}

@@ -1,0 +1,117 @@
+import ./diary { Entry }
+import ./samples { home_record, raven_record, whole_save, with_a_word_changed }
+import ../rules/helpers { at }
+
+const first_fold: List<Wall> = [
+  Wall { section: :rod, at: at("G4"), turns: 1 },
+  Wall { section: :corner, at: at("G8"), is_flipped: true },
+  Wall { section: :crook, at: at("C8") },
+]
+
+const rod = Wall { section: :rod, at: at("P6") }
+const stub = Wall { section: :stub, at: at("J4") }
+const home = Entry { walls: first_fold, best_walls: first_fold }
+const raven = Entry { walls: [rod, stub] }
+
+test "a whole save is read as it was written, however it's spaced" {
+  diary = read_whole(each(whole_save, json.pretty(whole_save))) else panic("it's whole")
+  expect diary.place == :raven_scar
+  expect diary.entry(:home_paddock) == home and diary.entry(:raven_scar) == raven
+}
+
+// `kept` has a bit for each of the old shepherd's walls, and is all of them if it's none.
+data Play { place: Place, kept: u16?, sends_dog: Bool }
+type Plays = List<Play> where it.size <= 4
+
+test "whatever the game saves is read back whole" (plays: Plays) {
+  var diary = Diary()
+  for play in plays {
+    walls = play.place.old_fold().walls
+      .filter(wall => { ((play.kept else 0xffff) >> Int(wall.section)) & 1 == 1 })
+    diary.go_to(play.place)
+    diary.keep_walls(play.place, walls)
+    if play.sends_dog { diary.keep_if_best(play.place, walls) }
+  }
+
+  expect read_whole(json.encode(diary)) == diary
+}
+
+test "no change to a word of one record touches the other, or earns a better score" {
+  set_time_limit(120s)
+  (record, other, entry) =
+    each((home_record, Place.raven_scar, raven), (raven_record, Place.home_paddock, home))
+  names = ["road", "stub", "crook", "y", "at", "walls", "best_walls", "home_paddock", "raven_scar"]
+  values = ["0", "7", "-1", "1.5", "9223372036854775807", "1e999", "true", "null", "[]", `"7"`]
+  for spoiled in with_a_word_changed(record, names, values + ["[".repeat(200) + "]".repeat(200)]) {
+    diary = salvage(whole_save.replace(record, spoiled))
+    expect diary.place == :raven_scar and diary.entry(other) == entry
+    expect score_of(:home_paddock, diary.entry(:home_paddock).best_walls) is none | some(52)
+    expect diary.entry(:raven_scar).best_walls.is_empty()
+    expect read_whole(json.encode(diary)) == diary
+  }
+}
+
+test "whichever word is spoiled, the text is known to be damaged" {
+  for text in with_a_word_changed(whole_save, ["road"], ["99", "null"]) {
+    expect read_whole(text) is none
+  }
+}
+
+test "a wall that's spoiled in any way is left out, and its neighbor stands" {
+  written = json.encode(rod)
+  spoiled = with_a_word_changed(written, ["road", "y"], ["99", "null"]) + ["7", "null", "\{}"]
+  text = whole_save.replace(written, each(spoiled))
+  expect salvage(text).entry(:raven_scar) == Entry { walls: [stub] } and read_whole(text) is none
+}
+
+test "a wall with a field to spare, or without one that has a default, stands as it always has" {
+  text = whole_save.replace(`"y":5},"turns":0`, each(`"y":5}`, `"y":5},"turns":0,"moss":1`))
+  expect salvage(text).entry(:raven_scar) == raven and read_whole(text) is none
+}
+
+test "one list of a record can be lost without the other" {
+  expect salvage(whole_save.replace(`"walls"`, `"wells"`)).entry(:home_paddock)
+    == Entry { best_walls: first_fold }
+  expect salvage(whole_save.replace(`"best_walls"`, `"best_wells"`)).entry(:home_paddock)
+    == Entry { walls: first_fold }
+}
+
+test "a record that can't be read at all is left out" {
+  text = whole_save.replace(home_record, each("7", "null", "[]", "\{}", `["home_paddock",7]`))
+  expect salvage(text).entry(:home_paddock) == Entry {} and read_whole(text) is none
+  expect salvage(text).entry(:raven_scar) == raven
+}
+
+test "a best fold that's sound without its lost wall is counted afresh" {
+  // This Elbow stands inside the first fold, on two lush squares and a fair one.
+  var diary = Diary()
+  diary.keep_if_best(:home_paddock, first_fold + [Wall { section: :elbow, at: at("F3"), turns: 3 }])
+  expect score_of(:home_paddock, diary.entry(:home_paddock).best_walls) == 43
+  best_walls = salvage(json.encode(diary).replace("elbow", "elbo")).entry(:home_paddock).best_walls
+  expect best_walls == first_fold and score_of(:home_paddock, best_walls) == 52
+}
+
+test "a best fold that leaks is damage, though each of its walls can be read" {
+  text = whole_save.replace(`"x":6,"y":3`, `"x":10,"y":3`)
+  expect salvage(text).entry(:home_paddock).best_walls.is_empty() and read_whole(text) is none
+}
+
+test "a hill keeps its own record when a finished hill's takes its name, before or after it" {
+  (hill, other) = (each(Place.all), each(Place.all))
+  if hill == other { return }
+  own = Entry { walls: hill.old_fold().walls[..1] }
+  stray = Entry { walls: other.old_fold().walls, best_walls: other.old_fold().walls }
+  entries = if each(true, false) {
+    [(hill, own), (hill, stray)]
+  } else {
+    [(hill, stray), (hill, own)]
+  }
+
+  text = json.fill(`{"place":"home_paddock","entries":?}`, entries[..])
+  expect salvage(text).entry(hill) == own and read_whole(text) is none
+}
+
+test "text that can't be taken apart gives a new diary" {
+  text = each("", "\{oops", "null", "[]", "\{}", whole_save[..whole_save.size - 1])
+  expect salvage(text) == Diary() and read_whole(text) is none
+}
