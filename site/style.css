@@ -20,6 +20,9 @@ html, body { background: var(--paper) }
 .masthead { display: flex; align-items: center; gap: 0.5rem; min-height: 4rem }
 .masthead h1 { margin: 0 auto 0 0; font-size: 1.6rem }
 
+.damage-notice { display: flex; align-items: center; gap: 0.75rem; margin-bottom: 0.5rem; padding-block: 0.35rem }
+.damage-notice p { flex: 1; margin: 0 }
+
 .game { display: grid; grid-template-columns: minmax(0, 1fr) 22rem; gap: 1.5rem; align-items: start }
 
 .panel { display: grid; gap: 0.65rem }

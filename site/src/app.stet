@@ -21,6 +21,7 @@ view Page() {
     on.pointercancel={gestures.cancel(event)}
   >
     <Masthead/>
+    if game.shows_damage_notice { <DamageNotice/> }
     <main class="game">
       <div class="hillside"><Board/><Legend/></div>
       <div class="panel">
@@ -44,6 +45,21 @@ view Masthead() {
     <Opener sheet={:old_fold} label="Old shepherd’s fold"><Icon name={icons.trophy}/></Opener>
     <Opener sheet={:help} label="How to play"><Icon name={icons.circle_question_mark}/></Opener>
   </header>
+}
+
+view DamageNotice() {
+  <div class="alert warning damage-notice" role="alert">
+    <p>"Some saved work couldn’t be read, and has been left out."</p>
+    <button
+      class="small"
+      on.click={
+        game.dismiss_damage_notice()
+        Window.focus("hill")
+      }
+    >
+      "Dismiss"
+    </button>
+  </div>
 }
 
 view Opener(sheet: Sheet, label: Str, children: view()) {

@@ -99,14 +99,67 @@ test "text that can't be taken apart starts afresh, with a notice that can be di
   expect not tab.is_visible(notice) and tab.stored(:local, "sheepfold.unread") == "\{oops"
 }
 
-test "whichever word of a record is spoiled, the player is told and the other hill is whole" (
-  is_home: Bool,
-  choice: u8,
-) {
+test "a tab that's open when the text is damaged loses nothing, and its next save mends it" {
+  tab = open_on(whole_save)
+  damaged = whole_save.replace("rod", "road")
+  tab.store(:local, "sheepfold", damaged, is_heard: each(true, false))
+  lay(tab, "Elbow", "F8")
+  expect not tab.is_visible(notice) and tab.stored(:local, "sheepfold.unread") == damaged
+  tab.reload()
+  expect has_two_walls(tab) and not tab.is_visible(notice)
+  expect_home_paddock_as_it_was(tab)
+}
+
+test "two tabs that open on damaged text both build on what was salvaged" {
+  first = open_on(whole_save.replace(`"rod","at":{"x":15`, `"road","at":{"x":15`))
+  second = open_tab("/")
+  lay(first, "Rod", "P6")
+  lay(second, "Elbow", "F8")
+  first.reload()
+  expect has_two_walls(first) and standing(first, "elbow") == "F7 F8 G8"
+  expect second.is_visible(notice) and not first.is_visible(notice)
+  expect_home_paddock_as_it_was(first)
+}
+
+test "while nothing can be saved, the damaged text stays and so does what was salvaged" {
+  damaged = whole_save.replace(`"rod","at":{"x":15`, `"road","at":{"x":15`)
+  tab = open_on(damaged)
+  tab.set_storage_full(true)
+  lay(tab, "Rod", "P6")
+  expect has_two_walls(tab) and tab.stored(:local, "sheepfold") == damaged
+  tab.set_storage_full(false)
+  expect_home_paddock_as_it_was(tab)
+  choose_hill(tab, "raven_scar")
+  tab.reload()
+  expect has_two_walls(tab) and tab.stored(:local, "sheepfold.unread") == damaged
+}
+
+test "a wall that's far off the map is left out" {
+  tab = open_on(
+    whole_save.replace(`"x":15`, `"x":` + each("9007199254740991", "9223372036854775807"))
+  )
+  expect standing(tab, "stub") == "J4 K4" and standing(tab, "rod") == "" and tab.is_visible(notice)
+}
+
+test "the notice covers nothing, on a phone or a laptop" {
+  tab = open_on("\{oops")
+  (width, height) = each((375, 720), (1280, 680))
+  tab.resize(width, height)
+  box = tab.bounding_box(css(".damage-notice"))
+  expect [".masthead", ".game"].all(part => not box.overlaps(tab.bounding_box(css(part))))
+  expect box.y + box.height <= F64(height) and not tab.overflows_horizontally(css("html"))
+}
+
+test "whichever word of a record is spoiled, the player is told and the other hill is whole" {
   set_time_limit(120s)
-  record = if is_home { home_record } else { raven_record }
-  spoiled = with_a_word_changed(record, names: ["road"], values: ["99"])
-  tab = open_on(whole_save.replace(record, spoiled[Int(choice) % spoiled.size]))
-  if is_home { expect has_two_walls(tab) } else { expect_home_paddock_as_it_was(tab) }
+  (record, other) = each((home_record, "raven_scar"), (raven_record, "home_paddock"))
+  spoiled = each(with_a_word_changed(record, names: ["road"], values: ["99"]))
+  text = whole_save.replace(`"place":"raven_scar"`, "\"place\":\"{other}\"")
+  tab = open_on(text.replace(record, spoiled))
   expect tab.is_visible(notice)
+  if other == "raven_scar" {
+    expect has_two_walls(tab)
+  } else {
+    expect has_first_fold(tab) and best_shown(tab) == ("Your best: 52", 2)
+  }
 }

@@ -2,11 +2,21 @@
 import storage
 import ./hills/diary { Diary, score_of }
 import ./hills/place { Place }
+import ./hills/salvage { read_whole, salvage }
 import ./rules/builder { Builder }
 import ./rules/trial { Trial }
 import ./rules/wall { Wall }
 
-live saved = storage.slot("sheepfold", Diary(), on.outside_change: catch_up())
+const save_key = "sheepfold"
+
+// The slot refuses damaged text, and sets it aside at the next save. Until then it gives its
+// default, which is what could be salvaged.
+var salvaged = salvage_if_damaged()
+live saved = storage.slot(save_key, @salvaged, from_text: read_whole, on.outside_change: catch_up())
+
+// A tab that's already open when the text is damaged keeps the diary that it has, and loses
+// nothing.
+pub var shows_damage_notice = @saved.is_unreadable
 
 pub var place = @saved.value.place
 pub var builder = builder_for(@saved.value.place)
@@ -37,6 +47,13 @@ tested claim @builder.fold == @place.fold_of(@diary.entry(@place).walls)
 tested claim if not @counted.is_empty() and @trial?.report.score() is some(score) {
   score_of(@place, @diary.entry(@place).best_walls) is some(kept) and kept >= score
 }
+
+fn salvage_if_damaged() -> Diary {
+  text = Storage.get(:local, save_key) else return Diary()
+  if read_whole(text) is none { salvage(text) } else { Diary() }
+}
+
+pub fn dismiss_damage_notice() { @shows_damage_notice = false }
 
 fn builder_for(hill: Place) -> Builder { Builder(hill.fold_of(@saved.value.entry(hill).walls)) }
 

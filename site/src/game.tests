@@ -286,6 +286,7 @@ test "a diary that the first release saved is still read" {
   )
   tab.reload()
   expect standing(tab, "crook") == "C6 C7 C8 D8" and tab.is_visible("Your best: 52")
+  expect tab.count(css(".damage-notice")) == 0
 }
 
 test "the game goes on when nothing can be saved" {

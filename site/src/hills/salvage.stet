@@ -4,10 +4,11 @@ import ./diary { Diary, score_of }
 import ./place { Place }
 import ../rules/wall { Wall }
 
-// This is none if the text is damaged, which is whenever saving what was read would change it.
+// This is none if the text is damaged. Decoding doesn't notice a field that has gone, or a wall
+// that has strayed, so the text must also be just what salvaging it would save.
 pub fn read_whole(text: Str) -> Diary? {
-  diary = salvage(text)
-  if json.equals(json.encode(diary), text) { diary } else { none }
+  diary = json.decode_saved<Diary>(text) catch _ { return none }
+  if json.equals(json.encode(salvage(text)), text) { diary } else { none }
 }
 
 pub fn salvage(text: Str) -> Diary {
