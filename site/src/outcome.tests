@@ -269,7 +269,7 @@ test "a gap of up to six squares is listed, and a wider one is open hillside" {
   expect words == ["A gap across A8, B8, C8, D8, E8 and F8", "Open hillside, 7 squares across"]
 }
 
-// The README asks the owner about this. The Crook's hole is at R6, and the Adder's at P11.
+// The Crook's hole is at R6, and the Adder's at P11.
 test "two holes that lie beyond one narrower place are one leak, until the first is mended" {
   tab = old_fold_tested(:black_moss, [:crook, :adder])
   expect report(tab) == ["The dog found 1 leak", "A gap across Q5, M6, N6, O6, P6 and Q6"]
