@@ -2,7 +2,7 @@
 import json { Json }
 import ./maps
 import ./old_folds
-import ../rules/fold { Fold }
+import ../rules/fold { Fold, fold_on }
 import ../rules/hill { Hill }
 import ../rules/verdict { inspect }
 import ../rules/wall { Section, Wall }
@@ -43,7 +43,7 @@ table old_walls_of(place: Place) -> List<Wall> {
 }
 
 pub fn Place.hill(self) -> Hill {
-  Hill.read(map_of(self)) catch _ { panic("the map of {@title} is wrong") }
+  Hill.read(map_of(self), sections: @sections()) catch _ { panic("the map of {@title} is wrong") }
 }
 
 // The player has the same sections that the old shepherd had.
@@ -65,16 +65,7 @@ pub fn Place.fold_of(self, walls: [Wall]) -> Fold {
     if is_fold_on(self, built) and built.walls == walls { result.walls == walls }
   }
 
-  var fold = Fold(@hill())
-  for index, wall in walls {
-    invariant every built: Fold {
-      if is_fold_on(self, built) and built.walls == walls { fold.walls == walls[..index] }
-    }
-
-    if @sections().has(wall.section) and fold.hill.ground.has(wall.at) { _ = fold.lay(wall) }
-  }
-
-  fold
+  fold_on(@hill(), walls)
 }
 
 pub fn Place.old_fold(self) -> Fold { @fold_of(old_walls_of(self)) }

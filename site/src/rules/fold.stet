@@ -26,6 +26,33 @@ spec fn are_apart(a: Wall, b: Wall) -> Bool {
 
 pub fn Fold.new(take hill: Hill) -> Fold { Fold { hill, walls: [] } }
 
+pub spec fn uses_only_its_sections(fold: Fold) -> Bool {
+  every wall in fold.walls { fold.hill.sections.has(wall.section) }
+}
+
+// Builds those of the walls that belong on this hill, and leaves out the rest.
+pub fn fold_on(hill: Hill, walls: [Wall]) -> Fold {
+  claim identical(result.hill, hill) and uses_only_its_sections(result)
+  claim every wall in result.walls { walls.has(wall) }
+
+  // Of walls that have stood together, on any hill, just those that can't stand on this one are
+  // lost.
+  claim every built: Fold {
+    if built.walls == walls { result.walls == walls_that_suit(hill, walls) }
+  }
+
+  var fold = Fold(hill)
+  for wall in walls {
+    if hill.sections.has(wall.section) and hill.ground.has(wall.at) { _ = fold.lay(wall) }
+  }
+
+  fold
+}
+
+pub spec fn walls_that_suit(hill: Hill, walls: [Wall]) -> [Wall] {
+  walls.filter(wall => hill.sections.has(wall.section) and stands_on_free_grass(hill, wall))
+}
+
 pub fn Fold.wall_of(self, section: Section) -> Wall? {
   @walls.first_where(wall => wall.section == section)
 }

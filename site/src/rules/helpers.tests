@@ -1,5 +1,6 @@
 import ./hill { Hill }
 import ./square { Square }
+import ./wall { Wall }
 
 // The square that has a name such as "C4".
 pub fn at(name: Str) -> Square {
@@ -30,3 +31,27 @@ pub fn rocky_hill(rocks: u64, wet: u64 = 0) -> Hill {
 
   Hill.read(map)
 }
+
+const nook_map = """
+  # # # # # . .
+  # S * * . . .
+  # . E . . . .
+  # . . . . . .
+  # . . . . . .
+  . . . . . . .
+  """
+
+// Little Nook, whose ewe is on lush grass.
+pub fn nook() -> Hill {
+  hill = Hill.read(nook_map, sections: [:stub, :rod, :corner]) catch _ { panic("bad map") }
+  hill.painted([at("C3")], :lush)
+}
+
+// On Little Nook, the wide fold scores 14 and the small one 7.
+pub const wide_fold: List<Wall> = [
+  Wall { section: :rod, at: at("F2") },
+  Wall { section: :corner, at: at("E5"), is_flipped: true },
+  Wall { section: :stub, at: at("B5"), turns: 1 },
+]
+
+pub const small_fold: List<Wall> = [Wall { section: :corner, at: at("D4"), is_flipped: true }]

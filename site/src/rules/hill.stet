@@ -1,5 +1,6 @@
-// A hillside as nature left it, before any wall is built.
+// A hillside before any wall is built, and the sections of wall that come with it.
 import ./square { Square, touches }
+import ./wall { Section }
 
 pub table Ground | label: Str   | worth: Int {
   thin           | "thin grass" | 1
@@ -21,13 +22,14 @@ pub type Hill {
   pub readonly height: Int,
   pub readonly ground: Map<Square, Ground>,
   pub readonly ewes: List<Square>,
+  pub readonly sections: List<Section>,
 }
   // The map is a rectangle with no holes in it, so the only way off it is over its rim.
   claim every square: Square {
     @ground.has(square) == (0 <= square.x < @width and 0 <= square.y < @height)
   }
-  // There's a flock to shut in, and it stands on grass. A ewe on rock could never get out.
-  claim @ewes.size > 0 and every ewe in @ewes { @ground.get(ewe) is some(:thin | :fair | :lush) }
+  // The flock stands on grass. A ewe on rock could never get out.
+  claim every ewe in @ewes { @ground.get(ewe) is some(:thin | :fair | :lush) }
 
 // A ewe who gets to one of these squares walks off the map.
 pub fn Hill.is_edge(self, square: Square) -> Bool {
@@ -76,6 +78,24 @@ pub fn Hill.worth_of(self, squares: [Square]) -> Int {
   squares.sum(square => @worth(square))
 }
 
+// Any of the squares that are off the map are passed over.
+pub fn Hill.painted(self, squares: [Square], paint: Ground) -> Hill {
+  var ground = copy @ground
+  for square in squares {
+    if ground.has(square) { ground[square] = paint }
+  }
+
+  Hill { ..self, ground, ewes: @ewes.filter(ewe => paint.is_grass() or not squares.has(ewe)) }
+}
+
+pub fn Hill.with_ewes(self, ewes: [Square]) -> Hill {
+  proved require every ewe in ewes { @ground.get(ewe) is some(:thin | :fair | :lush) }
+
+  Hill { ..self, ewes }
+}
+
+pub fn Hill.with_sections(self, sections: [Section]) -> Hill { Hill { ..self, sections } }
+
 pub type BadMap = ragged | unknown_mark(Text) | no_ewes | ewe_on_edge
 
 const ewe_mark = "E"
@@ -92,7 +112,9 @@ table ground_marked(mark: Str) -> Ground? {
 }
 
 // Reads a map that has a line for each row, with spaces between its marks.
-pub fn Hill.read(map: Str) -> Hill {
+pub fn Hill.read(map: Str, sections: [Section] = Section.all) -> Hill {
+  claim if succeeds { result.ewes.size > 0 and result.sections == sections }
+
   rows = map.lines().map(line => line.words().list())
   width = rows.first()?.size else 0
   var ground = Map<Square, Ground>(), ewes = List<Square>()
@@ -110,7 +132,7 @@ pub fn Hill.read(map: Str) -> Hill {
   }
 
   if ewes.is_empty() { fail BadMap.no_ewes }
-  hill = Hill { width, height: rows.size, ground, ewes }
+  hill = Hill { width, height: rows.size, ground, ewes, sections }
   if hill.ewes.any(ewe => hill.is_edge(ewe)) { fail BadMap.ewe_on_edge }
   hill
 }
