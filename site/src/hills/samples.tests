@@ -1,4 +1,12 @@
-// Saved text as the game writes it, and a way to damage it.
+// Some hills of a player's own, saved text as the game writes it, and a way to damage it.
+import ./made { Made, finished }
+import ../rules/fold { fold_on }
+import ../rules/helpers { nook }
+import ../rules/wall { Wall }
+
+pub fn made_nook(walls: [Wall], title: Str = "Little Nook") -> Made {
+  finished(title, fold_on(nook(), walls)) else panic("it can be finished")
+}
 
 const first_fold = `[{"section":"rod","at":{"x":6,"y":3},"turns":1,"is_flipped":false},`
   + `{"section":"corner","at":{"x":6,"y":7},"turns":0,"is_flipped":true},`

@@ -1,4 +1,5 @@
 // A hillside before any wall is built, and the sections of wall that come with it.
+import json { Json }
 import ./square { Square, touches }
 import ./wall { Section }
 
@@ -11,6 +12,8 @@ pub table Ground | label: Str   | worth: Int {
   cliff          | "a cliff"    | 0
   boulder        | "a boulder"  | 0
 }
+
+pub Ground is Json
 
 pub fn Ground.is_grass(self) -> Bool { self is :thin | :fair | :lush }
 
@@ -95,6 +98,23 @@ pub fn Hill.with_ewes(self, ewes: [Square]) -> Hill {
 }
 
 pub fn Hill.with_sections(self, sections: [Section]) -> Hill { Hill { ..self, sections } }
+
+pub fn Hill.rows(self) -> List<List<Ground>> {
+  List.filled_by(@height, y => List.filled_by(@width, x => @ground[Square { x, y }]))
+}
+
+// This is none unless the rows are all of one length, and the ewes are on grass.
+pub fn Hill.from_rows(rows: [List<Ground>], ewes: [Square], sections: [Section]) -> Hill? {
+  width = (try rows.first()).size
+  var ground = Map<Square, Ground>()
+  for y, row in rows {
+    if row.size != width { return none }
+    for x, kind in row { ground[Square { x, y }] = kind }
+  }
+
+  if not ewes.all(ewe => ground.get(ewe)?.is_grass() == true) { return none }
+  Hill { width, height: rows.size, ground, ewes, sections }
+}
 
 pub type BadMap = ragged | unknown_mark(Text) | no_ewes | ewe_on_edge
 

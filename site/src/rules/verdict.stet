@@ -131,6 +131,16 @@ pub fn inspect(fold: Fold) -> Report {
   Report { reach, verdict: :sound(fold.hill.worth_of(reach)) }
 }
 
+// Whether the dog would pass a fold. This is much quicker than finding its leaks.
+pub fn would_pass(fold: Fold) -> Bool {
+  claim result == is_sound(fold.hill, fold.open_ground())
+
+  (hill, open) = (fold.hill, fold.open_ground())
+  reach = explore(open, hill.ewes).keys()
+  not reach.any(square => hill.is_edge(square) or hill.is_made_of(square, :bog))
+    and hill.ewes.all(ewe => route_to(:spring, hill, open, [ewe]) is not none)
+}
+
 // The shortest route to ground of some kind.
 fn route_to(ground: Ground, hill: Hill, open: Set<Square>, starts: [Square]) -> List<Square>? {
   claim (result is none) == not can_reach_any(hill, open, starts, ground)
