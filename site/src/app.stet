@@ -25,7 +25,7 @@ view Page() {
     <main class="game">
       <div class="hillside"><Board/><Legend/></div>
       <div class="panel">
-        <hgroup><h2>{game.place.title}</h2><p>{game.place.advice}</p></hgroup>
+        <hgroup><h2>{game.place.title()}</h2><p>{game.place.advice()}</p></hgroup>
         <Goals/>
         <Cart/>
         <Tools/>

@@ -21,7 +21,8 @@ pub var shows_damage_notice = @saved.is_unreadable
 pub var place = @saved.value.place
 pub var builder = builder_for(@saved.value.place)
 
-live diary = @saved.value
+pub live diary = @saved.value
+pub live old_score = @place.old_score()
 pub live best_walls = best_walls_on(@place)
 pub live best = score_of(@place, @best_walls)
 

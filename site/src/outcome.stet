@@ -5,6 +5,7 @@ import ./art/animals { Dog }
 import ./commands { Command }
 import ./game
 import ./goals { Stars, remark_on }
+import ./hills/place { stars_for }
 import ./rules/fold { Fold }
 import ./rules/hill { Ground }
 import ./rules/leaks { Leak }
@@ -61,9 +62,9 @@ view Report(verdict: Verdict) {
     :sound(score) => {
       <Score/>
       <p>{remark_on(game.place, score, game.best_before_trial)}</p>
-      if game.place.next() is some(next) {
+      if game.diary.hill_after(game.place) is some(next) {
         <button on.click={game.go_to(next)}>
-          "On to {next.title}"<Icon name={icons.arrow_right}/>
+          "On to {next.title()}"<Icon name={icons.arrow_right}/>
         </button>
       }
     }
@@ -91,7 +92,7 @@ fn listed(squares: [Square]) -> Text {
 view Score() {
   <div class="score">
     <h3><strong>"{game.tally}"</strong>" points of grazing"</h3>
-    <Stars earned={game.place.stars_for(game.tally)}/>
+    <Stars earned={stars_for(game.tally, game.old_score)}/>
   </div>
   <p class="sum">
     {[Ground.lush, Ground.fair, Ground.thin].map(ground => term_for(ground)).join(" + ")}

@@ -1,5 +1,5 @@
 import test_tabs { BrowserTab, css, open_tab, wait }
-import ./hills/place { Place }
+import ./hills/place { Place, the_eight }
 import ./playing {
   build_first_fold, lay, open_with, report, run_dog, square_at, squares_drawn, trail,
 }
@@ -103,7 +103,8 @@ test "with reduced motion, the report comes at once" {
 
 test "on every hill, the old shepherd's walls are given his score and three stars" {
   set_time_limit(120s)
-  (place, score) = each(Place.all.map(it => (it, [68, 98, 148, 216, 202, 162, 164, 133][Int(it)])))
+  index = each(0..the_eight.size)
+  (place, score) = (the_eight[index], [68, 98, 148, 216, 202, 162, 164, 133][index])
   tab = open_with(place, place.old_fold().walls)
   run_dog(tab)
   expect report(tab)[0] == "{score} points of grazing"

@@ -6,7 +6,7 @@ import ./game
 import ./goals { Stars }
 import ./help { Help }
 import ./hills/diary { score_of }
-import ./hills/place { Place }
+import ./hills/place { Place, stars_for, the_eight }
 
 pub type Sheet = hills | old_fold | help
 
@@ -44,7 +44,7 @@ view Frame(title: Str, children: view(), is_wide: Bool = false) {
 
 view Hills() {
   <div class="hills">
-    for place in Place.all key place.name { <HillCard place={place}/> }
+    for place in the_eight key place.name { <HillCard place={place}/> }
   </div>
 }
 
@@ -62,12 +62,12 @@ view HillCard(place: Place) {
     }
   >
     <Portrait fold={place.fold_of(@best_walls)}/>
-    <strong>{place.title}</strong>
+    <strong>{place.title()}</strong>
     <span class="record">
       <small>
         if @best is some(best) { "Best: {best}" } else { "{place.sections().size} sections" }
       </small>
-      <Stars earned={@best.map(best => place.stars_for(best)) else 0}/>
+      <Stars earned={@best.map(best => stars_for(best, place.old_score())) else 0}/>
     </span>
   </button>
 }
@@ -78,8 +78,8 @@ view OldFold() {
 
   <p>
     "With the same stones, the old shepherd walled in "
-    <strong>"{game.place.old_score()} points"</strong>
-    " of grazing on {game.place.title}. It’s the widest fold that we know of."
+    <strong>"{game.old_score} points"</strong>
+    " of grazing on {game.place.title()}. It’s the widest fold that we know of."
   </p>
   if @is_revealed {
     <Portrait fold={game.place.old_fold()} label="The old shepherd’s walls"/>

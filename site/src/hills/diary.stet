@@ -1,6 +1,7 @@
 // What's kept from one visit to the next.
 import json { Json }
-import ./place { Place, is_fold_on }
+import ./made { Made }
+import ./place { Place, is_fold_on, the_eight }
 import ../rules/fold { Fold }
 import ../rules/verdict { inspect }
 import ../rules/wall { Wall }
@@ -8,9 +9,19 @@ import ../rules/wall { Wall }
 // A best fold is kept as its walls, and counted afresh, so a saved score can never be wrong.
 pub data Entry is Json { walls: List<Wall> = [], best_walls: List<Wall> = [] }
 
+pub const most_made_hills = 30
+
+// The player's own hills are those that have entries, which are in the order that they were added.
 pub type Diary { pub readonly place: Place = :home_paddock, entries: Map<Place, Entry> = Map() }
-  // Only this file can write the entries, and nothing that it does lowers a best score.
-  claim every method {
+  claim @has(@place)
+  // Only this file can write the entries. Short of removing a hill, nothing that it does loses one,
+  // or lowers a best score.
+  claim every method except [remove] {
+    every hill: Place {
+      if old @has(hill) { @has(hill) }
+    }
+  }
+  claim every method except [remove] {
     every hill: Place {
       if score_of(hill, old @entry(hill).best_walls) is some(before) {
         score_of(hill, @entry(hill).best_walls) is some(after) and after >= before
@@ -22,10 +33,27 @@ pub Diary is Json
 
 pub fn Diary.new() -> Diary { Diary {} }
 
-pub fn Diary.go_to(edit self, place: Place) {
-  claim @place == place and every hill: Place { @entry(hill) == old @entry(hill) }
+// Another tab may have removed a hill. Then nothing that's done on it is kept, or brings it back.
+pub fn Diary.has(self, place: Place) -> Bool { not place.is_made() or @entries.has(place) }
 
-  @place = place
+pub fn Diary.made_hills(self) -> List<Place> {
+  claim every hill: Place { result.has(hill) == (hill.is_made() and @has(hill)) }
+
+  @entries.keys().filter(place => place.is_made())
+}
+
+pub fn Diary.has_room(self) -> Bool { @made_hills().size < most_made_hills }
+
+pub fn Diary.hill_after(self, place: Place) -> Place? {
+  hills = the_eight + @made_hills()
+  hills.get((try hills.find(place)) + 1)
+}
+
+pub fn Diary.go_to(edit self, place: Place) {
+  claim @place == if @has(place) { place } else { old @place }
+  claim identical(@entries, old @entries)
+
+  if @has(place) { @place = place }
 }
 
 pub fn Diary.entry(self, place: Place) -> Entry { @entries.get(place) else Entry {} }
@@ -41,14 +69,17 @@ pub proof fn is_scored_as_it_was(place: Place, fold: Fold) {
 }
 
 spec fn only_entry_differs(a: Diary, b: Diary, place: Place) -> Bool {
-  a.place == b.place and every other: Place { other == place or a.entry(other) == b.entry(other) }
+  a.place == b.place and every other: Place {
+    a.has(other) == b.has(other) and (other == place or a.entry(other) == b.entry(other))
+  }
 }
 
 pub fn Diary.keep_walls(edit self, place: Place, walls: [Wall]) {
-  claim @entry(place).walls == walls and @entry(place).best_walls == old @entry(place).best_walls
+  claim if @has(place) { @entry(place).walls == walls }
+  claim @entry(place).best_walls == old @entry(place).best_walls
   claim only_entry_differs(self, old self, place)
 
-  @entries.get_or_insert(place, Entry {}).walls = walls
+  if @has(place) { @entries.get_or_insert(place, Entry {}).walls = walls }
 }
 
 // A fold that only equals the best doesn't replace it.
@@ -61,14 +92,80 @@ pub fn Diary.keep_if_best(edit self, place: Place, walls: [Wall]) {
   // The walls are kept just when they're sound and beat any best that there is.
   spec best_so_far = old @entry(place).best_walls
   claim @entry(place).best_walls == match (score_of(place, walls), score_of(place, best_so_far)) {
-    (some(_), none) => walls
+    (some(_), none) if @has(place) => walls
     (some(offered), some(held)) if offered > held => walls
     else => best_so_far
   }
 
   claim @entry(place).walls == old @entry(place).walls and only_entry_differs(self, old self, place)
 
+  if not @has(place) { return }
   score = score_of(place, walls) else return
   if score_of(place, @entry(place).best_walls) is some(best) and best >= score { return }
   @entries.get_or_insert(place, Entry {}).best_walls = walls
+}
+
+// Puts a hill that was saved back in the list.
+pub fn Diary.restore(edit self, place: Place) {
+  claim @place == old @place and every hill: Place {
+    @has(hill) == (hill == place or old @has(hill)) and @entry(hill) == old @entry(hill)
+  }
+
+  if not @has(place) { @entries[place] = Entry {} }
+}
+
+// Puts a new hill at the end of the list, and goes to it. It's false if there's no room.
+pub fn Diary.add(edit self, made: Made) -> Bool {
+  claim result == (old @made_hills().size < 30)
+  claim if not result { identical(self, old self) }
+  claim if result {
+    @place is :made(added, _)
+      and added == made
+      and not (old self).has(@place)
+      and @made_hills() == old @made_hills() + [@place]
+      and @entry(@place) == Entry {}
+  }
+
+  claim every hill: Place { @entry(hill) == old @entry(hill) }
+
+  if not @has_room() { return false }
+  var twin = 0
+  while @has(:made(copy made, twin)) { twin += 1 }
+  @restore(:made(made, twin))
+  @go_to(:made(made, twin))
+  true
+}
+
+// Goes to the hill that a link holds, which is added if it's new. It's false if there's no room.
+pub fn Diary.receive(edit self, made: Made) -> Bool {
+  spec is_known = any hill in old @made_hills() { is_copy_of(hill, made) }
+  claim result == (is_known or old @has_room())
+  claim if result { is_copy_of(@place, made) } else { identical(self, old self) }
+  claim if is_known { identical(@entries, old @entries) }
+  claim every hill: Place { @entry(hill) == old @entry(hill) }
+
+  known = @made_hills().first_where(hill => is_copy_of(hill, made)) else return @add(made)
+  @go_to(known)
+  true
+}
+
+fn is_copy_of(place: Place, made: Made) -> Bool {
+  place is :made(own, _) and own.plan.is_same_as(made.plan)
+}
+
+// Removes one of the player's hills, with its walls and its best.
+pub fn Diary.remove(edit self, place: Place) {
+  claim every hill: Place {
+    if hill == place and place.is_made() {
+      not @has(hill) and @entry(hill) == Entry {}
+    } else {
+      @has(hill) == old @has(hill) and @entry(hill) == old @entry(hill)
+    }
+  }
+
+  claim @place == if @has(old @place) { old @place } else { :home_paddock }
+
+  if not place.is_made() { return }
+  if @place == place { @place = :home_paddock }
+  @entries.retain((hill, _) => hill != place)
 }

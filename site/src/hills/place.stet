@@ -1,5 +1,6 @@
-// The hills that can be played, from the gentlest to the hardest.
+// The hills that can be played: eight from the gentlest to the hardest, and the player's own.
 import json { Json }
+import ./made { Made }
 import ./maps
 import ./old_folds
 import ../rules/fold { Fold, fold_on }
@@ -7,28 +8,59 @@ import ../rules/hill { Hill }
 import ../rules/verdict { inspect }
 import ../rules/wall { Section, Wall }
 
-pub table Place  | title: Str        | advice: Str {
-  home_paddock   | "Home Paddock"    | "The cliff is half a fold already. Wall in the rest."
-  giants_marbles | "Giant’s Marbles" | "A boulder is a square of wall that costs you nothing."
-  mire_foot      | "Mire Foot"       | "Bog won’t bear a wall or stop a ewe. Build around it."
-  raven_scar     | "Raven Scar"      | "The whole dozen, and more grass than they can hold."
-  two_springs    | "Two Springs"     | "One fold or two, so long as every ewe can drink."
-  bare_tops      | "Bare Tops"       | "No cliffs up here. Every stone has to earn its place."
-  the_stray      | "The Stray"       | "One ewe has wandered, and she needs water too."
-  black_moss     | "Black Moss"      | "The bog cuts deep, and there’s little wall to spare."
-}
+// A player's hill is known by all that it holds. `twin` tells apart any that are just alike.
+pub type Place =
+  | home_paddock
+  | giants_marbles
+  | mire_foot
+  | raven_scar
+  | two_springs
+  | bare_tops
+  | the_stray
+  | black_moss
+  | made(made: Made, twin: Int)
 
 pub Place is Json
 
-table map_of(place: Place) -> Str {
-  :home_paddock   => maps.home_paddock
-  :giants_marbles => maps.giants_marbles
-  :mire_foot      => maps.mire_foot
-  :raven_scar     => maps.raven_scar
-  :two_springs    => maps.two_springs
-  :bare_tops      => maps.bare_tops
-  :the_stray      => maps.the_stray
-  :black_moss     => maps.black_moss
+pub const the_eight: List<Place> = [
+  :home_paddock, :giants_marbles, :mire_foot, :raven_scar, :two_springs, :bare_tops, :the_stray,
+  :black_moss,
+]
+
+pub table Place.title(self) -> Str {
+  :home_paddock   => "Home Paddock"
+  :giants_marbles => "Giant’s Marbles"
+  :mire_foot      => "Mire Foot"
+  :raven_scar     => "Raven Scar"
+  :two_springs    => "Two Springs"
+  :bare_tops      => "Bare Tops"
+  :the_stray      => "The Stray"
+  :black_moss     => "Black Moss"
+  :made(made, _)  => made.plan.title
+}
+
+pub table Place.advice(self) -> Str {
+  :home_paddock   => "The cliff is half a fold already. Wall in the rest."
+  :giants_marbles => "A boulder is a square of wall that costs you nothing."
+  :mire_foot      => "Bog won’t bear a wall or stop a ewe. Build around it."
+  :raven_scar     => "The whole dozen, and more grass than they can hold."
+  :two_springs    => "One fold or two, so long as every ewe can drink."
+  :bare_tops      => "No cliffs up here. Every stone has to earn its place."
+  :the_stray      => "One ewe has wandered, and she needs water too."
+  :black_moss     => "The bog cuts deep, and there’s little wall to spare."
+  :made(_, _)     => "Its maker has walled it in, so it can be done."
+}
+
+pub table Place.hill(self) -> Hill {
+  :home_paddock   => @read(maps.home_paddock)
+  :giants_marbles => @read(maps.giants_marbles)
+  :mire_foot      => @read(maps.mire_foot)
+  :raven_scar     => @read(maps.raven_scar)
+  :two_springs    => @read(maps.two_springs)
+  :bare_tops      => @read(maps.bare_tops)
+  :the_stray      => @read(maps.the_stray)
+  :black_moss     => @read(maps.black_moss)
+  :made(made, _)  => made.fold().hill
 }
 
 table old_walls_of(place: Place) -> List<Wall> {
@@ -40,14 +72,20 @@ table old_walls_of(place: Place) -> List<Wall> {
   :bare_tops      => old_folds.bare_tops
   :the_stray      => old_folds.the_stray
   :black_moss     => old_folds.black_moss
+  :made(made, _)  => made.plan.walls
 }
 
-pub fn Place.hill(self) -> Hill {
-  Hill.read(map_of(self), sections: @sections()) catch _ { panic("the map of {@title} is wrong") }
+fn Place.read(self, map: Str) -> Hill {
+  Hill.read(map, sections: @sections()) catch _ { panic("the map of {@title()} is wrong") }
 }
 
-// The player has the same sections that the old shepherd had.
-pub fn Place.sections(self) -> List<Section> { old_walls_of(self).map(wall => wall.section) }
+// The player has the same sections that the old shepherd or the maker had.
+pub fn Place.sections(self) -> List<Section> {
+  if self is :made(made, _) { return made.plan.sections }
+  old_walls_of(self).map(wall => wall.section)
+}
+
+pub fn Place.is_made(self) -> Bool { self is :made(_, _) }
 
 pub spec fn is_fold_on(place: Place, fold: Fold) -> Bool {
   identical(fold.hill, place.hill())
@@ -68,32 +106,50 @@ pub fn Place.fold_of(self, walls: [Wall]) -> Fold {
   fold_on(@hill(), walls)
 }
 
+// The fold that sets the stars, which on a player's hill is the maker's.
 pub fn Place.old_fold(self) -> Fold { @fold_of(old_walls_of(self)) }
 
-const old_scores: List<Int> = Place.all.map(place => {
-  inspect(place.old_fold()).score() else panic("the old fold on {place.title} isn't sound")
-})
-
-pub fn Place.old_score(self) -> Int { old_scores[Int(self)] }
-
-// The score that earns each of the three stars. Any sound fold earns the first.
-pub fn Place.targets(self) -> List<Int> {
-  [0, (@old_score() * 7).ceil_div(10), (@old_score() * 9).ceil_div(10)]
+// Whose fold that is.
+pub fn Place.rival(self) -> Str {
+  if @is_made() { "maker" } else { "old shepherd" }
 }
 
-pub fn Place.stars_for(self, score: Int) -> Int {
+fn Place.count_old_fold(self) -> Int {
+  inspect(@old_fold()).score() else panic("the old fold on {@title()} isn't sound")
+}
+
+// The eight are counted as the page is built.
+const old_scores: List<Int> = the_eight.map(place => place.count_old_fold())
+
+pub fn Place.old_score(self) -> Int {
+  if the_eight.find(self) is some(index) { old_scores[index] } else { @count_old_fold() }
+}
+
+// A player who lays the maker's walls on his hill gets a score, and it's the one that sets the
+// stars.
+pub proof fn can_be_won(place: Place, made: Made, twin: Int) {
+  require place == :made(made, twin)
+  claim place.fold_of(made.plan.walls).walls == made.plan.walls
+  claim inspect(place.fold_of(made.plan.walls)).score() is not none
+  claim inspect(place.fold_of(made.plan.walls)).score() == place.old_score()
+}
+
+// The score that earns each of the three stars. Any sound fold earns the first.
+pub fn targets_for(old_score: Int) -> List<Int> {
+  [0, (old_score * 7).ceil_div(10), (old_score * 9).ceil_div(10)]
+}
+
+pub fn stars_for(score: Int, old_score: Int) -> Int {
   claim if score >= 0 {
     result
-      == if 100 * score >= 90 * @old_score() {
+      == if 100 * score >= 90 * old_score {
         3
-      } else if 100 * score >= 70 * @old_score() {
+      } else if 100 * score >= 70 * old_score {
         2
       } else {
         1
       }
   }
 
-  @targets().count(target => score >= target)
+  targets_for(old_score).count(target => score >= target)
 }
-
-pub fn Place.next(self) -> Place? { Place.all.get(Int(self) + 1) }

@@ -3,19 +3,19 @@ import ../rules/routes { explore }
 import ../rules/square { Square }
 
 test "the old shepherd's scores are those that a separate program counted" {
-  expect Place.all.map(place => place.old_score()) == [68, 98, 148, 216, 202, 162, 164, 133]
+  expect the_eight.map(place => place.old_score()) == [68, 98, 148, 216, 202, 162, 164, 133]
 }
 
 test "all of the old shepherd's walls fit, and after three lessons there are a dozen" {
-  expect Place.all.map(place => place.old_fold().walls.size) == [4, 7, 10, 12, 12, 12, 12, 12]
+  expect the_eight.map(place => place.old_fold().walls.size) == [4, 7, 10, 12, 12, 12, 12, 12]
 }
 
 test "a bare hill leaks" {
-  expect inspect(each(Place.all).fold_of([])).verdict is :leaky(_)
+  expect inspect(each(the_eight).fold_of([])).verdict is :leaky(_)
 }
 
 test "stars come at seven and nine tenths of the old score, rounded up" {
-  stars = [4, 47, 48, 61, 62, 70].map(score => Place.home_paddock.stars_for(score))
+  stars = [4, 47, 48, 61, 62, 70].map(score => stars_for(score, Place.home_paddock.old_score()))
   expect stars == [1, 1, 2, 2, 3, 3]
 }
 
@@ -28,7 +28,7 @@ test "walls that don't belong on a hill are left out" {
 }
 
 test "whichever section is missing from an old fold, a wall could stand on every gap" {
-  (place, missing) = each(Place.all.flat_map(it => it.old_fold().walls.map(wall => (it, wall))))
+  (place, missing) = each(the_eight.flat_map(it => it.old_fold().walls.map(wall => (it, wall))))
   var fold = place.old_fold()
   fold.remove(missing.section)
   :leaky(leaks) = inspect(fold).verdict else panic("it should leak")

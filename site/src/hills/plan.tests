@@ -1,4 +1,4 @@
-import ./place { Place }
+import ./place { the_eight }
 import ../rules/helpers { at, nook, small_fold, wide_fold }
 
 test "a draft of thin grass is 6 to 18 wide, and 6 to 13 high" {
@@ -8,7 +8,7 @@ test "a draft of thin grass is 6 to 18 wide, and 6 to 13 high" {
 }
 
 test "each of the eight hills can be copied" {
-  fold = each(Place.all).old_fold()
+  fold = each(the_eight).old_fold()
   expect plan_of("", fold).fold() == fold
 }
 

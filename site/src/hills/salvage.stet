@@ -1,8 +1,12 @@
 // Reads saved text a piece at a time, so that damage costs only the piece that it's in.
 import json
 import ./diary { Diary, score_of }
-import ./place { Place }
-import ../rules/wall { Wall }
+import ./made { Made }
+import ./place { Place, the_eight }
+import ./plan { Plan }
+import ../rules/hill { Ground }
+import ../rules/square { Square }
+import ../rules/wall { Section, Wall }
 
 // This is none if the text is damaged. Decoding doesn't notice a field that has gone, or a wall
 // that has strayed, so the text must also be just what salvaging it would save.
@@ -26,7 +30,27 @@ fn read_each<T>(list: json.Node, read: fn(json.Node) -> T?) -> List<T> {
   (list.as_list() else json.no_items).filter_map(read)
 }
 
-fn read_place(node: json.Node) -> Place? { Place.from_name(try node.as_text()) }
+fn read_place(node: json.Node) -> Place? {
+  if node.as_text() is some(name) { return the_eight.first_where(place => place.name == name) }
+  parts = node.at("made")
+  made = try Made.from_plan(try read_plan(parts.item(0).at("plan")))
+  :made(made, try parts.item(1).as_int())
+}
+
+// A plan can do without a wall, but not without any other part.
+fn read_plan(node: json.Node) -> Plan? {
+  plan = (Plan {
+    title: node.at("title").text(),
+    ground: node.at("ground").decode<List<List<Ground>>>(),
+    ewes: node.at("ewes").decode<List<Square>>(),
+    sections: node.at("sections").decode<List<Section>>(),
+    walls: read_each(node.at("walls"), read_wall),
+  }) catch _ {
+    return none
+  }
+
+  Plan { ..plan, walls: (try plan.fold()).walls }
+}
 
 fn read_record(pair: json.Node) -> Record? {
   place = try read_place(pair.item(0))
@@ -68,7 +92,11 @@ spec fn gets_its_own_walls(hill: Place, records: [Record], walls: [Wall]) -> Boo
 }
 
 fn diary_of(playing: Place, records: [Record]) -> Diary {
-  claim result.place == playing
+  claim result.place == if result.has(playing) { playing } else { :home_paddock }
+  claim every hill: Place {
+    result.has(hill) == (not hill.is_made() or any record in records { record.place == hill })
+  }
+
   claim every hill: Place { gets_its_own_walls(hill, records, result.entry(hill).walls) }
 
   // No record can cost another its best score, even one that has taken its hill's name.
@@ -87,7 +115,6 @@ fn diary_of(playing: Place, records: [Record]) -> Diary {
   }
 
   var diary = Diary()
-  diary.go_to(playing)
   hills = Set.of(records.map(record => record.place)).keys()
   for index, hill in hills {
     invariant every done in hills[..index] {
@@ -96,6 +123,7 @@ fn diary_of(playing: Place, records: [Record]) -> Diary {
 
     invariant every other: Place { hills.has(other) or diary.entry(other).walls.is_empty() }
 
+    diary.restore(hill)
     diary.keep_walls(hill, standing_on(hill, records))
   }
 
@@ -105,5 +133,6 @@ fn diary_of(playing: Place, records: [Record]) -> Diary {
     diary.keep_if_best(record.place, record.best_walls)
   }
 
+  diary.go_to(playing)
   diary
 }

@@ -1,6 +1,8 @@
 import ./diary { Entry }
-import ./samples { home_record, raven_record, whole_save, with_a_word_changed }
-import ../rules/helpers { at }
+import ./samples {
+  home_record, made_nook, raven_record, whole_save, with_a_word_changed, with_two_nooks,
+}
+import ../rules/helpers { at, small_fold }
 
 const first_fold: List<Wall> = [
   Wall { section: :rod, at: at("G4"), turns: 1 },
@@ -20,17 +22,22 @@ test "a whole save is read as it was written, however it's spaced" {
 }
 
 // `kept` has a bit for each of the old shepherd's walls, and is all of them if it's none.
-data Play { place: Place, kept: u16?, sends_dog: Bool }
+data Play { hill: HillNumber, kept: u16?, sends_dog: Bool, removes: Bool }
+type HillNumber = Int where 0 <= it < 10
 type Plays = List<Play> where it.size <= 4
 
 test "whatever the game saves is read back whole" (plays: Plays) {
   var diary = Diary()
+  hills = the_eight + with_two_nooks().made_hills()
   for play in plays {
-    walls = play.place.old_fold().walls
+    place = hills[play.hill]
+    if place is :made(made, _) { expect diary.receive(made) }
+    walls = place.old_fold().walls
       .filter(wall => { ((play.kept else 0xffff) >> Int(wall.section)) & 1 == 1 })
-    diary.go_to(play.place)
-    diary.keep_walls(play.place, walls)
-    if play.sends_dog { diary.keep_if_best(play.place, walls) }
+    diary.go_to(place)
+    diary.keep_walls(place, walls)
+    if play.sends_dog { diary.keep_if_best(place, walls) }
+    if play.removes { diary.remove(place) }
   }
 
   expect read_whole(json.encode(diary)) == diary
@@ -97,7 +104,7 @@ test "a best fold that leaks is damage, though each of its walls can be read" {
 }
 
 test "a hill keeps its own record when a finished hill's takes its name, before or after it" {
-  (hill, other) = (each(Place.all), each(Place.all))
+  (hill, other) = (each(the_eight), each(the_eight))
   if hill == other { return }
   own = Entry { walls: hill.old_fold().walls[..1] }
   stray = Entry { walls: other.old_fold().walls, best_walls: other.old_fold().walls }
@@ -114,4 +121,26 @@ test "a hill keeps its own record when a finished hill's takes its name, before 
 test "text that can't be taken apart gives a new diary" {
   text = each("", "\{oops", "null", "[]", "\{}", whole_save[..whole_save.size - 1])
   expect salvage(text) == Diary() and read_whole(text) is none
+}
+
+test "no change to a word of a player's hill touches any other hill" {
+  set_time_limit(120s)
+  whole = with_two_nooks()
+  [first, second] = whole.made_hills() else panic("there are two")
+  (text, record) = (json.encode(whole), json.encode((first, whole.entry(first))))
+  expect read_whole(text) == whole and text.contains(record)
+  for spoiled in with_a_word_changed(record, ["road", "bog"], ["9223372036854775807", "null"]) {
+    diary = salvage(text.replace(record, spoiled))
+    expect diary.place == second and diary.entry(second) == whole.entry(second)
+    expect diary.entry(:home_paddock) == home and diary.entry(:raven_scar) == raven
+    expect diary.made_hills().all(hill => score_of(hill, hill.old_fold().walls) is not none)
+  }
+}
+
+test "a hill whose maker's fold is sound without its lost wall is kept" {
+  var diary = Diary()
+  expect diary.add(made_nook(small_fold + [Wall { section: :stub, at: at("F5") }]))
+  text = json.encode(diary).replace(`"section":"stub"`, `"section":"stab"`)
+  expect salvage(text).made_hills() == [:made(made_nook(small_fold), 0)]
+    and read_whole(text) is none
 }

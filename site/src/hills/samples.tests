@@ -1,7 +1,9 @@
 // Some hills of a player's own, saved text as the game writes it, and a way to damage it.
+import ./diary { Diary }
 import ./made { Made, finished }
+import ./salvage { salvage }
 import ../rules/fold { fold_on }
-import ../rules/helpers { nook }
+import ../rules/helpers { nook, small_fold, wide_fold }
 import ../rules/wall { Wall }
 
 pub fn made_nook(walls: [Wall], title: Str = "Little Nook") -> Made {
@@ -22,6 +24,20 @@ pub const raven_record = `["raven_scar",{"walls":` + two_walls + `,"best_walls":
 
 // The first fold is standing and is the best on Home Paddock, and Raven Scar is being played.
 pub const whole_save = `{"place":"raven_scar","entries":[` + home_record + "," + raven_record + "]}"
+
+// That save with two Little Nooks. The first has the wide fold as its maker's, and the small one
+// standing as its best. The second is the other way round, and is being played.
+pub fn with_two_nooks() -> Diary {
+  var diary = salvage(whole_save)
+  for (makers, players) in [(wide_fold, small_fold), (small_fold, wide_fold)] {
+    _ = diary.add(made_nook(makers))
+    place = copy diary.place
+    diary.keep_walls(place, players)
+    diary.keep_if_best(place, players)
+  }
+
+  diary
+}
 
 const word_bytes = ascii_set_where(c => c is 'a'..='z' | '0'..='9' | '_')
 

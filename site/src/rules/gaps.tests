@@ -1,5 +1,5 @@
 import random
-import ../hills/place { Place }
+import ../hills/place { the_eight }
 import ./fold { Fold }
 import ./helpers { names, rocky_hill }
 import ./routes { explore }
@@ -182,7 +182,7 @@ fn textbook_cut(hill: Hill, open: Set<Square>) -> List<Square> {
 test "on the real hills, with squares blocked at random, the gaps are the textbook's" {
   set_time_limit(120s)
   var rng = random.new(each(0..200))
-  fold = Fold(Place.all[rng.below(8)].hill())
+  fold = Fold(the_eight[rng.below(8)].hill())
   percent_blocked = 20 + rng.below(35)
   var open = Set<Square>()
   for square in fold.open_ground() {

@@ -18,6 +18,8 @@ pub table Section | label: Str | sketch: Str {
   swan            | "Swan"     | "##./.@./.##"
 }
 
+pub Section is Json
+
 // Each stone's place, measured from the one that the section is held by.
 fn Section.read_sketch(self) -> List<Square> {
   var stones = List<Square>(), handle = Square { x: 0, y: 0 }
