@@ -26,7 +26,7 @@ html, body { background: var(--paper) }
 .game { display: grid; grid-template-columns: minmax(0, 1fr) 22rem; gap: 1.5rem; align-items: start }
 
 .panel { display: grid; gap: 0.65rem }
-.panel h2 { margin: 0; font: 700 1.5rem var(--font-heading) }
+.panel h2 { margin: 0; font: 700 1.5rem var(--font-heading); overflow-wrap: anywhere }
 .panel p { margin: 0 }
 
 /* In a short window the panel is wider, so that the cart takes two rows and the report stays in view. */

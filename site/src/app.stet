@@ -1,5 +1,6 @@
 // A puzzle about walling in a flock of sheep. SPEC.md has the brief.
 import icons { Icon }
+import widgets/dialog { ConfirmDialog }
 import widgets/tooltips { Tooltips }
 import ./board { Board }
 import ./cart { Cart, DraggedSection }
@@ -34,6 +35,7 @@ view Page() {
     </main>
     <DraggedSection/>
     <Sheets/>
+    <ConfirmDialog/>
     <Tooltips/>
   </div>
 }
@@ -42,7 +44,7 @@ view Masthead() {
   <header class="masthead">
     <h1>"The Widest Sheepfold"</h1>
     <Opener sheet={:hills} label="Hills"><Icon name={icons.mountain}/></Opener>
-    <Opener sheet={:old_fold} label="Old shepherd’s fold"><Icon name={icons.trophy}/></Opener>
+    <Opener sheet={:old_fold} label={if game.place.is_made() { "Maker’s fold" } else { "Old shepherd’s fold" }}><Icon name={icons.trophy}/></Opener>
     <Opener sheet={:help} label="How to play"><Icon name={icons.circle_question_mark}/></Opener>
   </header>
 }

@@ -1,20 +1,17 @@
 // What the page does with saved text that's damaged.
+import json
 import test_tabs { BrowserTab, css, open_tab, wait }
-import ./hills/samples { home_record, raven_record, whole_save, with_a_word_changed }
-import ./playing { best_shown, build_first_fold, card_of, choose_hill, lay, run_dog, standing }
+import ./hills/samples {
+  home_record, raven_record, whole_save, with_a_word_changed, with_two_nooks,
+}
+import ./playing {
+  best_shown, build_first_fold, card_of, choose_hill, choose_own_hill, hill_shown, lay, open_on,
+  own_hills, run_dog, standing,
+}
 
 with test_tabs
 
 const notice = "Some saved work couldn’t be read, and has been left out."
-
-fn open_on(text: Str) -> BrowserTab {
-  tab = open_tab("/")
-  tab.store(:local, "sheepfold", text)
-  tab.reload()
-  tab
-}
-
-fn hill_shown(tab: BrowserTab) -> Text { tab.texts(css("h2"))[0] }
 
 fn has_first_fold(tab: BrowserTab) -> Bool {
   ["rod", "corner", "crook"].map(section => standing(tab, section))
@@ -162,4 +159,17 @@ test "whichever word of a record is spoiled, the player is told and the other hi
   } else {
     expect has_first_fold(tab) and best_shown(tab) == ("Your best: 52", 2)
   }
+}
+
+test "a hill whose maker's fold leaks without its lost wall is left out alone" {
+  text = json.encode(with_two_nooks())
+  (before, some(after)) = text.cut_text(raven_record) else panic("Raven Scar is before the Nooks")
+  (start, some(end)) = after.cut_text(`"section":"stub"`) else panic("the maker has a Stub")
+  tab = open_on(before + raven_record + start + `"section":"stab"` + end)
+  expect tab.is_visible(notice) and own_hills(tab) == ["Little Nook, Best: 14***"]
+  expect ["rod", "corner", "stub"].map(section => standing(tab, section))
+    == ["E2 F2 G2", "E3 E4 C5 D5 E5", "B5 B6"]
+  expect_home_paddock_as_it_was(tab)
+  choose_hill(tab, "raven_scar")
+  expect has_two_walls(tab)
 }

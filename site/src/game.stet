@@ -65,27 +65,44 @@ pub fn best_walls_on(hill: Place) -> List<Wall> {
   @diary.entry(hill).best_walls
 }
 
-pub fn go_to(hill: Place) {
-  if hill == @place { return }
+fn show(hill: Place) {
   call_off_dog()
   (@place, @builder) = (hill, builder_for(hill))
-  @saved.change(it => it.go_to(hill))
 }
 
-// Takes up the walls that another tab has built on this hill. Undo is forgotten, or it would erase
-// them.
+pub fn go_to(hill: Place) {
+  if hill == @place { return }
+  @saved.change(it => it.go_to(hill))
+  if @diary.has(hill) { show(hill) }
+}
+
+pub fn remove(hill: Place) {
+  @saved.change(it => it.remove(hill))
+  if hill == @place { go_to(:home_paddock) }
+}
+
+// Takes up the walls that another tab has built on this hill, or leaves a hill that it has removed.
+// Undo is forgotten, or it would erase that tab's work.
 fn catch_up() {
+  if not @diary.has(@place) { return show(:home_paddock) }
   latest = builder_for(@place)
   if latest.fold.walls == @builder.fold.walls { return }
   call_off_dog()
   @builder = latest
 }
 
+// This tab may not have heard of another's save yet. It mustn't build on walls that have gone, or
+// do to Home Paddock what was meant for a hill that has.
+fn is_still_here() -> Bool {
+  here = copy @place
+  @saved.read_again()
+  here == @place
+}
+
 // Every change to the walls or the hand comes through here. What the dog found stays on show while
 // a section is carried, and goes as soon as the walls are different.
 pub fn build(change: fn(edit Builder)) {
-  // This tab may not have heard of another's save yet, and mustn't build on walls that have gone.
-  @saved.read_again()
+  if not is_still_here() { return }
   before = copy @builder.fold.walls
   change(edit @builder)
   (here, walls) = (@place, @builder.fold.walls)

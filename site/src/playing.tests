@@ -111,8 +111,40 @@ pub fn open_with(place: Place, walls: [Wall]) -> BrowserTab {
   var diary = Diary()
   diary.go_to(place)
   diary.keep_walls(place, walls)
+  open_on(json.encode(diary))
+}
+
+pub fn open_on(saved: Str) -> BrowserTab {
   tab = open_tab("/")
-  tab.store(:local, "sheepfold", json.encode(diary))
+  tab.store(:local, "sheepfold", saved)
   tab.reload()
   tab
+}
+
+pub fn hill_shown(tab: BrowserTab) -> Text { tab.texts(css("h2"))[0] }
+
+// Each of "Your hills", with a * for each star, as in "Little Nook, Best: 7*".
+pub fn own_hills(tab: BrowserTab) -> List<Text> {
+  tab.click("Hills")
+  (titles, records) = (tab.texts(css(".own-hill strong")), tab.texts(css(".own-hill small")))
+  cards = List.filled_by(titles.size, index => {
+    stars = tab.count(css(".own-hill:nth-of-type({index + 1}) .earned"))
+    "{titles[index]}, {records[index]}{"*".repeat(stars)}"
+  })
+
+  tab.click("Close")
+  cards
+}
+
+// The first is number 1.
+pub fn choose_own_hill(tab: BrowserTab, number: Int) {
+  tab.click("Hills")
+  tab.click(css(".own-hill:nth-of-type({number}) .hill-card"))
+}
+
+pub fn remove_own_hill(tab: BrowserTab, number: Int, answer: Str = "Remove") {
+  tab.click("Hills")
+  tab.click(css(".own-hill:nth-of-type({number}) [aria-label^=Remove]"))
+  tab.click(css(".confirm button", text: answer))
+  tab.click("Close")
 }

@@ -1,0 +1,52 @@
+import json
+import test_tabs { css, open_tab, wait }
+import ./hills/samples { with_two_nooks }
+import ./playing {
+  best_shown, choose_own_hill, hill_shown, open_on, open_with, own_hills, remove_own_hill, report,
+  run_dog, standing,
+}
+
+with test_tabs
+
+test "a player's hills are listed oldest first, and the maker takes the old shepherd's place" {
+  tab = open_on(json.encode(with_two_nooks()))
+  expect own_hills(tab) == ["Little Nook, Best: 7*", "Little Nook, Best: 14***"]
+  choose_own_hill(tab, 1)
+  expect tab.texts(css(".goals li")) == ["Any fold", "10", "13"]
+  tab.click("Maker’s fold")
+  expect tab.is_visible("14 points") and not tab.screen().contains("shepherd")
+  tab.click("Close")
+  run_dog(tab)
+  tab.click("On to Little Nook")
+  run_dog(tab)
+  expect report(tab)[2] == "You’ve beaten the maker’s 7!" and tab.count(css(".outcome button")) == 0
+}
+
+test "a hill is removed only after asking, and the others keep what they had" {
+  tab = open_on(json.encode(with_two_nooks()))
+  remove_own_hill(tab, 1, answer: "Cancel")
+  expect own_hills(tab).size == 2
+  remove_own_hill(tab, 1)
+  expect own_hills(tab) == ["Little Nook, Best: 14***"] and standing(tab, "stub") == "B5 B6"
+  remove_own_hill(tab, 1)
+  expect hill_shown(tab) == "Home Paddock" and best_shown(tab) == ("Your best: 52", 2)
+}
+
+test "a tab whose dog is out leaves a hill that another tab removes" {
+  tab = open_on(json.encode(with_two_nooks()))
+  other = open_tab("/")
+  tab.click("Send the dog")
+  remove_own_hill(other, 2)
+  wait(6s)
+  expect hill_shown(tab) == "Home Paddock" and own_hills(tab) == ["Little Nook, Best: 7*"]
+}
+
+test "a tab that hasn't heard of a removal neither undoes it nor changes Home Paddock" {
+  var diary = with_two_nooks()
+  tab = open_on(json.encode(diary))
+  diary.remove(copy diary.place)
+  tab.store(:local, "sheepfold", json.encode(diary), is_heard: false)
+  if each(true, false) { tab.click("Clear") } else { run_dog(tab) }
+  expect hill_shown(tab) == "Home Paddock" and standing(tab, "rod") == "G3 G4 G5"
+  expect tab.stored(:local, "sheepfold") == json.encode(diary)
+}
