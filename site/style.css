@@ -20,14 +20,17 @@ html, body { background: var(--paper) }
 .masthead { display: flex; align-items: center; gap: 0.5rem; min-height: 4rem }
 .masthead h1 { margin: 0 auto 0 0; font-size: 1.6rem }
 
-.damage-notice { display: flex; align-items: center; gap: 0.75rem; margin-bottom: 0.5rem; padding-block: 0.35rem }
-.damage-notice p { flex: 1; margin: 0 }
+.notice { display: flex; align-items: center; gap: 0.75rem; margin-bottom: 0.5rem; padding-block: 0.35rem }
+.notice p { flex: 1; margin: 0 }
 
 .game { display: grid; grid-template-columns: minmax(0, 1fr) 22rem; gap: 1.5rem; align-items: start }
 
 .panel { display: grid; gap: 0.65rem }
 .panel h2 { margin: 0; font: 700 1.5rem var(--font-heading); overflow-wrap: anywhere }
 .panel p { margin: 0 }
+
+.heading { display: flex; align-items: start; justify-content: space-between; gap: 0.5rem }
+.heading > button { flex: none }
 
 /* In a short window the panel is wider, so that the cart takes two rows and the report stays in view. */
 @media (height < 52rem) {
@@ -43,7 +46,7 @@ html, body { background: var(--paper) }
   .masthead h1 { font-size: 1.2rem }
   .game { grid-template-columns: minmax(0, 1fr); gap: 0.5rem }
   .hillside, .panel { display: contents }
-  .panel hgroup { order: -1 }
+  .heading { order: -1 }
   .panel h2 { font-size: 1.15rem }
   .panel hgroup p { font-size: 0.85rem }
   .legend { order: 1 }

@@ -10,6 +10,7 @@ import ./gestures
 import ./goals { Goals }
 import ./help { Legend }
 import ./outcome { Outcome }
+import ./sharing { CopyLink }
 import ./sheets { Sheet, Sheets }
 import ./tools { Tools }
 
@@ -22,11 +23,21 @@ view Page() {
     on.pointercancel={gestures.cancel(event)}
   >
     <Masthead/>
-    if game.shows_damage_notice { <DamageNotice/> }
+    if game.shows_damage_notice {
+      <Notice class="damage-notice" on.dismiss={game.dismiss_damage_notice()}>
+        "Some saved work couldn’t be read, and has been left out."
+      </Notice>
+    }
+    if sharing.refusal is some(refusal) {
+      <Notice on.dismiss={sharing.dismiss_refusal()}>{refusal}</Notice>
+    }
     <main class="game">
       <div class="hillside"><Board/><Legend/></div>
       <div class="panel">
-        <hgroup><h2>{game.place.title()}</h2><p>{game.place.advice()}</p></hgroup>
+        <div class="heading">
+          <hgroup><h2>{game.place.title()}</h2><p>{game.place.advice()}</p></hgroup>
+          if game.place is :made(made, _) { <CopyLink made={made}/> }
+        </div>
         <Goals/>
         <Cart/>
         <Tools/>
@@ -49,13 +60,13 @@ view Masthead() {
   </header>
 }
 
-view DamageNotice() {
-  <div class="alert warning damage-notice" role="alert">
-    <p>"Some saved work couldn’t be read, and has been left out."</p>
+view Notice(children: view(), on.dismiss, ...div) {
+  <div class="alert warning notice" role="alert" ...>
+    <p>children()</p>
     <button
       class="small"
       on.click={
-        game.dismiss_damage_notice()
+        on.dismiss()
         Window.focus("hill")
       }
     >

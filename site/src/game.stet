@@ -1,6 +1,7 @@
 // The game's state: which hill is being played, what has been built on it, and what the dog found.
 import storage
 import ./hills/diary { Diary, score_of }
+import ./hills/made { Made }
 import ./hills/place { Place }
 import ./hills/salvage { read_whole, salvage }
 import ./rules/builder { Builder }
@@ -74,6 +75,13 @@ pub fn go_to(hill: Place) {
   if hill == @place { return }
   @saved.change(it => it.go_to(hill))
   if @diary.has(hill) { show(hill) }
+}
+
+// Opens the hill that a link holds. It's false if there's no room for it.
+pub fn receive(made: Made) -> Bool {
+  if not @saved.change(it => it.receive(made)) { return false }
+  if @diary.place != @place { show(copy @diary.place) }
+  true
 }
 
 pub fn remove(hill: Place) {

@@ -6,6 +6,7 @@ import ./game
 import ./goals { Stars }
 import ./hills/diary { most_made_hills, score_of }
 import ./hills/place { Place, stars_for, the_eight }
+import ./sharing { CopyLink }
 import ./sheets
 
 pub view Hills() {
@@ -65,6 +66,7 @@ view OwnHill(place: Place) {
   <div class="own-hill">
     <HillCard place={place}/>
     <div class="actions">
+      if place is :made(made, _) { <CopyLink made={made} aria-label="Copy link to {place.title()}"/> }
       <button class="ghost small" aria-label="Remove {place.title()}" on.click={remove(place)}>
         <Icon name={icons.trash}/><span class="wide-only">"Remove"</span>
       </button>

@@ -74,6 +74,9 @@ pub fn build_first_fold(tab: BrowserTab) {
   lay(tab, "Crook", "C8")
 }
 
+// This scores 7 on Little Nook.
+pub fn build_small_fold(tab: BrowserTab) { lay(tab, "Corner", "D4", pose: "f") }
+
 pub fn run_dog(tab: BrowserTab) {
   tab.click("Send the dog")
   tab.click("Skip ahead")

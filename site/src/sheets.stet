@@ -5,8 +5,9 @@ import ./art/portrait { Portrait }
 import ./game
 import ./help { Help }
 import ./hill_list { Hills }
+import ./sharing { Link }
 
-pub type Sheet = hills | old_fold | help
+pub type Sheet = hills | old_fold | help | link(title: Text, link: Text)
 
 var shown: Sheet? = none
 
@@ -23,6 +24,7 @@ pub view Sheets() {
       <OldFold key={game.place.name}/>
     </Frame>
     :help => <Frame title="How to play"><Help/></Frame>
+    :link(title, link) => <Frame title="Send {title} to a friend"><Link link={link}/></Frame>
   }
 }
 

@@ -48,7 +48,7 @@ pub table Place.advice(self) -> Str {
   :bare_tops      => "No cliffs up here. Every stone has to earn its place."
   :the_stray      => "One ewe has wandered, and she needs water too."
   :black_moss     => "The bog cuts deep, and there’s little wall to spare."
-  :made(_, _)     => "Its maker has walled it in, so it can be done."
+  :made(_, _)     => "Can you beat the maker’s fold?"
 }
 
 pub table Place.hill(self) -> Hill {

@@ -39,6 +39,12 @@ pub fn with_two_nooks() -> Diary {
   diary
 }
 
+pub fn with_thirty_hills() -> Diary {
+  var diary = Diary()
+  for number in 1..=30 { _ = diary.add(made_nook(wide_fold, "Nook {number}")) }
+  diary
+}
+
 const word_bytes = ascii_set_where(c => c is 'a'..='z' | '0'..='9' | '_')
 
 // Every way to change one word in quotes to one of `names`, or one bare word to one of `values`.

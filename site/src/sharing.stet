@@ -1,0 +1,71 @@
+// Sending a hill in a link, and opening one that has come in the page's address.
+import browser
+import icons { Icon }
+import router
+import ./game
+import ./hills/diary { most_made_hills }
+import ./hills/link { BadLink, code_for, hill_in }
+import ./hills/made { Made }
+import ./sheets
+
+// The hill goes in the fragment, which a browser sends to no server.
+const marker = "hill="
+
+pub const no_room = "You already have {most_made_hills} hills of your own. Remove one to make room."
+
+// Why the last link was refused.
+pub var refusal: Text? = none
+
+pub fn dismiss_refusal() { @refusal = none }
+
+task hear_links {
+  restart on router.fragment()
+
+  fragment = router.fragment()
+  code = fragment.strip_prefix(marker) else return
+  sheets.close()
+  @refusal = open_link(code)
+
+  // The link leaves the address, so that a reload or Back doesn't open it again.
+  router.replace(Href.on_this_site(router.url.cut('#').0) else "#")
+}
+
+fn open_link(code: Str) -> Text? {
+  made = hill_in(code) catch fault { return sentence_for(fault) }
+  if game.receive(made) { none } else { "That link’s hill wasn’t added. {no_room}" }
+}
+
+table sentence_for(fault: BadLink) -> Text {
+  :unreadable   => "That link can’t be read. Part of it may be missing, so ask for it again."
+  :not_finished => "That link’s hill couldn’t have been finished, so it wasn’t added."
+}
+
+// This is none until the browser has answered.
+var was_copied: Bool? = none
+
+action copy_link(made: Made) {
+  restart if running
+
+  link = "{window.location.href.cut('#').0}#{marker}{code_for(made)}"
+  @was_copied = none
+  sheets.open(:link(made.plan.title, link))
+  @was_copied = await Clipboard.write(link)
+}
+
+pub view CopyLink(made: Made, ...button) {
+  <button class="ghost small" on.click={copy_link(made)} ...>
+    <Icon name={icons.link}/>"Copy link"
+  </button>
+}
+
+pub view Link(link: Str) {
+  <p role="status">
+    match @was_copied {
+      some(true) => <strong>"The link is copied. "</strong>
+      some(false) => <strong>"This browser wouldn’t copy the link, so copy it from here. "</strong>
+      none => {}
+    }
+    "It carries the hill and its maker’s fold, but none of your own play."
+  </p>
+  <textarea class="link-text" aria-label="Link" readonly value={link}></textarea>
+}

@@ -1,0 +1,109 @@
+import codec
+import json
+import test_tabs { BrowserTab, css, open_tab }
+import ./hills/diary { Diary }
+import ./hills/samples { made_nook, whole_save, with_thirty_hills, with_two_nooks }
+import ./playing {
+  best_shown, build_small_fold, card_of, choose_own_hill, hill_shown, open_on, own_hills,
+  remove_own_hill, run_dog, squares_drawn, standing,
+}
+import ./rules/helpers { wide_fold }
+
+with test_tabs
+
+// What Little Nook's link holds, written out so that links which have been sent go on working.
+const nook = `{"title":"Little Nook","ground":["BQUFBQUAAA==","BQMCAgAAAA==","BQACAAAAAA==",`
+  + `"BQAAAAAAAA==","BQAAAAAAAA==","AAAAAAAAAA=="],"ewes":[{"x":2,"y":2}],`
+  + `"sections":["stub","rod","corner"],`
+  + `"walls":[["rod",5,1,0,false],["corner",4,4,0,true],["stub",1,4,1,false]]}`
+
+fn link_to(hill: Str) -> Text { "/#hill={codec.base64_url(hill)}" }
+
+// The link to the hill that's open, without the site's name.
+fn copied_link(tab: BrowserTab) -> Text {
+  tab.click("Copy link")
+  link = tab.value("Link")
+  expect tab.copied() == link and link.starts_with("http") and tab.is_visible("The link is copied.")
+  tab.click("Close")
+  "/#{link.cut('#').1 else ""}"
+}
+
+fn notices(tab: BrowserTab) -> List<Text> { tab.texts(css(".notice p")) }
+
+test "a link carries the hill and its maker's fold, and none of the player's own play" {
+  tab = open_on(json.encode(with_two_nooks()))
+  choose_own_hill(tab, 1)
+  expect copied_link(tab) == link_to(nook)
+  choose_own_hill(tab, 2)
+  tab.click("Hills")
+  tab.click(css(".own-hill:nth-of-type(1) [aria-label^=Copy]"))
+  expect tab.value("Link").ends_with(link_to(nook))
+}
+
+test "a friend gets the hill once, and it doesn't come back when it has been removed" {
+  tab = open_on(whole_save)
+  tab.visit(link_to(nook))
+  expect hill_shown(tab) == "Little Nook" and tab.count(css("#hill .wall")) == 0
+  expect best_shown(tab) == ("", 0) and notices(tab).is_empty()
+  expect tab.texts(css(".goals li")) == ["Any fold", "10", "13"]
+  tab.click("Maker’s fold")
+  expect tab.count(css("dialog .stonework")) == 0
+  tab.click("Show me how")
+  expect [2, 3, 4].map(nth => squares_drawn(tab, "dialog .stonework:nth-of-type({nth}) .joints"))
+    == ["E2 F2 G2", "E3 E4 C5 D5 E5", "B5 B6"]
+  tab.click("Close")
+  expect card_of(tab, "home_paddock") == ("Best: 52", 2)
+
+  build_small_fold(tab)
+  run_dog(tab)
+  again = open_tab(link_to(nook))
+  expect own_hills(again) == ["Little Nook, Best: 7*"]
+    and standing(again, "corner") == "D2 D3 B4 C4 D4"
+  remove_own_hill(again, 1)
+  again.reload()
+  expect hill_shown(again) == "Home Paddock" and own_hills(again).is_empty()
+}
+
+test "any title comes through its link" {
+  title = `Tŷ <b> & "Co" #1 100%`
+  var diary = Diary()
+  expect diary.add(made_nook(wide_fold, title))
+  friend = open_tab(copied_link(open_on(json.encode(diary))), browser: "friend")
+  expect hill_shown(friend) == title and own_hills(friend) == ["{title}, 3 sections"]
+}
+
+test "a link that's cut off, leaks or uses a section that it doesn't give changes nothing" {
+  whole = link_to(nook)
+  (link, fault) = each(
+    (whole.first_bytes(whole.size / 2).repeat(1), BadLink.unreadable),
+    (link_to(nook.replace(`,["stub",1,4,1,false]`, "")), BadLink.not_finished),
+    (link_to(nook.replace(`"stub","rod"`, `"stub"`)), BadLink.not_finished),
+    (link_to(nook.replace(`"rod",5`, `"rod",9007199254740991`)), BadLink.not_finished),
+  )
+
+  tab = open_on(whole_save)
+  tab.visit(link)
+  expect notices(tab) == [sentence_for(fault)] and hill_shown(tab) == "Raven Scar"
+  expect tab.stored(:local, "sheepfold") == whole_save
+  if each(true, false) { tab.reload() } else { tab.click("Dismiss") }
+  expect notices(tab).is_empty()
+}
+
+test "with thirty hills, a link to a new one is refused, and a link to one of them opens it" {
+  saved = json.encode(with_thirty_hills())
+  tab = open_on(saved)
+  tab.visit(link_to(nook))
+  expect notices(tab) == [
+    "That link’s hill wasn’t added. You already have 30 hills of your own. Remove one to make room.",
+  ]
+  expect hill_shown(tab) == "Nook 30" and tab.stored(:local, "sheepfold") == saved
+  tab.visit(link_to(nook.replace("Little Nook", "Nook 7")))
+  expect hill_shown(tab) == "Nook 7" and notices(tab).is_empty() and own_hills(tab).size == 30
+}
+
+test "a link that opens on a damaged save doesn't hide the notice" {
+  open_on(whole_save.replace(`"stub"`, `"stab"`)).close()
+  tab = open_tab(link_to(nook))
+  expect hill_shown(tab) == "Little Nook" and tab.count(css(".damage-notice")) == 1
+  expect card_of(tab, "home_paddock") == ("Best: 52", 2) and tab.address() == "/"
+}
