@@ -5,6 +5,7 @@ import widgets/tooltips { Tooltips }
 import ./board { Board }
 import ./cart { Cart, DraggedSection }
 import ./commands
+import ./draft { DraftHeading }
 import ./game
 import ./gestures
 import ./goals { Goals }
@@ -34,11 +35,7 @@ view Page() {
     <main class="game">
       <div class="hillside"><Board/><Legend/></div>
       <div class="panel">
-        <div class="heading">
-          <hgroup><h2>{game.place.title()}</h2><p>{game.place.advice()}</p></hgroup>
-          if game.place is :made(made, _) { <CopyLink made={made}/> }
-        </div>
-        <Goals/>
+        if game.is_drafting { <DraftHeading/> } else { <Heading/><Goals/> }
         <Cart/>
         <Tools/>
         <Outcome/>
@@ -55,9 +52,18 @@ view Masthead() {
   <header class="masthead">
     <h1>"The Widest Sheepfold"</h1>
     <Opener sheet={:hills} label="Hills"><Icon name={icons.mountain}/></Opener>
-    <Opener sheet={:old_fold} label={if game.place.is_made() { "Maker’s fold" } else { "Old shepherd’s fold" }}><Icon name={icons.trophy}/></Opener>
+    if not game.is_drafting {
+      <Opener sheet={:old_fold} label={if game.place.is_made() { "Maker’s fold" } else { "Old shepherd’s fold" }}><Icon name={icons.trophy}/></Opener>
+    }
     <Opener sheet={:help} label="How to play"><Icon name={icons.circle_question_mark}/></Opener>
   </header>
+}
+
+view Heading() {
+  <div class="heading">
+    <hgroup><h2>{game.place.title()}</h2><p>{game.place.advice()}</p></hgroup>
+    if game.place is :made(made, _) { <CopyLink made={made}/> }
+  </div>
 }
 
 view Notice(children: view(), on.dismiss, ...div) {

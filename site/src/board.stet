@@ -11,7 +11,7 @@ import ./rules/hill { Hill }
 import ./rules/square { Square, column_name }
 
 pub view Board() {
-  live hill = game.place.hill()
+  live hill = game.builder.fold.hill
 
   <div class="board" style.--shape={F64(full_width(@hill)) / F64(full_height(@hill))}>
     <svg

@@ -29,7 +29,7 @@ pub fn is_available(command: Command) -> Bool {
     :undo => game.builder.can_undo()
     :redo => game.builder.can_redo()
     :clear => not game.builder.fold.walls.is_empty()
-    :test_fold => true
+    :test_fold => game.has_ewes
   }
 }
 

@@ -5,9 +5,10 @@ import ./hills/samples {
   home_record, raven_record, whole_save, with_a_word_changed, with_two_nooks,
 }
 import ./playing {
-  best_shown, build_first_fold, card_of, choose_hill, choose_own_hill, hill_shown, lay, open_on,
-  own_hills, run_dog, standing,
+  best_shown, build_first_fold, card_of, choose_hill, choose_own_hill, hill_shown, lay,
+  open_nook_draft, open_on, own_hills, run_dog, standing,
 }
+import ./rules/helpers { wide_fold }
 
 with test_tabs
 
@@ -172,4 +173,18 @@ test "a hill whose maker's fold leaks without its lost wall is left out alone" {
   expect_home_paddock_as_it_was(tab)
   choose_hill(tab, "raven_scar")
   expect has_two_walls(tab)
+}
+
+test "a draft loses only a wall that can't be read, and one that can't be read is left out alone" {
+  text = open_nook_draft(wide_fold, diary: with_two_nooks()).stored(:local, "sheepfold") else ""
+  (hills, some(draft)) = text.cut_text(`"draft"`) else panic("there's a draft")
+  word = each(`"section":"stub"`, `"spring"`, `"ewes"`)
+  tab = open_on(hills + `"draft"` + draft.replace(word, word.replace("s", "z")))
+  expect tab.is_visible(notice)
+  expect own_hills(tab) == ["Little Nook, Best: 7*", "Little Nook, Best: 14***"]
+  if word.contains("stub") {
+    expect hill_shown(tab) == "Your draft" and tab.count(css("#hill .wall")) == 2
+  } else {
+    expect hill_shown(tab) == "Little Nook" and tab.count(css("#hill .wall")) == 3
+  }
 }

@@ -1,10 +1,12 @@
 // The game's state: which hill is being played, what has been built on it, and what the dog found.
 import storage
-import ./hills/diary { Diary, score_of }
+import ./hills/diary { Diary, Draft, score_of }
 import ./hills/made { Made }
 import ./hills/place { Place }
+import ./hills/plan { Plan }
 import ./hills/salvage { read_whole, salvage }
 import ./rules/builder { Builder }
+import ./rules/fold { Fold, fold_on }
 import ./rules/trial { Trial }
 import ./rules/wall { Wall }
 
@@ -19,10 +21,14 @@ live saved = storage.slot(save_key, @salvaged, from_text: read_whole, on.outside
 // nothing.
 pub var shows_damage_notice = @saved.is_unreadable
 
+// While the draft is on show, `place` is the hill that was last played.
 pub var place = @saved.value.place
-pub var builder = builder_for(@saved.value.place)
+pub var is_drafting = @saved.value.draft?.is_open == true
+pub var builder = Builder(saved_fold())
 
 pub live diary = @saved.value
+pub live draft_title = @diary.draft?.plan.title else ""
+pub live has_ewes = not @builder.fold.hill.ewes.is_empty()
 pub live old_score = @place.old_score()
 pub live best_walls = best_walls_on(@place)
 pub live best = score_of(@place, @best_walls)
@@ -39,14 +45,20 @@ pub live counted = @trial?.counted(@seconds) else []
 pub live tally = @trial?.tally(@seconds) else 0
 
 // What the dog found is only ever shown over the walls that he tested.
-tested claim if @trial is some(trial) { trial.fold == @builder.fold }
-tested claim @builder.fold.hill == @place.hill()
+tested claim if @trial is some(trial) { trial.fold == @builder.fold and @has_ewes }
+tested claim @is_drafting or @builder.fold.hill == @place.hill()
 
 // The walls on show are the diary's, so a reload brings them back, unless a save has failed.
-tested claim @builder.fold == @place.fold_of(@diary.entry(@place).walls)
+tested claim if @is_drafting {
+  @diary.draft?.plan.fold() == @builder.fold
+} else {
+  @builder.fold == @place.fold_of(@diary.entry(@place).walls)
+}
 
 // Once any of a fold's grass has been counted, the diary holds a fold that's worth all of it.
-tested claim if not @counted.is_empty() and @trial?.report.score() is some(score) {
+tested claim if not @is_drafting
+    and not @counted.is_empty()
+    and @trial?.report.score() is some(score) {
   score_of(@place, @diary.entry(@place).best_walls) is some(kept) and kept >= score
 }
 
@@ -57,7 +69,10 @@ fn salvage_if_damaged() -> Diary {
 
 pub fn dismiss_damage_notice() { @shows_damage_notice = false }
 
-fn builder_for(hill: Place) -> Builder { Builder(hill.fold_of(@saved.value.entry(hill).walls)) }
+fn saved_fold() -> Fold {
+  if not @is_drafting { return @place.fold_of(@saved.value.entry(@place).walls) }
+  @saved.value.draft?.plan.fold() else panic("a draft that's on show can be read")
+}
 
 // The best fold to show. A new one is saved as the count begins, but showing it before the end
 // would give the total away.
@@ -66,13 +81,22 @@ pub fn best_walls_on(hill: Place) -> List<Wall> {
   @diary.entry(hill).best_walls
 }
 
-fn show(hill: Place) {
+// Shows what's saved, with no report and nothing to undo.
+fn start_afresh() {
   call_off_dog()
-  (@place, @builder) = (hill, builder_for(hill))
+  @builder = Builder(saved_fold())
+}
+
+pub fn is_showing(hill: Place) -> Bool { not @is_drafting and hill == @place }
+
+fn show(hill: Place) {
+  if is_showing(hill) { return }
+  (@place, @is_drafting) = (hill, false)
+  start_afresh()
 }
 
 pub fn go_to(hill: Place) {
-  if hill == @place { return }
+  if is_showing(hill) { return }
   @saved.change(it => it.go_to(hill))
   if @diary.has(hill) { show(hill) }
 }
@@ -80,49 +104,71 @@ pub fn go_to(hill: Place) {
 // Opens the hill that a link holds. It's false if there's no room for it.
 pub fn receive(made: Made) -> Bool {
   if not @saved.change(it => it.receive(made)) { return false }
-  if @diary.place != @place { show(copy @diary.place) }
+  show(copy @diary.place)
   true
 }
 
 pub fn remove(hill: Place) {
+  if is_showing(hill) { go_to(:home_paddock) }
   @saved.change(it => it.remove(hill))
-  if hill == @place { go_to(:home_paddock) }
+  catch_up()
 }
 
-// Takes up the walls that another tab has built on this hill, or leaves a hill that it has removed.
-// Undo is forgotten, or it would erase that tab's work.
+// Another tab may have only just started one.
+pub fn has_draft() -> Bool {
+  @saved.read_again()
+  @diary.draft is not none
+}
+
+pub fn start_draft(plan: Plan) {
+  @saved.change(it => it.keep_draft(Draft { plan, is_open: true }))
+  @is_drafting = true
+  start_afresh()
+}
+
+pub fn open_draft() {
+  if not has_draft() or @is_drafting { return }
+  @saved.change(it => it.open_draft())
+  @is_drafting = true
+  start_afresh()
+}
+
+// Takes up what another tab has done here, or leaves a hill or a draft that has gone. Undo is
+// forgotten, or it would erase that tab's work.
 fn catch_up() {
-  if not @diary.has(@place) { return show(:home_paddock) }
-  latest = builder_for(@place)
-  if latest.fold.walls == @builder.fold.walls { return }
-  call_off_dog()
-  @builder = latest
+  has_gone = if @is_drafting { @diary.draft is none } else { not @diary.has(@place) }
+  if not @diary.has(@place) { @place = :home_paddock }
+  if has_gone { @is_drafting = false }
+  if has_gone or saved_fold() != @builder.fold { start_afresh() }
 }
 
 // This tab may not have heard of another's save yet. It mustn't build on walls that have gone, or
-// do to Home Paddock what was meant for a hill that has.
+// do to one hill what was meant for another.
 fn is_still_here() -> Bool {
-  here = copy @place
+  here = (@place, @is_drafting)
   @saved.read_again()
-  here == @place
+  here == (@place, @is_drafting)
 }
 
-// Every change to the walls or the hand comes through here. What the dog found stays on show while
-// a section is carried, and goes as soon as the walls are different.
+// Every change to the hand, the walls or the draft's hill comes through here. What the dog found
+// stays on show while a section is carried, and goes as soon as the fold is different.
 pub fn build(change: fn(edit Builder)) {
   if not is_still_here() { return }
-  before = copy @builder.fold.walls
+  before = copy @builder.fold
   change(edit @builder)
-  (here, walls) = (@place, @builder.fold.walls)
-  if walls == before { return }
+  if @builder.fold == before { return }
   call_off_dog()
-  @saved.change(it => it.keep_walls(here, walls))
+  (here, fold) = (@place, @builder.fold)
+  if @is_drafting {
+    @saved.change(it => it.redraft(fold))
+  } else {
+    @saved.change(it => it.keep_walls(here, fold.walls))
+  }
 }
 
-pub fn rebuild(walls: [Wall]) {
-  fold = @place.fold_of(walls)
-  build(it => it.rebuild(fold))
-}
+pub fn retitle(title: Str) { @saved.change(it => it.retitle(title)) }
+
+pub fn rebuild(walls: [Wall]) { build(it => it.rebuild(fold_on(it.fold.hill, walls))) }
 
 pub action send_dog() {
   restart if running
@@ -153,7 +199,7 @@ fn finish_trial() { play_to(@trial?.seconds() else return) }
 fn play_to(time: F64) {
   had_passed = @has_passed
   @seconds = time
-  if had_passed or not @has_passed { return }
+  if @is_drafting or had_passed or not @has_passed { return }
   (here, walls) = (@place, @builder.fold.walls)
   @saved.change(it => it.keep_if_best(here, walls))
 }

@@ -23,6 +23,7 @@
 .own header button { flex: none }
 .own h3 { margin: 0; font: 700 1.25rem var(--font-heading) }
 
+.draft-card { align-self: start; border-style: dashed }
 .own-hill { display: grid; grid-template: 1fr auto / minmax(0, 1fr); gap: 0.15rem }
 .actions { display: flex; justify-content: space-between }
 

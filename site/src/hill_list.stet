@@ -27,8 +27,12 @@ pub view Hills() {
           }
         </p>
       </hgroup>
+      <button class="primary" on.click={sheets.open(:new_draft)}>
+        <Icon name={icons.plus}/>"Make a hill"
+      </button>
     </header>
     <div class="hills">
+      <DraftCard/>
       for index, place in @own key index { <OwnHill place={place}/> }
     </div>
   </section>
@@ -40,7 +44,7 @@ view HillCard(place: Place) {
 
   <button
     class="plain hill-card"
-    aria-current={place == game.place}
+    aria-current={game.is_showing(place)}
     data-place={place.name}
     on.click={
       game.go_to(place)
@@ -62,11 +66,32 @@ view HillCard(place: Place) {
   </button>
 }
 
+view DraftCard() {
+  fold = game.diary.draft?.plan.fold() else return
+
+  <button
+    class="plain hill-card draft-card"
+    aria-current={game.is_drafting}
+    on.click={
+      game.open_draft()
+      sheets.close()
+    }
+  >
+    <Portrait fold={fold}/>
+    <strong>
+      if game.draft_title.is_blank() { "Untitled" } else { {game.draft_title} }
+    </strong>
+    <span class="record"><small>"Your draft"</small><Icon name={icons.pencil}/></span>
+  </button>
+}
+
 view OwnHill(place: Place) {
   <div class="own-hill">
     <HillCard place={place}/>
     <div class="actions">
-      if place is :made(made, _) { <CopyLink made={made} aria-label="Copy link to {place.title()}"/> }
+      if place is :made(made, _) {
+        <CopyLink made={made} aria-label="Copy link to {place.title()}"/>
+      }
       <button class="ghost small" aria-label="Remove {place.title()}" on.click={remove(place)}>
         <Icon name={icons.trash}/><span class="wide-only">"Remove"</span>
       </button>

@@ -18,7 +18,7 @@ const widest_hole = 6
 pub view Outcome() {
   live label = if game.is_dog_out { "Skip ahead" } else { "Send the dog" }
 
-  <button class="primary send" aria-label={@label} on.click={commands.run(:test_fold)}>
+  <button class="primary send" aria-label={@label} disabled={not commands.is_available(:test_fold)} on.click={commands.run(:test_fold)}>
     <svg viewBox="-24 -20 48 40" aria-hidden="true"><Dog is_running={game.is_dog_out}/></svg>
     {@label}
     <span class="wide-only"><KeyCaps keys={Command.test_fold.shortcut().keys}/></span>
@@ -32,6 +32,8 @@ pub view Outcome() {
       } else {
         <Score/>
       }
+    } else if not game.has_ewes {
+      <p><strong>"This hill needs a ewe. "</strong>"The dog won’t go out without one."</p>
     } else {
       <p>
         <strong>"Wall in the ewes and a spring, with all the grass you can. "</strong>
@@ -61,6 +63,7 @@ view Report(verdict: Verdict) {
     }
     :sound(score) => {
       <Score/>
+      if game.is_drafting { return }
       <p>{remark_on(game.place, score, game.best_before_trial)}</p>
       if game.diary.hill_after(game.place) is some(next) {
         <button on.click={game.go_to(next)}>
@@ -92,7 +95,7 @@ fn listed(squares: [Square]) -> Text {
 view Score() {
   <div class="score">
     <h3><strong>"{game.tally}"</strong>" points of grazing"</h3>
-    <Stars earned={stars_for(game.tally, game.old_score)}/>
+    if not game.is_drafting { <Stars earned={stars_for(game.tally, game.old_score)}/> }
   </div>
   <p class="sum">
     {[Ground.lush, Ground.fair, Ground.thin].map(ground => term_for(ground)).join(" + ")}

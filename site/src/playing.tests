@@ -1,9 +1,11 @@
 // What the page's tests share: ways to play, and to read the drawing back.
 import json
 import test_tabs { BrowserTab, css, open_tab }
-import ./hills/diary { Diary }
+import ./hills/diary { Diary, Draft }
 import ./hills/place { Place }
-import ./rules/helpers { at, names }
+import ./hills/plan { plan_of }
+import ./rules/fold { fold_on }
+import ./rules/helpers { at, names, nook }
 import ./rules/square { Square }
 import ./rules/wall { Wall }
 
@@ -150,4 +152,29 @@ pub fn remove_own_hill(tab: BrowserTab, number: Int, answer: Str = "Remove") {
   tab.click(css(".own-hill:nth-of-type({number}) [aria-label^=Remove]"))
   tab.click(css(".confirm button", text: answer))
   tab.click("Close")
+}
+
+pub fn start_draft(tab: BrowserTab, width: Int, height: Int) {
+  tab.click("Hills")
+  tab.click("Make a hill")
+  tab.type(css("[aria-label=Width]"), "{width}")
+  tab.type(css("[aria-label=Height]"), "{height}")
+  tab.click("Start with thin grass")
+}
+
+pub fn start_copy(tab: BrowserTab) {
+  tab.click("Hills")
+  tab.click("Make a hill")
+  tab.click("Start with a copy")
+}
+
+pub fn return_to_draft(tab: BrowserTab) {
+  tab.click("Hills")
+  tab.click(css(".draft-card"))
+}
+
+// Opens the page on a draft of Little Nook, where these walls are standing.
+pub fn open_nook_draft(walls: [Wall], take diary: Diary = Diary()) -> BrowserTab {
+  diary.keep_draft(Draft { plan: plan_of("Little Nook", fold_on(nook(), walls)), is_open: true })
+  open_on(json.encode(diary))
 }

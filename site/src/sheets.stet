@@ -2,12 +2,13 @@
 import icons { Icon }
 import widgets/dialog { Dialog }
 import ./art/portrait { Portrait }
+import ./draft { NewDraft }
 import ./game
 import ./help { Help }
 import ./hill_list { Hills }
 import ./sharing { Link }
 
-pub type Sheet = hills | old_fold | help | link(title: Text, link: Text)
+pub type Sheet = hills | old_fold | help | new_draft | link(title: Text, link: Text)
 
 var shown: Sheet? = none
 
@@ -24,6 +25,7 @@ pub view Sheets() {
       <OldFold key={game.place.name}/>
     </Frame>
     :help => <Frame title="How to play"><Help/></Frame>
+    :new_draft => <Frame title="Make a hill"><NewDraft/></Frame>
     :link(title, link) => <Frame title="Send {title} to a friend"><Link link={link}/></Frame>
   }
 }

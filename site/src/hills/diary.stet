@@ -2,6 +2,7 @@
 import json { Json }
 import ./made { Made }
 import ./place { Place, is_fold_on, the_eight }
+import ./plan { Plan, plan_of }
 import ../rules/fold { Fold }
 import ../rules/verdict { inspect }
 import ../rules/wall { Wall }
@@ -9,10 +10,13 @@ import ../rules/wall { Wall }
 // A best fold is kept as its walls, and counted afresh, so a saved score can never be wrong.
 pub data Entry is Json { walls: List<Wall> = [], best_walls: List<Wall> = [] }
 
+// While the draft is open, the page opens on it and not on the diary's `place`.
+pub data Draft { plan: Plan, is_open: Bool }
+
 pub const most_made_hills = 30
 
 // The player's own hills are those that have entries, which are in the order that they were added.
-pub type Diary { pub readonly place: Place = :home_paddock, entries: Map<Place, Entry> = Map() }
+pub type Diary { pub readonly place: Place = :home_paddock, entries: Map<Place, Entry> = Map(), pub readonly draft: Draft? = none }
   claim @has(@place)
   // Only this file can write the entries. Short of removing a hill, nothing that it does loses one,
   // or lowers a best score.
@@ -28,6 +32,8 @@ pub type Diary { pub readonly place: Place = :home_paddock, entries: Map<Place, 
       }
     }
   }
+  // Nothing that's done to a hill touches the draft.
+  claim every method except [keep_draft, redraft, retitle] { @draft?.plan == old @draft?.plan }
 
 pub Diary is Json
 
@@ -53,7 +59,9 @@ pub fn Diary.go_to(edit self, place: Place) {
   claim @place == if @has(place) { place } else { old @place }
   claim identical(@entries, old @entries)
 
-  if @has(place) { @place = place }
+  if not @has(place) { return }
+  @place = place
+  if edit @draft is some(draft) { draft.is_open = false }
 }
 
 pub fn Diary.entry(self, place: Place) -> Entry { @entries.get(place) else Entry {} }
@@ -168,4 +176,33 @@ pub fn Diary.remove(edit self, place: Place) {
   if not place.is_made() { return }
   if @place == place { @place = :home_paddock }
   @entries.retain((hill, _) => hill != place)
+}
+
+spec fn only_draft_differs(a: Diary, b: Diary) -> Bool {
+  a.place == b.place and identical(a.entries, b.entries)
+}
+
+// This replaces any draft that there is.
+pub fn Diary.keep_draft(edit self, draft: Draft) {
+  claim @draft == draft and only_draft_differs(self, old self)
+
+  @draft = draft
+}
+
+pub fn Diary.open_draft(edit self) {
+  claim only_draft_differs(self, old self)
+
+  if edit @draft is some(draft) { draft.is_open = true }
+}
+
+pub fn Diary.redraft(edit self, fold: Fold) {
+  claim @draft?.plan.title == old @draft?.plan.title and only_draft_differs(self, old self)
+
+  if edit @draft is some(draft) { draft.plan = plan_of(draft.plan.title, fold) }
+}
+
+pub fn Diary.retitle(edit self, title: Str) {
+  claim only_draft_differs(self, old self)
+
+  if edit @draft is some(draft) { draft.plan.title = title }
 }

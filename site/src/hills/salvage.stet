@@ -1,6 +1,6 @@
 // Reads saved text a piece at a time, so that damage costs only the piece that it's in.
 import json
-import ./diary { Diary, score_of }
+import ./diary { Diary, Draft, score_of }
 import ./made { Made }
 import ./place { Place, the_eight }
 import ./plan { Plan }
@@ -20,7 +20,12 @@ pub fn salvage(text: Str) -> Diary {
   options = json.Options { allow_duplicates: true, keep_deeper_raw: true }
   doc = json.parse_with(text, options) catch _ { return Diary() }
   playing = read_place(doc.at("place")) else Place.home_paddock
-  diary_of(playing, read_each(doc.at("entries"), read_record))
+  var diary = diary_of(playing, read_each(doc.at("entries"), read_record))
+  if read_plan(doc.at("draft").at("plan")) is some(plan) {
+    diary.keep_draft(Draft { plan, is_open: doc.at("draft").at("is_open").as_bool() == true })
+  }
+
+  diary
 }
 
 // The walls of a record that can be read, and can stand on the hill that it names.
