@@ -3,6 +3,7 @@ import icons { Icon }
 import widgets/dialog { ConfirmDialog }
 import widgets/tooltips { Tooltips }
 import ./board { Board }
+import ./brushes { Brushes }
 import ./cart { Cart, DraggedSection }
 import ./commands
 import ./draft { DraftHeading }
@@ -33,7 +34,10 @@ view Page() {
       <Notice on.dismiss={sharing.dismiss_refusal()}>{refusal}</Notice>
     }
     <main class="game">
-      <div class="hillside"><Board/><Legend/></div>
+      <div class="hillside">
+        <Board/>
+        if game.is_drafting { <Brushes/> } else { <Legend/> }
+      </div>
       <div class="panel">
         if game.is_drafting { <DraftHeading/> } else { <Heading/><Goals/> }
         <Cart/>

@@ -10,6 +10,9 @@
 svg { display: block; width: 100%; user-select: none; touch-action: none }
 svg:focus-visible { border-radius: 14px }
 svg.carrying, svg.carrying * { cursor: grabbing }
+svg.painting, svg.painting * { cursor: crosshair }
+
+.cursor { fill: none; stroke: #fff; stroke-width: 3; stroke-linejoin: round; filter: drop-shadow(0 0 1.5px #000) }
 
 .rulers { fill: #c5d2ae; font-size: 11px; font-weight: 600; text-anchor: middle }
 .rulers text { dominant-baseline: central }

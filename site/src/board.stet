@@ -6,40 +6,44 @@ import ./art/terrain { Terrain }
 import ./findings { Findings, RunningDog }
 import ./game
 import ./gestures
+import ./painting
 import ./rules/builder { Hand }
 import ./rules/hill { Hill }
 import ./rules/square { Square, column_name }
 
 pub view Board() {
-  live hill = game.builder.fold.hill
+  live hill = painting.fold_on_show.hill
+  live trial = if @hill == game.builder.fold.hill { game.trial } else { none }
 
   <div class="board" style.--shape={F64(full_width(@hill)) / F64(full_height(@hill))}>
     <svg
       id="hill"
       viewBox={view_box(@hill)}
       role="application"
-      aria-label="The hillside. Arrow keys move the section in hand, and Enter lays it."
+      aria-label={if painting.brush is none { "The hillside. Arrow keys move the section in hand, and Enter lays it." } else { "The hillside. Arrow keys move the brush, and Enter uses it." }}
       tabindex="0"
       class.carrying={game.builder.is_carrying()}
+      class.painting={painting.brush is not none}
       on.pointerdown={gestures.press_hill(event)}
       on.pointermove={gestures.move(event)}
       on.pointerleave={gestures.leave_hill()}
       on.contextmenu.prevent={gestures.right_click(event)}
-      on.keydown.enter={game.build(it => it.set_down())}
+      on.keydown.enter={if painting.brush is none { game.build(it => it.set_down()) } else { painting.dab() }}
     >
       <Rulers hill={@hill}/>
       <Terrain hill={@hill}/>
       <Walls/>
-      if game.trial is some(trial) { <Findings trial={trial}/> }
+      if @trial is some(trial) { <Findings trial={trial}/> }
       <Flock hill={@hill}/>
-      if game.trial is some(trial) { <RunningDog trial={trial}/> }
+      if @trial is some(trial) { <RunningDog trial={trial}/> }
       if game.builder.hand is some(hand) and hand.stage != :off_the_hill { <Held hand={hand}/> }
+      if painting.cursor is some(square) { <path class="cursor" d={patch([square], inset: 1)}/> }
     </svg>
   </div>
 }
 
 view Walls() {
-  for wall in game.builder.fold.walls key wall.section.name {
+  for wall in painting.fold_on_show.walls key wall.section.name {
     <g
       class="wall"
       class.lifted={game.builder.is_holding(wall.section) and game.builder.is_carrying()}

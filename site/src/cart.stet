@@ -3,6 +3,7 @@ import ./art/stonework { SectionPicture }
 import ./commands
 import ./game
 import ./gestures
+import ./painting
 import ./rules/square { Square }
 import ./rules/wall { Section, Wall }
 
@@ -35,6 +36,7 @@ view CartSection(section: Section) {
 
 // With no pointer to say where, the section starts in the middle of the hill.
 fn choose_by_key(section: Section) {
+  painting.put_down()
   game.build(it => it.choose(section))
   commands.nudge(0, 0)
 }

@@ -1,6 +1,7 @@
 // What the buttons and the keys do. One table feeds both, and the help sheet too.
 import widgets/shortcuts { Keys }
 import ./game
+import ./painting
 
 pub table Command | label: Str     | keys: Str {
   turn            | "Turn"         | "r"
@@ -24,8 +25,9 @@ pub fn Command.shortcut(self) -> shortcuts.Command<Command> {
 
 pub fn is_available(command: Command) -> Bool {
   match command {
-    :turn | :flip | :put_back | :let_go | :up | :down | :left | :right =>
-      game.builder.hand is not none
+    :turn | :flip | :put_back => game.builder.hand is not none
+    :let_go | :up | :down | :left | :right =>
+      game.builder.hand is not none or painting.brush is not none
     :undo => game.builder.can_undo()
     :redo => game.builder.can_redo()
     :clear => not game.builder.fold.walls.is_empty()
@@ -38,7 +40,11 @@ pub fn run(command: Command) {
     :turn => game.build(it => it.turn())
     :flip => game.build(it => it.flip())
     :put_back => game.build(it => it.put_back())
-    :let_go => game.build(it => it.let_go())
+    :let_go => if painting.brush is none {
+      game.build(it => it.let_go())
+    } else {
+      painting.put_down()
+    }
     :up => nudge(0, -1)
     :down => nudge(0, 1)
     :left => nudge(-1, 0)
@@ -52,7 +58,12 @@ pub fn run(command: Command) {
 
 // The hill takes the focus, so that Enter lays the section and doesn't press some button.
 pub fn nudge(right: Int, down: Int) {
-  game.build(it => it.nudge(right, down))
+  if painting.brush is none {
+    game.build(it => it.nudge(right, down))
+  } else {
+    painting.nudge(right, down)
+  }
+
   Window.focus("hill")
 }
 

@@ -1,7 +1,8 @@
-// Turns what a mouse, a pen or a finger does into moves of the builder's hand.
+// Turns what a mouse, a pen or a finger does into moves of the builder's hand, or of the brush.
 import page
-import ./art/geometry { cell, full_width, margin }
+import ./art/geometry { Point, full_width, margin, square_of, squares_crossed }
 import ./game
+import ./painting
 import ./rules/square { Square }
 import ./rules/wall { Section }
 
@@ -24,12 +25,16 @@ fn square_under(event: PointerEvent) -> Square? {
   (x, y) = (event.client_x - frame.x, event.client_y - frame.y)
   if not (0.0 <= x < frame.width and 0.0 <= y < frame.height) { return none }
   hill = game.builder.fold.hill
-  scale = F64(full_width(hill)) / frame.width
-  Square { x: line_at(x * scale, hill.width), y: line_at(y * scale, hill.height) }
+  square = square_of(point_under(event, frame))
+  Square { x: square.x.clamp(0, hill.width - 1), y: square.y.clamp(0, hill.height - 1) }
 }
 
-fn line_at(units: F64, count: Int) -> Int {
-  ((units - F64(margin)) / F64(cell)).floor().to_int_clamped(0, count - 1)
+fn point_under(event: PointerEvent, frame: page.Rect) -> Point {
+  scale = F64(full_width(game.builder.fold.hill)) / frame.width
+  Point {
+    x: (event.client_x - frame.x) * scale - F64(margin),
+    y: (event.client_y - frame.y) * scale - F64(margin),
+  }
 }
 
 // On a Mac, a click with Ctrl is a right click.
@@ -42,6 +47,7 @@ fn is_dragging(event: PointerEvent) -> Bool { @drag?.press.id == event.id }
 pub fn press_cart(event: PointerEvent, section: Section) {
   if not can_begin(event) { return }
   @drag = Drag { press: event, latest: event }
+  painting.put_down()
   game.build(it => it.choose(section))
 }
 
@@ -49,10 +55,26 @@ pub fn press_hill(event: PointerEvent) {
   if not can_begin(event) { return }
   square = square_under(event) else return
   @drag = Drag { press: event, latest: event, has_been_on_hill: true }
+  painting.cancel_stroke()
+  if painting.brush is not none { return move_brush(event) }
   game.build(it => it.press(square))
 }
 
+// A quick drag skips squares between one event and the next, so the two are joined by a line.
+fn move_brush(event: PointerEvent) {
+  if @drag is not none and not is_dragging(event) { return }
+  frame = page.rect("#hill") else return
+  to = point_under(event, frame)
+  painting.aim_at(square_of(to))
+  so_far = @drag else return
+  painting.extend_stroke(
+    squares_crossed(game.builder.fold.hill, point_under(so_far.latest, frame), to)
+  )
+  @drag = Drag { ..so_far, latest: event }
+}
+
 pub fn move(event: PointerEvent) {
+  if painting.brush is not none { return move_brush(event) }
   square = square_under(event)
   if @drag is none {
     if game.builder.is_carrying() and square is some(to) { game.build(it => it.move_to(to)) }
@@ -83,6 +105,7 @@ fn drag_to(event: PointerEvent, square: Square?) {
 pub fn release(event: PointerEvent) {
   if not is_dragging(event) { return }
   Drag { has_moved, has_been_on_hill, .. } = @drag.take() else return
+  if painting.brush is not none { return painting.end_stroke() }
   ends_on_hill = if has_moved { square_under(event) is not none } else { has_been_on_hill }
   if ends_on_hill {
     game.build(it => it.set_down())
@@ -94,10 +117,12 @@ pub fn release(event: PointerEvent) {
 pub fn cancel(event: PointerEvent) {
   if not is_dragging(event) { return }
   @drag = none
+  painting.cancel_stroke()
   game.build(it => it.let_go())
 }
 
 pub fn leave_hill() {
+  painting.aim_at(none)
   if @drag is none and game.builder.hand?.stage == some(:hovering) {
     game.build(it => it.lift_off())
   }
@@ -106,7 +131,7 @@ pub fn leave_hill() {
 // A long press asks for the menu too, but a finger that's resting on a wall doesn't mean to turn
 // it.
 pub fn right_click(event: PointerEvent) {
-  if event.touch or @drag?.press.touch == true { return }
+  if event.touch or @drag?.press.touch == true or painting.brush is not none { return }
   if @drag is none {
     square = square_under(event) else return
     game.build(it => it.press(square))

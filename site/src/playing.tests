@@ -178,3 +178,25 @@ pub fn open_nook_draft(walls: [Wall], take diary: Diary = Diary()) -> BrowserTab
   diary.keep_draft(Draft { plan: plan_of("Little Nook", fold_on(nook(), walls)), is_open: true })
   open_on(json.encode(diary))
 }
+
+// One stroke of a brush, in straight lines through squares such as "A1 E1".
+pub fn paint(tab: BrowserTab, brush: Str, through: Str) {
+  tab.click(brush)
+  for index, name in through.words().list() {
+    point_to(tab, name)
+    if index == 0 { tab.pointer_down() }
+  }
+
+  tab.pointer_up()
+}
+
+// This scores 14 on Little Nook.
+pub fn build_wide_fold(tab: BrowserTab) {
+  lay(tab, "Rod", "F2")
+  lay(tab, "Corner", "E5", pose: "f")
+  lay(tab, "Stub", "B5", pose: "r")
+}
+
+pub fn ground_on(tab: BrowserTab, squares: Str) -> Text {
+  squares.words().list().filter_map(name => tab.attribute(css("#hill [data-square={name}]"), "data-ground")).join(" ")
+}

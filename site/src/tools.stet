@@ -1,14 +1,18 @@
 // The buttons under the cart, and a line that says what's going on with the section in hand.
 import icons { Icon }
 import widgets/shortcuts { KeyCaps }
+import ./brushes { hint_for }
 import ./commands { Command }
 import ./game
+import ./painting
 import ./rules/builder { Builder }
 import ./rules/fold { Obstacle }
 
 pub view Tools() {
-  <p class="hint" class.refused={game.builder.obstacle() is not none} role="status">
-    {hint(game.builder)}
+  live is_refused = game.builder.obstacle() is not none or (painting.brush is not none and painting.refusal is not none)
+
+  <p class="hint" class.refused={@is_refused} role="status">
+    {if painting.brush is some(brush) { hint_for(brush) } else { hint(game.builder) }}
   </p>
   <div class="tools">
     <Tool command={:turn} shows_key={true}><Icon name={icons.rotate_cw}/></Tool>

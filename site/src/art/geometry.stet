@@ -53,3 +53,29 @@ pub fn patch(squares: [Square], inset: Int = 0) -> Text {
 
 expect patch([Square { x: 0, y: 0 }, Square { x: 1, y: 0 }], inset: 5)
   == "M5 5h40v30h-40zM45 5h30v30h-30z"
+
+// The square that a point is in, which may be off the map.
+pub fn square_of(point: Point) -> Square { Square { x: line_of(point.x), y: line_of(point.y) } }
+
+fn line_of(units: F64) -> Int {
+  (units / F64(cell)).floor().to_int() else panic("it's in a drawing")
+}
+
+// A line that cuts no deeper than this into a corner misses that square, so a diagonal stays thin.
+const graze = 2.0
+
+// The squares of a hill that a straight line crosses.
+pub fn squares_crossed(hill: Hill, from: Point, to: Point) -> List<Square> {
+  (first, last) = (square_of(from), square_of(to))
+  (right, down) = (to.x - from.x, to.y - from.y)
+
+  // `reach` is how far a square extends toward the line, and `offset` how far its middle is from
+  // it. Both are multiplied by the line's length.
+  reach = (right.abs() + down.abs()) * F64(cell / 2) - min(right.abs(), down.abs()) * graze
+  hill.ground.keys().filter(square => {
+    offset = right * (middle(square).y - from.y) - down * (middle(square).x - from.x)
+    min(first.x, last.x) <= square.x <= max(first.x, last.x)
+      and min(first.y, last.y) <= square.y <= max(first.y, last.y)
+      and (square == first or square == last or offset.abs() <= reach)
+  })
+}
