@@ -46,7 +46,11 @@ pub view Outcome() {
 view Report(verdict: Verdict) {
   match verdict {
     :leaky(leaks) => {
-      <h3 class="fault">"The dog found {leaks.size.with_noun("leak", "leaks")}"</h3>
+      if verdict.is_hopeless(game.builder.fold.hill) {
+        <h3 class="fault">"No walls could close this hill"</h3>
+      } else {
+        <h3 class="fault">"The dog found {leaks.size.with_noun("leak", "leaks")}"</h3>
+      }
       <ol>
         for index, leak in leaks key index { <li>{describe(leak, game.builder.fold)}</li> }
       </ol>
@@ -75,6 +79,7 @@ view Report(verdict: Verdict) {
 }
 
 fn describe(leak: Leak, fold: Fold) -> Text {
+  if not leak.can_be_mended(fold.hill) { return "No wall can stand on the way out by {listed(leak.route)}" }
   gap = leak.gap
   if gap.size > widest_hole { return "Open hillside, {gap.size} squares across" }
 

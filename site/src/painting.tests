@@ -1,7 +1,7 @@
 import test_tabs { BrowserTab, css, open_blank_tab }
 import ./playing {
   choose_hill, click_on, ground_on, held, middle_of, open_nook_draft, paint, point_to, report,
-  run_dog, standing, start_draft,
+  return_to_draft, trail, run_dog, standing, start_draft,
 }
 import ./rules/helpers { wide_fold }
 
@@ -98,4 +98,18 @@ test "a finger paints on from a wall that it has displaced, and a canceled strok
     tab.cancel_touch()
     expect tab.count(css("#hill [data-ground=thin]")) == 42 and standing(tab, "rod") == "A2 B2 C2"
   }
+}
+
+test "the dog shows the bog that no walls could close, and it's still there after a reload" {
+  tab = open_nook_draft([])
+  paint(tab, "Bog", "D4 F6")
+  run_dog(tab)
+  expect report(tab)[..2]
+    == ["No walls could close this hill", "No wall can stand on the way out by C3, D4, E5 and F6"]
+  expect trail(tab, "[data-leak='1']") == "C3 D4 E5 F6"
+  choose_hill(tab, "raven_scar")
+  tab.reload()
+  return_to_draft(tab)
+  expect ground_on(tab, "D4 E5 F6") == "bog bog bog"
+    and tab.count(css("#hill [data-ground=bog]")) == 3
 }

@@ -24,6 +24,8 @@ pub spec fn is_past_mending(hill: Hill, leak: Leak) -> Bool {
     and every square in leak.route { not hill.can_bear_wall(square) }
 }
 
+pub fn Leak.can_be_mended(self, hill: Hill) -> Bool { @gap.all(square => hill.can_bear_wall(square)) }
+
 // The two gaps share no square, and neither route goes through the other's gap.
 pub spec fn keep_apart(a: Leak, b: Leak) -> Bool {
   not goes_through(a.gap, b.gap)
@@ -172,7 +174,7 @@ fn leak_through(hill: Hill, open: Set<Square>, marked: [Square], gap: [Square]) 
   Leak { gap, route: route else panic("a needed square has a way out") }
 }
 
-// The ways out that never touch free grass. None of the game's hills has one.
+// The ways out that never touch free grass. Only a draft can have one.
 fn leaks_past_mending(hill: Hill, open: Set<Square>) -> List<Leak> {
   claim every leak in result {
     is_way_out(hill, open, leak.route) and is_past_mending(hill, leak)

@@ -200,3 +200,21 @@ pub proof fn no_walls_could_close(fold: Fold, other: Fold, leak: Leak, square: S
   prove every step in leak.route { is_open(other, step) }
   prove is_way_out(other.hill, other.open_ground(), leak.route)
 }
+
+// Whether the dog's report shows that no walls could close the hill.
+pub fn Verdict.is_hopeless(self, hill: Hill) -> Bool {
+  self is :leaky(leaks) and leaks.any(leak => not leak.can_be_mended(hill))
+}
+
+// He says so whenever a ewe can get out without crossing any grass that could bear a wall.
+pub proof fn wet_way_out_is_reported(fold: Fold, route: List<Square>) {
+  require is_way_out(fold.hill, fold.open_ground(), route)
+  require every square in route { not fold.hill.can_bear_wall(square) }
+  claim inspect(fold).verdict.is_hopeless(fold.hill)
+}
+
+// And he never says so of a hill that some walls would close.
+pub proof fn no_hill_is_given_up_in_vain(fold: Fold, other: Fold) {
+  require inspect(fold).verdict.is_hopeless(fold.hill) and identical(other.hill, fold.hill)
+  claim not is_closed(other.hill, other.open_ground())
+}
