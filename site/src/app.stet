@@ -6,7 +6,7 @@ import ./board { Board }
 import ./brushes { Brushes }
 import ./cart { Cart, DraggedSection }
 import ./commands
-import ./draft { DraftHeading }
+import ./draft { DraftHeading, Finish, SectionCount }
 import ./game
 import ./gestures
 import ./goals { Goals }
@@ -39,10 +39,11 @@ view Page() {
         if game.is_drafting { <Brushes/> } else { <Legend/> }
       </div>
       <div class="panel">
-        if game.is_drafting { <DraftHeading/> } else { <Heading/><Goals/> }
+        if game.is_drafting { <DraftHeading/><SectionCount/> } else { <Heading/><Goals/> }
         <Cart/>
         <Tools/>
         <Outcome/>
+        if game.is_drafting { <Finish/> }
       </div>
     </main>
     <DraggedSection/>

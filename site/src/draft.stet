@@ -1,9 +1,16 @@
 // Starting a draft, and the parts of the panel that only a draft has.
+import icons { Icon }
 import widgets/dialog
 import ./art/portrait { Portrait }
+import ./art/stonework { SectionPicture }
 import ./game
+import ./hills/made { Lack, longest_title }
 import ./hills/plan { Plan, plan_of, thin_grass }
-import ./rules/drafting { least_side, most_height, most_width }
+import ./painting
+import ./rules/drafting { least_side, most_height, most_width, with_section_toggled }
+import ./rules/square { Square }
+import ./rules/wall { Section, Wall }
+import ./sharing { no_room }
 import ./sheets
 
 pub view NewDraft() {
@@ -52,6 +59,7 @@ action start(plan: Plan) {
   }
 
   game.start_draft(plan)
+  painting.take_up(:ground(:lush))
   sheets.close()
 }
 
@@ -66,4 +74,66 @@ pub view DraftHeading() {
       on.input={game.retitle(value)}
     />
   </div>
+}
+
+pub view SectionCount() {
+  <div class="section-count">
+    <span>"{game.builder.fold.hill.sections.size} of {Section.all.size} sections"</span>
+    <button class="ghost small" on.click={sheets.open(:sections)}>
+      <Icon name={icons.list_checks}/>"Choose sections"
+    </button>
+  </div>
+}
+
+pub view SectionChoice() {
+  live chosen = game.builder.fold.hill.sections
+
+  <p>"These are all that anyone gets to build with on this hill. It needs at least one."</p>
+  <div class="sections">
+    for section in Section.all key section.name {
+      <label>
+        <SectionPicture wall={Wall { section, at: Square { x: 0, y: 0 } }}/>
+        <input
+          type="checkbox"
+          data-choice={section.name}
+          checked={@chosen.has(section)}
+          disabled={@chosen == [section]}
+          on.change={game.reshape(fold => with_section_toggled(fold, section))}
+        />
+        {section.label}
+      </label>
+    }
+  </div>
+  <button class="primary" on.click={sheets.close()}>"Done"</button>
+}
+
+pub view Finish() {
+  <div class="finish">
+    <button
+      class="primary"
+      disabled={not game.lacks.is_empty() or not game.diary.has_room()}
+      on.click={
+        game.finish_draft()
+        Window.focus("hill")
+      }
+    >
+      <Icon name={icons.flag}/>"Finish"
+    </button>
+    <div role="status">
+      for lack in game.lacks key lack.name { <p>{sentence_for(lack)}</p> }
+      if not game.diary.has_room() {
+        <p>{no_room}</p>
+      } else if game.lacks.is_empty() {
+        <p>"This fold will be the maker’s, and set the stars."</p>
+      }
+    </div>
+  </div>
+}
+
+table sentence_for(lack: Lack) -> Text {
+  :title         => "It needs a title."
+  :shorter_title => "Its title can have at most {longest_title} characters."
+  :ewe           => "It needs a ewe."
+  :need_of_walls => "This hill needs no walls, so there’s nothing to solve."
+  :pass          => "It needs a fold that the dog has passed."
 }

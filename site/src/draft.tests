@@ -1,8 +1,12 @@
-import test_tabs { css, open_tab }
+import json
+import test_tabs { BrowserTab, css, open_tab, wait }
+import ./hills/samples { made_nook, with_thirty_hills }
 import ./playing {
   best_shown, build_first_fold, build_small_fold, choose_hill, hill_shown, lay, open_nook_draft,
-  report, return_to_draft, run_dog, standing, start_copy, start_draft,
+  report, return_to_draft, run_dog, standing, start_copy, build_wide_fold, own_hills, paint,
+  remove_own_hill, start_draft,
 }
+import ./rules/helpers { small_fold, wide_fold }
 
 with test_tabs
 
@@ -62,4 +66,128 @@ test "two tabs share the draft, and only the title leaves the other's report alo
   expect second.value("Title") == "Snug" and report(second)[0] == "7 points of grazing"
   lay(first, "Stub", "F5")
   expect standing(second, "stub") == "F5 G5" and second.count(css(".score")) == 0
+}
+
+// What the page says is missing, which is nothing just when Finish can be pressed.
+fn missing(tab: BrowserTab) -> List<Text> {
+  if tab.is_disabled("Finish") { tab.texts(css(".finish p")) } else { [] }
+}
+
+const no_pass = "It needs a fold that the dog has passed."
+
+fn toggle_sections(tab: BrowserTab, names: Str) {
+  tab.click("Choose sections")
+  for name in names.words() { tab.click(css("[data-choice={name}]")) }
+  tab.click("Done")
+}
+
+test "Little Nook is drafted, finished and played" {
+  set_time_limit(120s)
+  tab = open_tab("/")
+  start_draft(tab, 7, 6)
+  expect missing(tab) == ["It needs a title.", "It needs a ewe."]
+  paint(tab, "Cliff", "E1 A1 A5")
+  paint(tab, "Spring", "B2")
+  paint(tab, "Lush", "D2 C2 C3")
+  paint(tab, "Ewe", "C3")
+  toggle_sections(tab, "elbow crook dogleg anvil trough adder thorn stair swan")
+  build_wide_fold(tab)
+  expect missing(tab) == ["It needs a title.", no_pass]
+  run_dog(tab)
+  tab.type("Title", "Little Nook, under the old crag")
+  expect missing(tab) == ["Its title can have at most 30 characters."]
+  tab.type("Title", " Little Nook ")
+  expect report(tab) == ["14 points of grazing", "3 lush × 3 + 0 fair × 2 + 5 thin × 1"]
+  tab.click("Finish")
+  expect (tab.stored(:local, "sheepfold") else "").contains(json.encode(made_nook(wide_fold)))
+  expect tab.count(css(".cart button:not(.used)")) == 3 and best_shown(tab) == ("", 0)
+  expect tab.texts(css(".goals li")) == ["Any fold", "10", "13"] and tab.is_disabled("Undo")
+  build_small_fold(tab)
+  run_dog(tab)
+  expect best_shown(tab) == ("Your best: 7", 1)
+  tab.reload()
+  expect own_hills(tab) == ["Little Nook, Best: 7*"] and tab.count(css(".notice")) == 0
+}
+
+test "a copy that's finished with another fold is another hill" {
+  set_time_limit(120s)
+  tab = open_nook_draft(wide_fold)
+  run_dog(tab)
+  tab.click("Finish")
+  build_small_fold(tab)
+  run_dog(tab)
+  start_copy(tab)
+  tab.type("Title", "Little Nook")
+  build_small_fold(tab)
+  run_dog(tab)
+  tab.click("Finish")
+  expect tab.texts(css(".goals li")) == ["Any fold", "5", "7"]
+  build_wide_fold(tab)
+  run_dog(tab)
+  expect report(tab)[2] == "You’ve beaten the maker’s 7!"
+  expect own_hills(tab) == ["Little Nook, Best: 7*", "Little Nook, Best: 14***"]
+}
+
+test "the dog has to pass the hill as it now is, and to have finished running" {
+  set_time_limit(120s)
+  tab = open_nook_draft(wide_fold)
+  tab.set_frame_rate(4)
+  tab.click("Send the dog")
+  expect missing(tab) == [no_pass]
+  wait(6s)
+  expect not tab.is_disabled("Finish")
+  match each("Lush", "Bog", "Ewe", "sections") {
+    "sections" => toggle_sections(tab, "swan")
+    brush => paint(tab, brush, "D4")
+  }
+
+  expect missing(tab) == [no_pass] and tab.count(css(".score")) == 0
+  paint(tab, "Bog", "D4 F6")
+  run_dog(tab)
+  expect missing(tab) == [no_pass]
+}
+
+test "a hill that needs no walls can't be finished, with or without one" {
+  tab = open_nook_draft([])
+  paint(tab, "Boulder", "D2 D4 B4")
+  if each(false, true) { lay(tab, "Stub", "F5") }
+  run_dog(tab)
+  expect report(tab)[0] == "7 points of grazing"
+  expect missing(tab) == ["This hill needs no walls, so there’s nothing to solve."]
+}
+
+test "a section that's given up takes its wall, which Undo brings back, and the last one stays" {
+  tab = open_nook_draft(wide_fold)
+  toggle_sections(tab, "stub rod")
+  expect tab.count(css(".cart button")) == 1 and tab.count(css("#hill .wall")) == 1
+  tab.click("Choose sections")
+  expect tab.is_disabled(css("[data-choice=corner]"))
+  tab.click("Done")
+  tab.click("Undo")
+  expect tab.is_visible("2 of 12 sections") and standing(tab, "rod") == "E2 F2 G2"
+}
+
+test "with thirty hills, Finish is refused and the draft is kept until there's room" {
+  set_time_limit(120s)
+  tab = open_nook_draft(small_fold, diary: with_thirty_hills())
+  run_dog(tab)
+  expect missing(tab) == ["You already have 30 hills of your own. Remove one to make room."]
+  remove_own_hill(tab, 30)
+  tab.click("Finish")
+  expect own_hills(tab)[28..] == ["Nook 29, 3 sections", "Little Nook, 3 sections"]
+}
+
+test "a tab leaves a draft that another has finished, and can't finish it again" {
+  tab = open_nook_draft(wide_fold)
+  other = open_tab("/", browser: "other")
+  other.store(:local, "sheepfold", tab.stored(:local, "sheepfold"))
+  other.reload()
+  for each_tab in [tab, other] { run_dog(each_tab) }
+  other.click("Finish")
+  is_heard = each(true, false)
+  if is_heard { tab.click("Choose sections") }
+  tab.store(:local, "sheepfold", other.stored(:local, "sheepfold"), is_heard: is_heard)
+  if not is_heard { tab.click("Finish") }
+  expect hill_shown(tab) == "Home Paddock" and tab.count(css("dialog")) == 0
+  expect own_hills(tab) == ["Little Nook, 3 sections"]
 }

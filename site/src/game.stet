@@ -1,7 +1,7 @@
 // The game's state: which hill is being played, what has been built on it, and what the dog found.
 import storage
 import ./hills/diary { Diary, Draft, score_of }
-import ./hills/made { Made }
+import ./hills/made { Made, lacks_of }
 import ./hills/place { Place }
 import ./hills/plan { Plan }
 import ./hills/salvage { read_whole, salvage }
@@ -41,6 +41,7 @@ var best_walls_before_trial: List<Wall> = []
 
 pub live is_dog_out = @trial is some(trial) and not trial.is_over(@seconds)
 live has_passed = @trial?.has_passed(@seconds) else false
+pub live lacks = lacks_of(@draft_title, @builder.fold, has_passed: @has_passed)
 pub live counted = @trial?.counted(@seconds) else []
 pub live tally = @trial?.tally(@seconds) else 0
 
@@ -133,6 +134,11 @@ pub fn open_draft() {
   start_afresh()
 }
 
+pub fn finish_draft() {
+  if not is_still_here() or not @lacks.is_empty() { return }
+  if @saved.change(it => it.finish()) { show(copy @diary.place) }
+}
+
 // Takes up what another tab has done here, or leaves a hill or a draft that has gone. Undo is
 // forgotten, or it would erase that tab's work.
 fn catch_up() {
@@ -164,6 +170,11 @@ pub fn build(change: fn(edit Builder)) {
   } else {
     @saved.change(it => it.keep_walls(here, fold.walls))
   }
+}
+
+// Only the draft's hill can be changed.
+pub fn reshape(reshaped: fn(Fold) -> Fold) {
+  if @is_drafting { build(it => it.rebuild(reshaped(it.fold))) }
 }
 
 pub fn retitle(title: Str) { @saved.change(it => it.retitle(title)) }

@@ -66,11 +66,11 @@ pub fn end_stroke() {
   cancel_stroke()
   first = squares.first() else return
   match @brush else return {
-    :ground(paint) => game.build(it => it.rebuild(painted(it.fold, squares, paint)))
+    :ground(paint) => game.reshape(fold => painted(fold, squares, paint))
     :ewe => {
       hill = game.builder.fold.hill
       @refusal = if hill.ewes.has(first) { none } else { refusal_of_ewe(hill, first) }
-      game.build(it => it.rebuild(with_ewe_toggled(it.fold, first)))
+      game.reshape(fold => with_ewe_toggled(fold, first))
     }
   }
 }

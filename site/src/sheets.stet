@@ -2,19 +2,26 @@
 import icons { Icon }
 import widgets/dialog { Dialog }
 import ./art/portrait { Portrait }
-import ./draft { NewDraft }
+import ./draft { NewDraft, SectionChoice }
 import ./game
 import ./help { Help }
 import ./hill_list { Hills }
 import ./sharing { Link }
 
-pub type Sheet = hills | old_fold | help | new_draft | link(title: Text, link: Text)
+pub type Sheet = hills | old_fold | help | new_draft | sections | link(title: Text, link: Text)
 
 var shown: Sheet? = none
 
 pub fn open(sheet: Sheet) { @shown = sheet }
 
 pub fn close() { @shown = none }
+
+// Another tab may finish the draft while its sections are being chosen here.
+task close_with_draft {
+  run while @shown is some(:sections) and not game.is_drafting
+
+  close()
+}
 
 pub view Sheets() {
   sheet = @shown else return
@@ -26,6 +33,7 @@ pub view Sheets() {
     </Frame>
     :help => <Frame title="How to play"><Help/></Frame>
     :new_draft => <Frame title="Make a hill"><NewDraft/></Frame>
+    :sections => <Frame title="Sections for this hill"><SectionChoice/></Frame>
     :link(title, link) => <Frame title="Send {title} to a friend"><Link link={link}/></Frame>
   }
 }

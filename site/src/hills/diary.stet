@@ -1,6 +1,6 @@
 // What's kept from one visit to the next.
 import json { Json }
-import ./made { Made }
+import ./made { Made, finished }
 import ./place { Place, is_fold_on, the_eight }
 import ./plan { Plan, plan_of }
 import ../rules/fold { Fold }
@@ -33,7 +33,7 @@ pub type Diary { pub readonly place: Place = :home_paddock, entries: Map<Place, 
     }
   }
   // Nothing that's done to a hill touches the draft.
-  claim every method except [keep_draft, redraft, retitle] { @draft?.plan == old @draft?.plan }
+  claim every method except [keep_draft, redraft, retitle, finish] { @draft?.plan == old @draft?.plan }
 
 pub Diary is Json
 
@@ -205,4 +205,29 @@ pub fn Diary.retitle(edit self, title: Str) {
   claim only_draft_differs(self, old self)
 
   if edit @draft is some(draft) { draft.plan.title = title }
+}
+
+// Makes the draft a new hill, and goes to it. It's false if that can't be done.
+pub fn Diary.finish(edit self) -> Bool {
+  claim result == (old @finished_draft() is not none and old @has_room())
+  claim if not result { identical(self, old self) }
+  claim if result {
+    @draft is none
+      and @place is :made(made, _)
+      and old @finished_draft() == made
+      and @made_hills() == old @made_hills() + [@place]
+      and @entry(@place) == Entry {}
+  }
+
+  claim every hill: Place { @entry(hill) == old @entry(hill) }
+
+  made = @finished_draft() else return false
+  if not @add(made) { return false }
+  @draft = none
+  true
+}
+
+fn Diary.finished_draft(self) -> Made? {
+  plan = (try @draft).plan
+  finished(plan.title, try plan.fold())
 }
