@@ -5,6 +5,7 @@ import ./art/portrait { Portrait }
 import ./art/terrain { Swatch }
 import ./commands { Command }
 import ./findings { Trail }
+import ./hills/diary { most_made_hills }
 import ./rules/fold { Fold }
 import ./rules/hill { Ground, Hill }
 import ./rules/square { Square }
@@ -46,9 +47,26 @@ pub view Help() {
       "A fold that passes scores every square of grass that the flock can reach, at a point for each "
       "tuft. Grass under a wall doesn’t count."
     </p>
+    <h3>"Making a hill"</h3>
+    <p>
+      "Choose "<strong>"Make a hill"</strong>" in the list of hills. Pick a brush and drag to paint the "
+      "ground, place up to six ewes, and choose the sections. Pick Walls to move your walls again. "
+      "There’s one draft, which is saved as you go."
+    </p>
+    <p>
+      "To "<strong>"Finish"</strong>", give it a title, and build a fold that the dog passes. That "
+      "becomes the maker’s fold, and sets the stars. A hill that needs no walls can’t be finished."
+    </p>
+    <h3>"Keeping and sharing"</h3>
+    <p>
+      "There’s room for {most_made_hills} finished hills under Your hills. You can copy one into a new draft or remove "
+      "it, but not edit it. "<strong>"Copy link"</strong>" gives a link that adds it to a friend’s "
+      "list, with the maker’s fold hidden and none of your own play."
+    </p>
     <h3>"Keys"</h3>
     <p>
-      "Tab to a section and press Enter to take it, and Enter again to lay it. A right click turns it."
+      "Tab to a section and press Enter to take it, and Enter again to lay it. A right click turns it. "
+      "Take a brush in the same way, move it with the arrows, and press Enter to paint."
     </p>
     <shortcuts.Sheet commands={Command.all.filter(it => it.keys != "").map(it => it.shortcut())}/>
   </div>

@@ -54,6 +54,7 @@ test "the key gives each grass's worth, and the help has the rules and the keys"
   expect tab.texts(css(".legend li"))[..3] == ["Thin 1", "Fair 2", "Lush 3"]
   tab.click("How to play")
   expect tab.count(css("dialog figure .stonework")) == 4 and tab.has_text(css("dialog dl"), "Turn")
+  expect tab.texts(css("dialog h3")) == ["Making a hill", "Keeping and sharing", "Keys"]
   tab.press("escape")
   expect tab.count(css("dialog")) == 0
 }
