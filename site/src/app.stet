@@ -58,7 +58,12 @@ view Masthead() {
     <h1>"The Widest Sheepfold"</h1>
     <Opener sheet={:hills} label="Hills"><Icon name={icons.mountain}/></Opener>
     if not game.is_drafting {
-      <Opener sheet={:old_fold} label={if game.place.is_made() { "Maker’s fold" } else { "Old shepherd’s fold" }}><Icon name={icons.trophy}/></Opener>
+      <Opener
+        sheet={:old_fold}
+        label={if game.place.is_made() { "Maker’s fold" } else { "Old shepherd’s fold" }}
+      >
+        <Icon name={icons.trophy}/>
+      </Opener>
     }
     <Opener sheet={:help} label="How to play"><Icon name={icons.circle_question_mark}/></Opener>
   </header>

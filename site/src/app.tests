@@ -1,6 +1,6 @@
 import test_tabs { css, open_tab }
 import ./hills/place { Place }
-import ./playing { open_with, run_dog, squares_drawn }
+import ./playing { open_with, run_dog, squares_drawn, start_draft }
 
 with test_tabs
 
@@ -25,6 +25,19 @@ test "on a phone, the hill, the cart and the dog's button are all on the first s
   expect not tab.overflows_horizontally(css("html"))
   button = tab.bounding_box("Send the dog")
   expect button.y + button.height <= 720.0
+}
+
+test "a draft of any shape has its brushes and its cart on the first screen" {
+  set_time_limit(120s)
+  tab = open_tab("/")
+  (width, height) = each((375, 720), (1280, 680))
+  tab.resize(width, height)
+  start_draft(tab, each(6, 18), 13)
+  expect not tab.overflows_horizontally(css("html"))
+  for part in [".brushes", ".cart"] {
+    box = tab.bounding_box(css(part))
+    expect box.y + box.height <= F64(height)
+  }
 }
 
 test "on a small laptop, the whole report is in view" {

@@ -1,10 +1,15 @@
 /* The board is as large as it can be without running off the bottom of the window. */
 .board {
-  width: min(100%, max(20rem, (100dvh - 9.5rem) * var(--shape)));
+  width: min(100%, max(20rem * min(1, var(--shape)), (100dvh - 9.5rem) * var(--shape)));
   margin-inline: auto;
   border-radius: 14px;
   background: var(--moor);
   box-shadow: 0 10px 30px -12px rgb(30 40 20 / 0.6);
+}
+
+/* In one column, a tall hill leaves room for the cart below it. */
+@media (width < 56rem) and (orientation: portrait) {
+  .board { max-width: calc(max(52dvh, 80vw) * var(--shape)) }
 }
 
 svg { display: block; width: 100%; user-select: none; touch-action: none }

@@ -13,8 +13,10 @@
 .start > :global(svg) { height: min(12rem, 20dvh) !important }
 .start p { margin: 0; overflow-wrap: anywhere }
 
-.side-length { grid-template-columns: 3.2rem minmax(0, 1fr) 1.3rem; align-items: center; min-height: 2rem }
-.side-length strong { text-align: end }
+.side-length { display: flex; align-items: center; gap: 0.5rem; min-height: 2rem }
+.side-length span { flex: 0 0 3rem }
+.side-length input { flex: 1; min-width: 0 }
+.side-length strong { flex: 0 0 1.2rem; text-align: end }
 
 .heading.draft-heading { align-items: center; gap: 0.75rem }
 .draft-heading h2 { flex: none }

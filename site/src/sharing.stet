@@ -67,5 +67,13 @@ pub view Link(link: Str) {
     }
     "It carries the hill and its maker’s fold, but none of your own play."
   </p>
-  <textarea class="link-text" aria-label="Link" readonly value={link}></textarea>
+  <textarea
+    class="link-text"
+    aria-label="Link"
+    readonly
+    value={link}
+    on.mount={select_on_focus(element)}
+  ></textarea>
 }
+
+fn select_on_focus(field: HTMLTextAreaElement) { field.on_focus(_ => field.select()) }
