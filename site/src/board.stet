@@ -20,7 +20,13 @@ pub view Board() {
       id="hill"
       viewBox={view_box(@hill)}
       role="application"
-      aria-label={if painting.brush is none { "The hillside. Arrow keys move the section in hand, and Enter lays it." } else { "The hillside. Arrow keys move the brush, and Enter uses it." }}
+      aria-label={
+        if painting.brush is none {
+          "The hillside. Arrow keys move the section in hand, and Enter lays it."
+        } else {
+          "The hillside. Arrow keys move the brush, and Enter uses it."
+        }
+      }
       tabindex="0"
       class.carrying={game.builder.is_carrying()}
       class.painting={painting.brush is not none}
@@ -28,7 +34,9 @@ pub view Board() {
       on.pointermove={gestures.move(event)}
       on.pointerleave={gestures.leave_hill()}
       on.contextmenu.prevent={gestures.right_click(event)}
-      on.keydown.enter={if painting.brush is none { game.build(it => it.set_down()) } else { painting.dab() }}
+      on.keydown.enter={
+        if painting.brush is none { game.build(it => it.set_down()) } else { painting.dab() }
+      }
     >
       <Rulers hill={@hill}/>
       <Terrain hill={@hill}/>

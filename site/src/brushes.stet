@@ -11,14 +11,14 @@ import ./rules/square { Square }
 import ./rules/wall { Wall }
 
 table label_of(brush: Brush) -> Str {
-  :ground(:thin) => "Thin"
-  :ground(:fair) => "Fair"
-  :ground(:lush) => "Lush"
-  :ground(:spring) => "Spring"
-  :ground(:bog) => "Bog"
-  :ground(:cliff) => "Cliff"
+  :ground(:thin)    => "Thin"
+  :ground(:fair)    => "Fair"
+  :ground(:lush)    => "Lush"
+  :ground(:spring)  => "Spring"
+  :ground(:bog)     => "Bog"
+  :ground(:cliff)   => "Cliff"
   :ground(:boulder) => "Boulder"
-  :ewe => "Ewe"
+  :ewe              => "Ewe"
 }
 
 pub view Brushes() {
@@ -26,7 +26,9 @@ pub view Brushes() {
     for ground in Ground.all key ground.name {
       <BrushButton brush={:ground(ground)}><Swatch ground={ground}/></BrushButton>
     }
-    <BrushButton brush={:ewe}><svg viewBox="-22 -21 46 46" aria-hidden="true"><Ewe/></svg></BrushButton>
+    <BrushButton brush={:ewe}>
+      <svg viewBox="-22 -21 46 46" aria-hidden="true"><Ewe/></svg>
+    </BrushButton>
     <button class="plain" aria-pressed={painting.brush is none} on.click={painting.put_down()}>
       <svg viewBox="-6 -46 92 92" aria-hidden="true">
         <Stonework wall={Wall { section: :elbow, at: Square { x: 0, y: 0 } }}/>
@@ -63,7 +65,7 @@ pub fn hint_for(brush: Brush) -> Text {
 }
 
 table sentence_for(refusal: NoPlaceForEwe) -> Str {
-  :on_the_edge => "A ewe can’t stand on the edge."
-  :not_grass => "A ewe can only stand on grass."
+  :on_the_edge   => "A ewe can’t stand on the edge."
+  :not_grass     => "A ewe can only stand on grass."
   :flock_is_full => "A hill has room for only six ewes."
 }

@@ -9,7 +9,9 @@ import ./rules/wall { Section, Wall }
 
 pub view Cart() {
   <div class="cart" role="group" aria-label="Wall sections">
-    for section in game.builder.fold.hill.sections key section.name { <CartSection section={section}/> }
+    for section in game.builder.fold.hill.sections key section.name {
+      <CartSection section={section}/>
+    }
   </div>
 }
 

@@ -99,7 +99,7 @@ test "Little Nook is drafted, finished and played" {
   tab.type("Title", " Little Nook ")
   expect report(tab) == ["14 points of grazing", "3 lush × 3 + 0 fair × 2 + 5 thin × 1"]
   tab.click("Finish")
-  expect (tab.stored(:local, "sheepfold") else "").contains(json.encode(made_nook(wide_fold)))
+  expect (tab.stored(:local, "sheepfold") else "").contains(json.encode(made_nook(wide_fold).plan))
   expect tab.count(css(".cart button:not(.used)")) == 3 and best_shown(tab) == ("", 0)
   expect tab.texts(css(".goals li")) == ["Any fold", "10", "13"] and tab.is_disabled("Undo")
   build_small_fold(tab)

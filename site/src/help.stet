@@ -49,7 +49,9 @@ pub view Help() {
     </p>
     <h3>"Making a hill"</h3>
     <p>
-      "Choose "<strong>"Make a hill"</strong>" in the list of hills. Pick a brush and drag to paint the "
+      "Choose "
+      <strong>"Make a hill"</strong>
+      " in the list of hills. Pick a brush and drag to paint the "
       "ground, place up to six ewes, and choose the sections. Pick Walls to move your walls again. "
       "There’s one draft, which is saved as you go."
     </p>

@@ -18,7 +18,12 @@ const widest_hole = 6
 pub view Outcome() {
   live label = if game.is_dog_out { "Skip ahead" } else { "Send the dog" }
 
-  <button class="primary send" aria-label={@label} disabled={not commands.is_available(:test_fold)} on.click={commands.run(:test_fold)}>
+  <button
+    class="primary send"
+    aria-label={@label}
+    disabled={not commands.is_available(:test_fold)}
+    on.click={commands.run(:test_fold)}
+  >
     <svg viewBox="-24 -20 48 40" aria-hidden="true"><Dog is_running={game.is_dog_out}/></svg>
     {@label}
     <span class="wide-only"><KeyCaps keys={Command.test_fold.shortcut().keys}/></span>
@@ -79,7 +84,10 @@ view Report(verdict: Verdict) {
 }
 
 fn describe(leak: Leak, fold: Fold) -> Text {
-  if not leak.can_be_mended(fold.hill) { return "No wall can stand on the way out by {listed(leak.route)}" }
+  if not leak.can_be_mended(fold.hill) {
+    return "No wall can stand on the way out by {listed(leak.route)}"
+  }
+
   gap = leak.gap
   if gap.size > widest_hole { return "Open hillside, {gap.size} squares across" }
 

@@ -198,5 +198,8 @@ pub fn build_wide_fold(tab: BrowserTab) {
 }
 
 pub fn ground_on(tab: BrowserTab, squares: Str) -> Text {
-  squares.words().list().filter_map(name => tab.attribute(css("#hill [data-square={name}]"), "data-ground")).join(" ")
+  squares.words()
+    .list()
+    .filter_map(name => tab.attribute(css("#hill [data-square={name}]"), "data-ground"))
+    .join(" ")
 }

@@ -9,7 +9,8 @@ import ./rules/builder { Builder }
 import ./rules/fold { Obstacle }
 
 pub view Tools() {
-  live is_refused = game.builder.obstacle() is not none or (painting.brush is not none and painting.refusal is not none)
+  live is_refused = game.builder.obstacle() is not none
+    or (painting.brush is not none and painting.refusal is not none)
 
   <p class="hint" class.refused={@is_refused} role="status">
     {if painting.brush is some(brush) { hint_for(brush) } else { hint(game.builder) }}

@@ -16,8 +16,12 @@ pub data Draft { plan: Plan, is_open: Bool }
 pub const most_made_hills = 30
 
 // The player's own hills are those that have entries, which are in the order that they were added.
-pub type Diary { pub readonly place: Place = :home_paddock, entries: Map<Place, Entry> = Map(), pub readonly draft: Draft? = none }
-  claim @has(@place)
+pub type Diary {
+  pub readonly place: Place = :home_paddock,
+  entries: Map<Place, Entry> = Map(),
+  pub readonly draft: Draft? = none,
+}
+  claim not @place.is_made() or @entries.has(@place)
   // Only this file can write the entries. Short of removing a hill, nothing that it does loses one,
   // or lowers a best score.
   claim every method except [remove] {
@@ -33,7 +37,9 @@ pub type Diary { pub readonly place: Place = :home_paddock, entries: Map<Place, 
     }
   }
   // Nothing that's done to a hill touches the draft.
-  claim every method except [keep_draft, redraft, retitle, finish] { @draft?.plan == old @draft?.plan }
+  claim every method except [keep_draft, redraft, retitle, finish] {
+    @draft?.plan == old @draft?.plan
+  }
 
 pub Diary is Json
 
@@ -158,7 +164,7 @@ pub fn Diary.receive(edit self, made: Made) -> Bool {
 }
 
 fn is_copy_of(place: Place, made: Made) -> Bool {
-  place is :made(own, _) and own.plan.is_same_as(made.plan)
+  place is :made(own, _) and (own == made or own.plan.is_same_as(made.plan))
 }
 
 // Removes one of the player's hills, with its walls and its best.
@@ -190,19 +196,28 @@ pub fn Diary.keep_draft(edit self, draft: Draft) {
 }
 
 pub fn Diary.open_draft(edit self) {
+  claim if @draft is some(draft) { draft.is_open }
   claim only_draft_differs(self, old self)
 
   if edit @draft is some(draft) { draft.is_open = true }
 }
 
 pub fn Diary.redraft(edit self, fold: Fold) {
-  claim @draft?.plan.title == old @draft?.plan.title and only_draft_differs(self, old self)
+  claim only_draft_differs(self, old self)
+  claim match old @draft {
+    some(was) => @draft?.plan == plan_of(was.plan.title, fold)
+    none => @draft is none
+  }
 
   if edit @draft is some(draft) { draft.plan = plan_of(draft.plan.title, fold) }
 }
 
 pub fn Diary.retitle(edit self, title: Str) {
   claim only_draft_differs(self, old self)
+  claim match old @draft {
+    some(was) => @draft?.plan == Plan { ..was.plan, title }
+    none => @draft is none
+  }
 
   if edit @draft is some(draft) { draft.plan.title = title }
 }

@@ -35,6 +35,10 @@ fn pack(plan: Plan) -> Packed {
 }
 
 fn unpack(packed: Packed) -> Plan? {
+  claim every plan: Plan {
+    if packed == pack(plan) { result == plan }
+  }
+
   if packed.ground.any(row => row.any(number => number >= grounds.size)) { return none }
   Plan {
     title: packed.title,
@@ -47,19 +51,37 @@ fn unpack(packed: Packed) -> Plan? {
   }
 }
 
-pub fn code_for(made: Made) -> Text { codec.base64_url(json.encode(pack(made.plan))) }
+// `code_for` writes this and `hill_in` reads it, so a friend gets exactly the hill that was
+// finished.
+spec fn carries(code: Str, plan: Plan) -> Bool {
+  codec.base64_decoded_strict(code, codec.base64_url_safe) is some(bytes)
+    and json.spells(bytes, pack(plan))
+}
+
+pub fn code_for(made: Made) -> Text {
+  claim carries(result, made.plan)
+
+  text = json.encode(pack(made.plan))
+  proof codec.base64_round_trip(text, codec.base64_url_safe)
+  codec.base64_url(text)
+}
 
 pub type BadLink = unreadable | not_finished
 
 pub fn hill_in(code: Str) -> Made {
+  claim every made: Made {
+    if carries(code, made.plan) { succeeds and result == made }
+  }
+
   plan = plan_in(code) else fail BadLink.unreadable
   Made.from_plan(plan) else fail BadLink.not_finished
 }
 
 fn plan_in(code: Str) -> Plan? {
+  claim every plan: Plan {
+    if carries(code, plan) { result == plan }
+  }
+
   bytes = try codec.from_base64_exact(code, codec.base64_url_safe)
   unpack(try json.try_decode<Packed>(try bytes.utf8()))
 }
-
-// A link gives a friend exactly the hill that was finished.
-pub proof fn arrives_as_it_was(made: Made) { claim hill_in(code_for(made)) == made }

@@ -1,10 +1,9 @@
 // A hill that a player has finished.
-import json { Json }
 import unicode
 import ./plan { Plan, plan_of }
 import ../rules/drafting { is_within_limits }
 import ../rules/fold { Fold }
-import ../rules/verdict { inspect, would_pass }
+import ../rules/verdict { is_sound, would_pass }
 
 pub const longest_title = 30
 
@@ -12,7 +11,12 @@ pub const longest_title = 30
 pub type Made { pub readonly plan: Plan }
   claim could_be_finished(@plan)
 
-pub Made is Json
+// It's saved as its plan.
+pub Made is StandIn {
+  fn stand_in(self) -> Plan { copy @plan }
+
+  fn from_stand_in(take plan: Plan) -> Made? { Made.from_plan(plan) }
+}
 
 fn could_be_finished(plan: Plan) -> Bool {
   fold = plan.fold() else return false
@@ -28,6 +32,10 @@ pub fn Made.from_plan(plan: Plan) -> Made? {
 }
 
 pub fn finished(title: Str, fold: Fold) -> Made? {
+  claim if result is some(made) {
+    made.plan.title == unicode.trim(title) and made.plan.walls == fold.walls
+  }
+
   Made.from_plan(plan_of(unicode.trim(title), fold))
 }
 
@@ -39,7 +47,7 @@ pub fn lacks_of(title: Str, fold: Fold, has_passed: Bool) -> List<Lack> {
     == (1 <= unicode.trim(title).char_count() <= 30
       and fold.hill.ewes.size > 0
       and has_passed
-      and inspect(Fold(fold.hill)).score() is none)
+      and not would_pass(Fold(fold.hill)))
 
   var lacks = List<Lack>()
   length = unicode.trim(title).char_count()
@@ -59,10 +67,10 @@ pub fn lacks_of(title: Str, fold: Fold, has_passed: Bool) -> List<Lack> {
 // The maker's fold.
 pub fn Made.fold(self) -> Fold {
   // The hill can be won, with its own sections and not without them.
-  claim result.hill.ewes.size > 0 and inspect(result).score() is not none
+  claim result.hill.ewes.size > 0 and is_sound(result.hill, result.open_ground())
   claim result.walls == @plan.walls and result.hill.sections == @plan.sections
   claim every wall in result.walls { @plan.sections.has(wall.section) }
-  claim inspect(Fold(result.hill)).score() is none
+  claim not would_pass(Fold(result.hill))
   claim is_within_limits(result.hill) and 1 <= @plan.title.char_count() <= 30
 
   @plan.fold() else panic("a finished hill has a fold")

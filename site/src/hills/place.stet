@@ -130,8 +130,10 @@ pub fn Place.old_score(self) -> Int {
 pub proof fn can_be_won(place: Place, made: Made, twin: Int) {
   require place == :made(made, twin)
   claim place.fold_of(made.plan.walls).walls == made.plan.walls
-  claim inspect(place.fold_of(made.plan.walls)).score() is not none
-  claim inspect(place.fold_of(made.plan.walls)).score() == place.old_score()
+  claim if inspect(place.fold_of(made.plan.walls)) returns report { report.score() is not none }
+  claim if place.old_score() returns score {
+    inspect(place.fold_of(made.plan.walls)).score() == score
+  }
 }
 
 // The score that earns each of the three stars. Any sound fold earns the first.

@@ -38,7 +38,9 @@ pub fn Plan.fold(self) -> Fold? {
 // Writing a draft down loses nothing.
 pub proof fn is_rebuilt_as_it_was(title: Str, fold: Fold) {
   require is_within_limits(fold.hill) and uses_only_its_sections(fold)
-  claim plan_of(title, fold).fold() == fold
+  claim if plan_of(title, fold) returns plan {
+    if plan.fold() returns rebuilt { rebuilt == fold }
+  }
 }
 
 // Whether nothing that a player can see tells the two apart. So the order of the lists doesn't

@@ -38,7 +38,7 @@ fn read_each<T>(list: json.Node, read: fn(json.Node) -> T?) -> List<T> {
 fn read_place(node: json.Node) -> Place? {
   if node.as_text() is some(name) { return the_eight.first_where(place => place.name == name) }
   parts = node.at("made")
-  made = try Made.from_plan(try read_plan(parts.item(0).at("plan")))
+  made = try Made.from_plan(try read_plan(parts.item(0)))
   :made(made, try parts.item(1).as_int())
 }
 
@@ -121,9 +121,17 @@ fn diary_of(playing: Place, records: [Record]) -> Diary {
 
   var diary = Diary()
   hills = Set.of(records.map(record => record.place)).keys()
+  prove every hill: Place {
+    hills.has(hill) == any record in records { record.place == hill }
+  }
+
   for index, hill in hills {
     invariant every done in hills[..index] {
       gets_its_own_walls(done, records, diary.entry(done).walls)
+    }
+
+    invariant every other: Place {
+      diary.has(other) == (not other.is_made() or hills[..index].has(other))
     }
 
     invariant every other: Place { hills.has(other) or diary.entry(other).walls.is_empty() }
@@ -132,7 +140,14 @@ fn diary_of(playing: Place, records: [Record]) -> Diary {
     diary.keep_walls(hill, standing_on(hill, records))
   }
 
-  for record in records {
+  for index, record in records {
+    invariant every hill: Place { diary.has(hill) == (not hill.is_made() or hills.has(hill)) }
+    invariant every done in records[..index] {
+      if score_of(done.place, done.best_walls) is some(score) {
+        score_of(done.place, diary.entry(done.place).best_walls) is some(kept) and kept >= score
+      }
+    }
+
     invariant every hill: Place { gets_its_own_walls(hill, records, diary.entry(hill).walls) }
 
     diary.keep_if_best(record.place, record.best_walls)

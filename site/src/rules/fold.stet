@@ -42,7 +42,25 @@ pub fn fold_on(hill: Hill, walls: [Wall]) -> Fold {
   }
 
   var fold = Fold(hill)
-  for wall in walls {
+  for index, wall in walls {
+    invariant every other in fold.walls { walls[..index].has(other) }
+    invariant every built: Fold {
+      if built.walls == walls { fold.walls == walls_that_suit(hill, walls[..index]) }
+    }
+
+    prove every built: Fold {
+      if built.walls == walls {
+        every other in fold.walls { are_apart(other, wall) }
+      }
+    }
+
+    prove every built: Fold {
+      if built.walls == walls {
+        fold.walls.filter(other => other.section != wall.section) == fold.walls
+          and has_room_for(fold, wall) == stands_on_free_grass(hill, wall)
+      }
+    }
+
     if hill.sections.has(wall.section) and hill.ground.has(wall.at) { _ = fold.lay(wall) }
   }
 
@@ -50,7 +68,11 @@ pub fn fold_on(hill: Hill, walls: [Wall]) -> Fold {
 }
 
 pub spec fn walls_that_suit(hill: Hill, walls: [Wall]) -> [Wall] {
-  walls.filter(wall => hill.sections.has(wall.section) and stands_on_free_grass(hill, wall))
+  walls.filter(
+    wall => hill.sections.has(wall.section)
+      and hill.ground.has(wall.at)
+      and stands_on_free_grass(hill, wall)
+  )
 }
 
 pub fn Fold.wall_of(self, section: Section) -> Wall? {

@@ -99,17 +99,54 @@ pub fn Hill.with_ewes(self, ewes: [Square]) -> Hill {
 
 pub fn Hill.with_sections(self, sections: [Section]) -> Hill { Hill { ..self, sections } }
 
+spec fn are_rows_of(hill: Hill, rows: [List<Ground>]) -> Bool {
+  rows.size == hill.height
+    and (every row in rows { row.size == hill.width })
+    and every square, kind in hill.ground { rows[square.y][square.x] == kind }
+}
+
 pub fn Hill.rows(self) -> List<List<Ground>> {
+  claim are_rows_of(self, result)
+
   List.filled_by(@height, y => List.filled_by(@width, x => @ground[Square { x, y }]))
 }
 
 // This is none unless the rows are all of one length, and the ewes are on grass.
 pub fn Hill.from_rows(rows: [List<Ground>], ewes: [Square], sections: [Section]) -> Hill? {
+  claim if result is some(hill) {
+    hill.ewes == ewes and hill.sections == sections and are_rows_of(hill, rows)
+  }
+
+  claim every hill: Hill {
+    if hill.height > 0
+        and are_rows_of(hill, rows)
+        and hill.ewes == ewes
+        and hill.sections == sections {
+      result == hill
+    }
+  }
+
   width = (try rows.first()).size
   var ground = Map<Square, Ground>()
   for y, row in rows {
+    invariant every done in 0..y { rows[done].size == width }
+    invariant every square: Square {
+      ground.has(square) == (0 <= square.x < width and 0 <= square.y < y)
+    }
+
+    invariant every square, kind in ground { rows[square.y][square.x] == kind }
+
     if row.size != width { return none }
-    for x, kind in row { ground[Square { x, y }] = kind }
+    for x, kind in row {
+      invariant every square: Square {
+        ground.has(square)
+          == (0 <= square.x < width and 0 <= square.y < y or 0 <= square.x < x and square.y == y)
+      }
+
+      invariant every square, laid in ground { rows[square.y][square.x] == laid }
+
+      ground[Square { x, y }] = kind
+    }
   }
 
   if not ewes.all(ewe => ground.get(ewe)?.is_grass() == true) { return none }

@@ -24,7 +24,9 @@ pub spec fn is_past_mending(hill: Hill, leak: Leak) -> Bool {
     and every square in leak.route { not hill.can_bear_wall(square) }
 }
 
-pub fn Leak.can_be_mended(self, hill: Hill) -> Bool { @gap.all(square => hill.can_bear_wall(square)) }
+pub fn Leak.can_be_mended(self, hill: Hill) -> Bool {
+  @gap.all(square => hill.can_bear_wall(square))
+}
 
 // The two gaps share no square, and neither route goes through the other's gap.
 pub spec fn keep_apart(a: Leak, b: Leak) -> Bool {

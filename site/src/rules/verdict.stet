@@ -28,7 +28,7 @@ spec fn is_closed(hill: Hill, open: Set<Square>) -> Bool {
   every route: List<Square> { not is_way_out(hill, open, route) }
 }
 
-spec fn is_sound(hill: Hill, open: Set<Square>) -> Bool {
+pub spec fn is_sound(hill: Hill, open: Set<Square>) -> Bool {
   is_closed(hill, open)
     and not can_reach_any(hill, open, hill.ewes, :bog)
     and every ewe in hill.ewes { can_reach_any(hill, open, [ewe], :spring) }
@@ -210,11 +210,19 @@ pub fn Verdict.is_hopeless(self, hill: Hill) -> Bool {
 pub proof fn wet_way_out_is_reported(fold: Fold, route: List<Square>) {
   require is_way_out(fold.hill, fold.open_ground(), route)
   require every square in route { not fold.hill.can_bear_wall(square) }
-  claim inspect(fold).verdict.is_hopeless(fold.hill)
+  claim if inspect(fold) returns report { report.verdict.is_hopeless(fold.hill) }
+
+  prove not is_closed(fold.hill, fold.open_ground())
 }
 
 // And he never says so of a hill that some walls would close.
 pub proof fn no_hill_is_given_up_in_vain(fold: Fold, other: Fold) {
   require inspect(fold).verdict.is_hopeless(fold.hill) and identical(other.hill, fold.hill)
   claim not is_closed(other.hill, other.open_ground())
+
+  if inspect(fold).verdict is :leaky(leaks)
+      and leaks.first_where(it => not it.can_be_mended(fold.hill)) is some(leak)
+      and leak.gap.first_where(it => not fold.hill.can_bear_wall(it)) is some(square) {
+    no_walls_could_close(fold, other, leak, square)
+  }
 }
