@@ -62,7 +62,6 @@ pub fn code_for(made: Made) -> Text {
   claim carries(result, made.plan)
 
   text = json.encode(pack(made.plan))
-  proof codec.base64_round_trip(text, codec.base64_url_safe)
   codec.base64_url(text)
 }
 

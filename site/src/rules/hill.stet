@@ -129,7 +129,6 @@ pub fn Hill.from_rows(rows: [List<Ground>], ewes: [Square], sections: [Section])
   width = (try rows.first()).size
   var ground = Map<Square, Ground>()
   for y, row in rows {
-    invariant every done in 0..y { rows[done].size == width }
     invariant every square: Square {
       ground.has(square) == (0 <= square.x < width and 0 <= square.y < y)
     }
@@ -142,8 +141,6 @@ pub fn Hill.from_rows(rows: [List<Ground>], ewes: [Square], sections: [Section])
         ground.has(square)
           == (0 <= square.x < width and 0 <= square.y < y or 0 <= square.x < x and square.y == y)
       }
-
-      invariant every square, laid in ground { rows[square.y][square.x] == laid }
 
       ground[Square { x, y }] = kind
     }

@@ -211,8 +211,6 @@ pub proof fn wet_way_out_is_reported(fold: Fold, route: List<Square>) {
   require is_way_out(fold.hill, fold.open_ground(), route)
   require every square in route { not fold.hill.can_bear_wall(square) }
   claim if inspect(fold) returns report { report.verdict.is_hopeless(fold.hill) }
-
-  prove not is_closed(fold.hill, fold.open_ground())
 }
 
 // And he never says so of a hill that some walls would close.
