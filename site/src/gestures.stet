@@ -55,7 +55,6 @@ pub fn press_hill(event: PointerEvent) {
   if not can_begin(event) { return }
   square = square_under(event) else return
   @drag = Drag { press: event, latest: event, has_been_on_hill: true }
-  painting.cancel_stroke()
   if painting.brush is not none { return move_brush(event) }
   game.build(it => it.press(square))
 }
@@ -105,7 +104,8 @@ fn drag_to(event: PointerEvent, square: Square?) {
 pub fn release(event: PointerEvent) {
   if not is_dragging(event) { return }
   Drag { has_moved, has_been_on_hill, .. } = @drag.take() else return
-  if painting.brush is not none { return painting.end_stroke() }
+  painting.end_stroke()
+  if painting.brush is not none { return }
   ends_on_hill = if has_moved { square_under(event) is not none } else { has_been_on_hill }
   if ends_on_hill {
     game.build(it => it.set_down())

@@ -1,4 +1,6 @@
 import test_tabs { BrowserTab, css, open_blank_tab }
+import ./hills/link { code_for }
+import ./hills/samples { made_nook }
 import ./playing {
   choose_hill, click_on, ground_on, held, middle_of, open_nook_draft, paint, point_to, report,
   return_to_draft, trail, run_dog, standing, start_draft,
@@ -112,4 +114,24 @@ test "the dog shows the bog that no walls could close, and it's still there afte
   return_to_draft(tab)
   expect ground_on(tab, "D4 E5 F6") == "bog bog bog"
     and tab.count(css("#hill [data-ground=bog]")) == 3
+}
+
+test "a stroke that a link breaks off leaves no mark on either hill" {
+  tab = open_nook_draft([])
+  tab.click("Bog")
+  point_to(tab, "F4")
+  tab.pointer_down()
+  tab.visit("/#hill={code_for(made_nook(wide_fold))}")
+  tab.pointer_up()
+  expect tab.is_visible("Maker’s fold") and ground_on(tab, "F4") == "thin"
+  return_to_draft(tab)
+  expect ground_on(tab, "F4") == "thin"
+}
+
+test "clicking about on a draft at random breaks nothing" {
+  set_time_limit(120s)
+  tab = open_nook_draft(wide_fold)
+  tab.set_frame_rate(4)
+  tab.run_random_steps(80)
+  expect tab.is_visible("The Widest Sheepfold") and tab.count(css(".notice")) == 0
 }
