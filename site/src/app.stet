@@ -72,7 +72,7 @@ view Masthead() {
 view Heading() {
   <div class="heading">
     <hgroup><h2>{game.place.title()}</h2><p>{game.place.advice()}</p></hgroup>
-    if game.place is :made(made, _) { <CopyLink made={made}/> }
+    if game.place.is_made() { <CopyLink place={game.place}/> }
   </div>
 }
 

@@ -29,7 +29,7 @@ pub var builder = Builder(saved_fold())
 pub live diary = @saved.value
 pub live draft_title = @diary.draft?.plan.title else ""
 pub live has_ewes = not @builder.fold.hill.ewes.is_empty()
-pub live old_score = @place.old_score()
+pub live yardstick = @diary.yardstick(@place)
 pub live best_walls = best_walls_on(@place)
 pub live best = score_of(@place, @best_walls)
 

@@ -1,7 +1,8 @@
 // The stars that a hill has to offer, and how near the player has come to them.
 import icons { Icon }
 import ./game
-import ./hills/place { Place, stars_for, targets_for }
+import ./hills/place { Place, targets_for }
+import ./hills/yardstick { Yardstick }
 
 pub view Stars(earned: Int) {
   <span class="stars" role="img" aria-label="{earned} of 3 stars">
@@ -16,9 +17,9 @@ view Star(is_earned: Bool) {
 pub view Goals() {
   <div class="goals">
     <ul aria-label="Stars to earn">
-      for index, target in targets_for(game.old_score) key index {
+      for index, target in targets_for(game.yardstick.old_score) key index {
         <li>
-          <Star is_earned={game.best is some(best) and index < stars_for(best, game.old_score)}/>
+          <Star is_earned={game.best is some(best) and index < game.yardstick.stars_for(best)}/>
           if index == 0 { "Any fold" } else { "{target}" }
         </li>
       }
@@ -37,8 +38,8 @@ pub view Goals() {
 }
 
 // What a score means, and what to aim for next.
-pub fn remark_on(place: Place, score: Int, best_before: Int?) -> Text {
-  old_score = place.old_score()
+pub fn remark_on(place: Place, yardstick: Yardstick, score: Int, best_before: Int?) -> Text {
+  old_score = yardstick.old_score
   if score > old_score { return "You’ve beaten the {place.rival()}’s {old_score}!" }
   if score == old_score { return "That’s as wide as the {place.rival()}’s own fold!" }
   news = match best_before {
@@ -47,7 +48,7 @@ pub fn remark_on(place: Place, score: Int, best_before: Int?) -> Text {
     else => ""
   }
 
-  match targets_for(old_score).first_where(target => target > score) {
+  match targets_for(old_score).get(yardstick.stars_for(score)) {
     some(target) => "{news}Find {target - score} more for the next star."
     none => "{news}The {place.rival()} found {old_score}."
   }

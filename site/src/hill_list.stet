@@ -5,7 +5,7 @@ import ./art/portrait { Portrait }
 import ./game
 import ./goals { Stars }
 import ./hills/diary { most_made_hills, score_of }
-import ./hills/place { Place, stars_for, the_eight }
+import ./hills/place { Place, the_eight }
 import ./sharing { CopyLink }
 import ./sheets
 
@@ -61,7 +61,7 @@ view HillCard(place: Place) {
           {place.sections().size.with_noun("section", "sections")}
         }
       </small>
-      <Stars earned={@best.map(best => stars_for(best, place.old_score())) else 0}/>
+      <Stars earned={@best.map(best => game.diary.yardstick(place).stars_for(best)) else 0}/>
     </span>
   </button>
 }
@@ -89,9 +89,7 @@ view OwnHill(place: Place) {
   <div class="own-hill">
     <HillCard place={place}/>
     <div class="actions">
-      if place is :made(made, _) {
-        <CopyLink made={made} aria-label="Copy link to {place.title()}"/>
-      }
+      <CopyLink place={place} aria-label="Copy link to {place.title()}"/>
       <button class="ghost small" aria-label="Remove {place.title()}" on.click={remove(place)}>
         <Icon name={icons.trash}/><span class="wide-only">"Remove"</span>
       </button>

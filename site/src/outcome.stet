@@ -5,7 +5,6 @@ import ./art/animals { Dog }
 import ./commands { Command }
 import ./game
 import ./goals { Stars, remark_on }
-import ./hills/place { stars_for }
 import ./rules/fold { Fold }
 import ./rules/hill { Ground }
 import ./rules/leaks { Leak }
@@ -73,7 +72,7 @@ view Report(verdict: Verdict) {
     :sound(score) => {
       <Score/>
       if game.is_drafting { return }
-      <p>{remark_on(game.place, score, game.best_before_trial)}</p>
+      <p>{remark_on(game.place, game.yardstick, score, game.best_before_trial)}</p>
       if game.diary.hill_after(game.place) is some(next) {
         <button on.click={game.go_to(next)}>
           "On to {next.title()}"<Icon name={icons.arrow_right}/>
@@ -108,7 +107,7 @@ fn listed(squares: [Square]) -> Text {
 view Score() {
   <div class="score">
     <h3><strong>"{game.tally}"</strong>" points of grazing"</h3>
-    if not game.is_drafting { <Stars earned={stars_for(game.tally, game.old_score)}/> }
+    if not game.is_drafting { <Stars earned={game.yardstick.stars_for(game.tally)}/> }
   </div>
   <p class="sum">
     {[Ground.lush, Ground.fair, Ground.thin].map(ground => term_for(ground)).join(" + ")}

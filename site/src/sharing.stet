@@ -5,7 +5,7 @@ import router
 import ./game
 import ./hills/diary { most_made_hills }
 import ./hills/link { BadLink, code_for, hill_in }
-import ./hills/made { Made }
+import ./hills/place { Place }
 import ./sheets
 
 // The hill goes in the fragment, which a browser sends to no server.
@@ -43,17 +43,18 @@ table sentence_for(fault: BadLink) -> Text {
 // This is none until the browser has answered.
 var was_copied: Bool? = none
 
-action copy_link(made: Made) {
+action copy_link(place: Place) {
   restart if running
 
+  made = game.diary.made(place) else panic("only a player's hill has a link")
   link = "{window.location.href.cut('#').0}#{marker}{code_for(made)}"
   @was_copied = none
   sheets.open(:link(made.plan.title, link))
   @was_copied = await Clipboard.write(link)
 }
 
-pub view CopyLink(made: Made, ...button) {
-  <button class="ghost small" on.click={copy_link(made)} ...>
+pub view CopyLink(place: Place, ...button) {
+  <button class="ghost small" on.click={copy_link(place)} ...>
     <Icon name={icons.link}/>"Copy link"
   </button>
 }

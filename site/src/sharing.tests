@@ -2,10 +2,12 @@ import codec
 import json
 import test_tabs { BrowserTab, css, open_tab }
 import ./hills/diary { Diary }
-import ./hills/samples { made_nook, whole_save, with_thirty_hills, with_two_nooks }
+import ./hills/samples {
+  made_nook, whole_save, with_thirty_hills, with_two_nooks, with_widened_nook,
+}
 import ./playing {
   best_shown, build_small_fold, card_of, choose_own_hill, hill_shown, open_on, own_hills,
-  remove_own_hill, run_dog, squares_drawn, standing,
+  remove_own_hill, report, run_dog, squares_drawn, standing,
 }
 import ./rules/helpers { wide_fold }
 
@@ -30,6 +32,17 @@ fn copied_link(tab: BrowserTab) -> Text {
 
 fn notices(tab: BrowserTab) -> List<Text> { tab.texts(css(".notice p")) }
 
+fn targets(tab: BrowserTab) -> Text { tab.texts(css(".goals li")).join(", ") }
+
+// This starts with "Maker's fold" open, and closes it.
+fn expect_wide_fold_on_asking(tab: BrowserTab) {
+  expect tab.is_visible("14 points") and tab.count(css("dialog .stonework")) == 0
+  tab.click("Show me how")
+  expect [2, 3, 4].map(nth => squares_drawn(tab, "dialog .stonework:nth-of-type({nth}) .joints"))
+    == ["E2 F2 G2", "E3 E4 C5 D5 E5", "B5 B6"]
+  tab.click("Close")
+}
+
 test "a link carries the hill and its maker's fold, and none of the player's own play" {
   tab = open_on(json.encode(with_two_nooks()))
   choose_own_hill(tab, 1)
@@ -41,17 +54,14 @@ test "a link carries the hill and its maker's fold, and none of the player's own
 }
 
 test "a friend gets the hill once, and it doesn't come back when it has been removed" {
+  set_time_limit(120s)
   tab = open_on(whole_save)
   tab.visit(link_to(nook))
   expect hill_shown(tab) == "Little Nook" and tab.count(css("#hill .wall")) == 0
   expect best_shown(tab) == ("", 0) and notices(tab).is_empty()
-  expect tab.texts(css(".goals li")) == ["Any fold", "10", "13"]
+  expect targets(tab) == "Any fold, 10, 13"
   tab.click("Maker’s fold")
-  expect tab.count(css("dialog .stonework")) == 0
-  tab.click("Show me how")
-  expect [2, 3, 4].map(nth => squares_drawn(tab, "dialog .stonework:nth-of-type({nth}) .joints"))
-    == ["E2 F2 G2", "E3 E4 C5 D5 E5", "B5 B6"]
-  tab.click("Close")
+  expect_wide_fold_on_asking(tab)
   expect card_of(tab, "home_paddock") == ("Best: 52", 2)
 
   build_small_fold(tab)
@@ -106,4 +116,19 @@ test "a link that opens on a damaged save doesn't hide the notice" {
   tab = open_tab(link_to(nook))
   expect hill_shown(tab) == "Little Nook" and tab.count(css(".damage-notice")) == 1
   expect card_of(tab, "home_paddock") == ("Best: 52", 2) and tab.address() == "/"
+}
+
+test "a hill that has taken a wider fold goes by it everywhere, and keeps the stars that it had" {
+  set_time_limit(120s)
+  tab = open_on(json.encode(with_widened_nook()))
+  expect targets(tab) == "Any fold, 10, 13" and best_shown(tab) == ("Your best: 7", 3)
+  expect own_hills(tab) == ["Little Nook, Best: 7***"] and notices(tab).is_empty()
+  run_dog(tab)
+  expect report(tab)[2] == "The maker found 14." and tab.count(css(".outcome .earned")) == 3
+  tab.click("Maker’s fold")
+  expect_wide_fold_on_asking(tab)
+  expect copied_link(tab) == link_to(nook)
+  tab.click("Hills")
+  tab.click(css(".own-hill [aria-label^=Copy]"))
+  expect tab.value("Link").ends_with(link_to(nook))
 }

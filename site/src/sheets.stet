@@ -29,7 +29,7 @@ pub view Sheets() {
   match sheet {
     :hills => <Frame title="Choose a hill" is_wide={true}><Hills/></Frame>
     :old_fold => <Frame title="The {game.place.rival()}’s fold">
-      <OldFold key={game.place.name}/>
+      <OldFold key={(game.place.name, game.yardstick.old_score)}/>
     </Frame>
     :help => <Frame title="How to play"><Help/></Frame>
     :new_draft => <Frame title="Make a hill"><NewDraft/></Frame>
@@ -54,18 +54,18 @@ view Frame(title: Str, children: view(), is_wide: Bool = false) {
   </Dialog>
 }
 
-// This gives the puzzle away, so it takes a second press.
+// This gives the puzzle away, so it takes a second press, and another if the fold gets wider.
 view OldFold() {
   var is_revealed = false
 
   <p>
     "With the same stones, the {game.place.rival()} walled in "
-    <strong>"{game.old_score} points"</strong>
+    <strong>"{game.yardstick.old_score} points"</strong>
     " of grazing on {game.place.title()}."
     if not game.place.is_made() { " It’s the widest fold that we know of." }
   </p>
   if @is_revealed {
-    <Portrait fold={game.place.old_fold()} label="The old shepherd’s walls"/>
+    <Portrait fold={game.diary.old_fold(game.place)} label="The old shepherd’s walls"/>
   } else {
     <button class="primary" on.click={@is_revealed = true}>
       <Icon name={icons.eye}/>"Show me how"

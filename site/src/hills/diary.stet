@@ -3,12 +3,18 @@ import json { Json }
 import ./made { Made, finished }
 import ./place { Place, is_fold_on, the_eight }
 import ./plan { Plan, plan_of }
+import ./widening { Widening, remade, yardstick_of }
+import ./yardstick { Yardstick }
 import ../rules/fold { Fold }
 import ../rules/verdict { inspect }
 import ../rules/wall { Wall }
 
 // A best fold is kept as its walls, and counted afresh, so a saved score can never be wrong.
-pub data Entry is Json { walls: List<Wall> = [], best_walls: List<Wall> = [] }
+pub data Entry is Json {
+  walls: List<Wall> = [],
+  best_walls: List<Wall> = [],
+  widening: Widening? = none,
+}
 
 // While the draft is open, the page opens on it and not on the diary's `place`.
 pub data Draft { plan: Plan, is_open: Bool }
@@ -22,6 +28,8 @@ pub type Diary {
   pub readonly draft: Draft? = none,
 }
   claim not @place.is_made() or @entries.has(@place)
+  // A hill could have been finished with any wider fold that it has taken.
+  claim every hill, entry in @entries { suits(hill, entry.widening) }
   // Only this file can write the entries. Short of removing a hill, nothing that it does loses one,
   // or lowers a best score.
   claim every method except [remove] {
@@ -42,6 +50,11 @@ pub type Diary {
   }
 
 pub Diary is Json
+
+fn suits(place: Place, widening: Widening?) -> Bool {
+  wider = widening else return true
+  remade(place, wider.walls) is not none
+}
 
 pub fn Diary.new() -> Diary { Diary {} }
 
@@ -71,6 +84,22 @@ pub fn Diary.go_to(edit self, place: Place) {
 }
 
 pub fn Diary.entry(self, place: Place) -> Entry { @entries.get(place) else Entry {} }
+
+// One of the player's hills, with the maker's fold that it has now.
+pub fn Diary.made(self, place: Place) -> Made? {
+  :made(first, _) = place else return none
+  wider = @entry(place).widening else return first
+  remade(place, wider.walls) else panic("a wider fold suits its hill")
+}
+
+// The fold that sets the stars.
+pub fn Diary.old_fold(self, place: Place) -> Fold {
+  if @entry(place).widening is some(wider) { place.fold_of(wider.walls) } else { place.old_fold() }
+}
+
+pub fn Diary.yardstick(self, place: Place) -> Yardstick {
+  yardstick_of(place, @entry(place).widening)
+}
 
 pub fn score_of(place: Place, walls: [Wall]) -> Int? {
   if walls.is_empty() { none } else { inspect(place.fold_of(walls)).score() }
@@ -120,12 +149,15 @@ pub fn Diary.keep_if_best(edit self, place: Place, walls: [Wall]) {
 }
 
 // Puts a hill that was saved back in the list.
-pub fn Diary.restore(edit self, place: Place) {
+pub fn Diary.restore(edit self, place: Place, widening: Widening? = none) {
+  require suits(place, widening)
   claim @place == old @place and every hill: Place {
-    @has(hill) == (hill == place or old @has(hill)) and @entry(hill) == old @entry(hill)
+    @has(hill) == (hill == place or old @has(hill))
+      and @entry(hill)
+        == if hill == place and not old @has(hill) { Entry { widening } } else { old @entry(hill) }
   }
 
-  if not @has(place) { @entries[place] = Entry {} }
+  if not @has(place) { @entries[place] = Entry { widening } }
 }
 
 // Puts a new hill at the end of the list, and goes to it. It's false if there's no room.

@@ -8,7 +8,8 @@ import ../rules/hill { Hill }
 import ../rules/verdict { inspect }
 import ../rules/wall { Section, Wall }
 
-// A player's hill is known by all that it holds. `twin` tells apart any that are just alike.
+// A player's hill is known by all that it came with. `twin` tells apart any that were just alike.
+// If it takes a wider fold, that's in the diary, so it's still the same place to every tab.
 pub type Place =
   | home_paddock
   | giants_marbles
@@ -106,7 +107,8 @@ pub fn Place.fold_of(self, walls: [Wall]) -> Fold {
   fold_on(@hill(), walls)
 }
 
-// The fold that sets the stars, which on a player's hill is the maker's.
+// The fold that the hill came with, which on a player's hill is the maker's. That may have been
+// beaten since, so the page asks the diary for this and for its score.
 pub fn Place.old_fold(self) -> Fold { @fold_of(old_walls_of(self)) }
 
 // Whose fold that is.

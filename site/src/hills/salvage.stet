@@ -2,8 +2,10 @@
 import json
 import ./diary { Diary, Draft, score_of }
 import ./made { Made }
-import ./place { Place, the_eight }
+import ./place { Place, targets_for, the_eight }
 import ./plan { Plan }
+import ./widening { Widening, makers_score, yardstick_of }
+import ./yardstick { KeptStars }
 import ../rules/hill { Ground }
 import ../rules/square { Square }
 import ../rules/wall { Section, Wall }
@@ -29,7 +31,13 @@ pub fn salvage(text: Str) -> Diary {
 }
 
 // The walls of a record that can be read, and can stand on the hill that it names.
-data Record { place: Place, walls: List<Wall>, best_walls: List<Wall>, has_misfits: Bool }
+data Record {
+  place: Place,
+  walls: List<Wall>,
+  best_walls: List<Wall>,
+  has_misfits: Bool,
+  widening: Widening?,
+}
 
 fn read_each<T>(list: json.Node, read: fn(json.Node) -> T?) -> List<T> {
   (list.as_list() else json.no_items).filter_map(read)
@@ -62,7 +70,37 @@ fn read_record(pair: json.Node) -> Record? {
   standing = read_each(pair.item(1).at("walls"), read_wall)
   best = read_each(pair.item(1).at("best_walls"), read_wall)
   (walls, best_walls) = (place.fold_of(standing).walls, place.fold_of(best).walls)
-  Record { place, walls, best_walls, has_misfits: walls != standing or best_walls != best }
+  widening = read_widening(pair.item(1).at("widening"), place, best_walls)
+  Record {
+    place,
+    walls,
+    best_walls,
+    has_misfits: walls != standing or best_walls != best,
+    widening,
+  }
+}
+
+fn read_widening(node: json.Node, place: Place, best_walls: [Wall]) -> Widening? {
+  written = read_each(node.at("walls"), read_wall)
+  if written.is_empty() { return none }
+  walls = place.fold_of(written).walls
+  (first, now) = (place.old_score(), try makers_score(place, walls))
+  if now <= first { return none }
+  best = score_of(place, best_walls) else return Widening { walls, kept_stars: KeptStars {} }
+
+  // A star was won by the best fold or a narrower one, against a maker's fold between those two.
+  (least, most, kept) = (targets_for(first), targets_for(now), node.at("kept_stars"))
+  kept_stars = KeptStars {
+    second: read_between(kept.at("second"), least[1], min(most[1], best)),
+    third: read_between(kept.at("third"), least[2], min(most[2], best)),
+  }
+
+  Widening { walls, kept_stars }
+}
+
+fn read_between(node: json.Node, least: Int, most: Int) -> Int? {
+  number = try node.as_int()
+  if least <= number <= most { number } else { none }
 }
 
 fn read_wall(node: json.Node) -> Wall? {
@@ -84,6 +122,19 @@ fn standing_on(hill: Place, records: [Record]) -> List<Wall> {
   match records.filter(record => record.place == hill) {
     [only] => only.walls
     rivals => rivals.max_by(record => record.likelihood())?.walls else []
+  }
+}
+
+// If two records name a hill, neither costs the other its wider fold or its stars.
+fn widening_on(hill: Place, records: [Record]) -> Widening? {
+  rivals = records.filter(record => record.place == hill)
+  if rivals is [only] { return only.widening }
+  widest =
+    try rivals.filter_map(record => record.widening).max_by(it => score_of(hill, it.walls) else 0)
+  won = rivals.map(it => yardstick_of(hill, it.widening).won_by(score_of(hill, it.best_walls)))
+  Widening {
+    ..widest,
+    kept_stars: try won.max_by(it => (it.third is not none, it.second is not none)),
   }
 }
 
@@ -136,7 +187,7 @@ fn diary_of(playing: Place, records: [Record]) -> Diary {
 
     invariant every other: Place { hills.has(other) or diary.entry(other).walls.is_empty() }
 
-    diary.restore(hill)
+    diary.restore(hill, widening: widening_on(hill, records))
     diary.keep_walls(hill, standing_on(hill, records))
   }
 

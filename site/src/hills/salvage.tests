@@ -1,8 +1,9 @@
 import ./diary { Entry }
 import ./samples {
   home_record, made_nook, raven_record, whole_save, with_a_word_changed, with_two_nooks,
+  with_widened_nook,
 }
-import ../rules/helpers { at, small_fold }
+import ../rules/helpers { at, middle_fold, small_fold, wide_fold }
 
 const first_fold: List<Wall> = [
   Wall { section: :rod, at: at("G4"), turns: 1 },
@@ -143,4 +144,68 @@ test "a hill whose maker's fold is sound without its lost wall is kept" {
   text = json.encode(diary).replace(`"section":"stub"`, `"section":"stab"`)
   expect salvage(text).made_hills() == [:made(made_nook(small_fold), 0)]
     and read_whole(text) is none
+}
+
+// The maker's score on a hill, and the stars that the player has there.
+fn standing_of(diary: Diary, hill: Place) -> (Int, Int) {
+  yardstick = diary.yardstick(hill)
+  best = score_of(hill, diary.entry(hill).best_walls)
+  (yardstick.old_score, best.map(score => yardstick.stars_for(score)) else 0)
+}
+
+test "damage to a wider fold or a kept star costs only that, and earns nothing" {
+  whole = with_widened_nook()
+  (word, spoiled, expected) = each(
+    (`"section":"stub","at":{"x":1,"y":4}`, `"section":"stab","at":{"x":1,"y":4}`, (7, 3)),
+    (`"third":7`, `"third":6`, (14, 2)),
+    (`"third":7`, `"third":8`, (14, 2)),
+    (`"second":5`, `"second":"5"`, (14, 3)),
+    (`"kept_stars"`, `"kept_stairs"`, (14, 1)),
+    (`"best_walls":[{"section":"corner"`, `"best_walls":[{"section":"coroner"`, (14, 0)),
+  )
+
+  text = json.encode(whole).replace(word, spoiled)
+  diary = salvage(text)
+  expect read_whole(text) is none and read_whole(json.encode(diary)) == diary
+  expect standing_of(diary, whole.place) == expected
+    and diary.entry(whole.place).walls == small_fold
+}
+
+test "a saved fold that's no wider than the one that a hill came with isn't its maker's" {
+  var diary = Diary()
+  hill = Place.made(made_nook(middle_fold), 0)
+  diary.restore(hill, widening: Widening {
+    walls: each(small_fold, middle_fold),
+    kept_stars: KeptStars {},
+  })
+
+  expect standing_of(salvage(json.encode(diary)), hill) == (11, 0)
+  expect read_whole(json.encode(diary)) is none
+}
+
+test "no change to a word of a wider fold touches anything else" {
+  set_time_limit(120s)
+  whole = with_widened_nook()
+  (text, entry) = (json.encode(whole), whole.entry(whole.place))
+  written = json.encode(entry.widening)
+  expect read_whole(text) == whole and text.contains(written)
+  for spoiled in with_a_word_changed(written, ["road"], ["0", "9223372036854775807", "null"]) {
+    diary = salvage(text.replace(written, spoiled))
+    expect Entry { ..diary.entry(whole.place), widening: entry.widening } == entry
+    expect diary.entry(:home_paddock) == home and diary.entry(:raven_scar) == raven
+    expect diary.made(whole.place) is not none and diary.yardstick(whole.place).old_score >= 7
+  }
+}
+
+test "a hill keeps its wider fold and its stars when its twin's record takes its name" {
+  hill = Place.made(made_nook(small_fold), 0)
+  widened = Entry { widening: Widening { walls: wide_fold, kept_stars: KeptStars {} } }
+  played = Entry {
+    best_walls: middle_fold,
+    widening: each(none, some(Widening { walls: middle_fold, kept_stars: KeptStars {} })),
+  }
+
+  entries = each([(hill, widened), (hill, played)], [(hill, played), (hill, widened)])
+  diary = salvage(json.fill(`{"place":"home_paddock","entries":?}`, entries[..]))
+  expect standing_of(diary, hill) == (14, 3) and read_whole(json.encode(diary)) == diary
 }

@@ -1,7 +1,10 @@
 // Some hills of a player's own, saved text as the game writes it, and a way to damage it.
 import ./diary { Diary }
 import ./made { Made, finished }
+import ./place { Place }
 import ./salvage { salvage }
+import ./widening { Widening }
+import ./yardstick { KeptStars }
 import ../rules/fold { fold_on }
 import ../rules/helpers { nook, small_fold, wide_fold }
 import ../rules/wall { Wall }
@@ -36,6 +39,22 @@ pub fn with_two_nooks() -> Diary {
     diary.keep_if_best(place, players)
   }
 
+  diary
+}
+
+// That save with a Little Nook on which the small fold won three stars, before its maker's fold
+// went from that one to the wide one.
+pub fn with_widened_nook() -> Diary {
+  var diary = salvage(whole_save)
+  place = Place.made(made_nook(small_fold), 0)
+  diary.restore(place, widening: Widening {
+    walls: wide_fold,
+    kept_stars: KeptStars { second: 5, third: 7 },
+  })
+
+  diary.go_to(place)
+  diary.keep_walls(place, small_fold)
+  diary.keep_if_best(place, small_fold)
   diary
 }
 

@@ -47,11 +47,16 @@ pub fn nook() -> Hill {
   hill.painted([at("C3")], :lush)
 }
 
-// On Little Nook, the wide fold scores 14 and the small one 7.
+// On Little Nook, the wide fold scores 14, the middle one 11 and the small one 7.
 pub const wide_fold: List<Wall> = [
   Wall { section: :rod, at: at("F2") },
   Wall { section: :corner, at: at("E5"), is_flipped: true },
   Wall { section: :stub, at: at("B5"), turns: 1 },
+]
+
+pub const middle_fold: List<Wall> = [
+  Wall { section: :corner, at: at("E4"), is_flipped: true },
+  Wall { section: :stub, at: at("B4"), turns: 1 },
 ]
 
 pub const small_fold: List<Wall> = [Wall { section: :corner, at: at("D4"), is_flipped: true }]
