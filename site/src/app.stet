@@ -33,6 +33,9 @@ view Page() {
     if sharing.refusal is some(refusal) {
       <Notice on.dismiss={sharing.dismiss_refusal()}>{refusal}</Notice>
     }
+    for index, improvement in sharing.improvements key index {
+      <Notice tone="success" on.dismiss={sharing.dismiss_improvement(index)}>{improvement}</Notice>
+    }
     <main class="game">
       <div class="hillside">
         <Board/>
@@ -76,8 +79,8 @@ view Heading() {
   </div>
 }
 
-view Notice(children: view(), on.dismiss, ...div) {
-  <div class="alert warning notice" role="alert" ...>
+view Notice(children: view(), on.dismiss, tone: Literal = "warning", ...div) {
+  <div class="alert {tone} notice" role="alert" ...>
     <p>children()</p>
     <button
       class="small"

@@ -1,6 +1,6 @@
 // The game's state: which hill is being played, what has been built on it, and what the dog found.
 import storage
-import ./hills/diary { Diary, Draft, score_of }
+import ./hills/diary { Diary, Draft, Receipt, score_of }
 import ./hills/made { Made, lacks_of }
 import ./hills/place { Place }
 import ./hills/plan { Plan }
@@ -102,11 +102,11 @@ pub fn go_to(hill: Place) {
   if @diary.has(hill) { show(hill) }
 }
 
-// Opens the hill that a link holds. It's false if there's no room for it.
-pub fn receive(made: Made) -> Bool {
-  if not @saved.change(it => it.receive(made)) { return false }
-  show(copy @diary.place)
-  true
+// Opens the hill that a link holds or improves, unless there's no room for it.
+pub fn receive(made: Made) -> Receipt {
+  receipt = @saved.change(it => it.receive(made))
+  if receipt is not :no_room { show(copy @diary.place) }
+  receipt
 }
 
 pub fn remove(hill: Place) {

@@ -18,6 +18,11 @@ pub var refusal: Text? = none
 
 pub fn dismiss_refusal() { @refusal = none }
 
+// What links have improved since the page was loaded. Each stays until it's dismissed.
+pub var improvements: List<Text> = []
+
+pub fn dismiss_improvement(index: Int) { @improvements.remove(index) }
+
 task hear_links {
   restart on router.fragment()
 
@@ -32,7 +37,14 @@ task hear_links {
 
 fn open_link(code: Str) -> Text? {
   made = hill_in(code) catch fault { return sentence_for(fault) }
-  if game.receive(made) { none } else { "That link’s hill wasn’t added. {no_room}" }
+  match game.receive(made) {
+    :opened => {}
+    :improved(from, to) =>
+      @improvements.push("The maker’s fold on {made.plan.title} is now {to}, up from {from}.")
+    :no_room => return "That link’s hill wasn’t added. {no_room}"
+  }
+
+  none
 }
 
 table sentence_for(fault: BadLink) -> Text {

@@ -3,7 +3,7 @@ import json { Json }
 import ./made { Made, finished }
 import ./place { Place, is_fold_on, the_eight }
 import ./plan { Plan, plan_of }
-import ./widening { Widening, remade, yardstick_of }
+import ./widening { Widening, makers_score, remade, yardstick_of }
 import ./yardstick { Yardstick }
 import ../rules/fold { Fold }
 import ../rules/verdict { inspect }
@@ -182,21 +182,60 @@ pub fn Diary.add(edit self, made: Made) -> Bool {
   true
 }
 
-// Goes to the hill that a link holds, which is added if it's new. It's false if there's no room.
-pub fn Diary.receive(edit self, made: Made) -> Bool {
-  spec is_known = any hill in old @made_hills() { is_copy_of(hill, made) }
-  claim result == (is_known or old @has_room())
-  claim if result { is_copy_of(@place, made) } else { identical(self, old self) }
-  claim if is_known { identical(@entries, old @entries) }
-  claim every hill: Place { @entry(hill) == old @entry(hill) }
+pub type Receipt = opened | improved(from: Int, to: Int) | no_room
 
-  known = @made_hills().first_where(hill => is_copy_of(hill, made)) else return @add(made)
-  @go_to(known)
-  true
+// Goes to the hill that a link holds. If it's new, it improves one that's here, or else is added.
+pub fn Diary.receive(edit self, made: Made) -> Receipt {
+  spec is_known = any hill in old @made_hills() { (old self).is_copy_of(hill, made) }
+  spec improves = any hill in old @made_hills() { (old self).is_improved_by(hill, made) }
+  claim (result is :improved(_, _)) == (improves and not is_known)
+  claim (result is :no_room) == not (is_known or improves or old @has_room())
+  claim if is_known { identical(@entries, old @entries) }
+  claim match result {
+    :opened => @is_copy_of(@place, made)
+    :improved(from, to) => old @made_hills()
+          .first_where(hill => (old self).is_improved_by(hill, made))
+        == @place
+      and @made_hills() == old @made_hills()
+      and @entry(@place).widening?.walls == made.plan.walls
+      and from == (old self).yardstick(@place).old_score
+      and to == @yardstick(@place).old_score
+      and to > from
+    :no_room => identical(self, old self)
+  }
+
+  // No walls or best fold change, and nothing else does but on a hill that's improved.
+  claim every hill: Place {
+    @entry(hill).walls == old @entry(hill).walls
+      and @entry(hill).best_walls == old @entry(hill).best_walls
+      and (@entry(hill) == old @entry(hill) or result is :improved(_, _) and hill == @place)
+  }
+
+  if @made_hills().first_where(hill => @is_copy_of(hill, made)) is some(known) {
+    @go_to(known)
+    return :opened
+  }
+
+  if @made_hills().first_where(hill => @is_improved_by(hill, made)) is some(beaten) {
+    before = @yardstick(beaten)
+    kept_stars = before.won_by(score_of(beaten, @entry(beaten).best_walls))
+    @entries[beaten].widening = Widening { walls: made.plan.walls, kept_stars }
+    @go_to(beaten)
+    return :improved(from: before.old_score, to: @yardstick(beaten).old_score)
+  }
+
+  if @add(made) { :opened } else { :no_room }
 }
 
-fn is_copy_of(place: Place, made: Made) -> Bool {
-  place is :made(own, _) and (own == made or own.plan.is_same_as(made.plan))
+fn Diary.is_copy_of(self, place: Place, made: Made) -> Bool {
+  @made(place) is some(own) and (own == made or own.plan.is_same_as(made.plan))
+}
+
+fn Diary.is_improved_by(self, place: Place, made: Made) -> Bool {
+  place is :made(own, _)
+    and own.plan.has_same_hill_as(made.plan)
+    and makers_score(place, made.plan.walls) is some(score)
+    and score > @yardstick(place).old_score
 }
 
 // Removes one of the player's hills, with its walls and its best.

@@ -1,5 +1,7 @@
+import ./salvage { read_whole }
 import ./samples { made_nook }
-import ../rules/helpers { at, small_fold, wide_fold }
+import ../rules/helpers { at, middle_fold, small_fold, wide_fold }
+import ../rules/wall { Section }
 
 const modest: List<Wall> = [
   Wall { section: :rod, at: at("G4"), turns: 1 },
@@ -37,8 +39,9 @@ test "there's room for thirty hills, oldest first, and one of them can still be 
     expect diary.add(made_nook(wide_fold, "{number}")) == (number <= 30)
   }
 
-  expect not diary.receive(made_nook(small_fold, "7")) and diary.place.title() == "30"
-  expect diary.receive(made_nook(wide_fold.reversed(), "2")) and diary.place.title() == "2"
+  expect diary.receive(made_nook(small_fold, "7")) is :no_room and diary.place.title() == "30"
+  expect diary.receive(made_nook(wide_fold.reversed(), "2")) is :opened
+    and diary.place.title() == "2"
   diary.remove(copy diary.place)
   expect diary.place == :home_paddock and diary.add(made_nook(wide_fold, "31"))
   expect diary.made_hills().map(hill => "{hill.title()}")
@@ -51,7 +54,7 @@ test "a hill that's finished twice is two hills, and its link opens the older" {
   first = copy diary.place
   diary.keep_if_best(first, small_fold)
   expect diary.add(made_nook(wide_fold)) and diary.entry(diary.place) == Entry {}
-  expect diary.receive(made_nook(wide_fold)) and diary.place == first
+  expect diary.receive(made_nook(wide_fold)) is :opened and diary.place == first
   expect diary.made_hills().size == 2 and diary.entry(first).best_walls == small_fold
 }
 
@@ -62,4 +65,98 @@ test "playing on a hill that has been removed doesn't bring it back" {
   diary.keep_walls(gone, small_fold)
   diary.keep_if_best(gone, small_fold)
   expect diary == Diary {}
+}
+
+test "a link improves a hill whose sections it lists in another order" {
+  var diary = Diary {}
+  plan = Plan { ..made_nook(wide_fold).plan, sections: [:corner, :rod, :stub] }
+  link = Made.from_plan(plan) else panic("it can be finished")
+  expect diary.add(made_nook(small_fold)) and diary.receive(link) == :improved(from: 7, to: 14)
+  expect diary.receive(link) is :opened and diary.made_hills().size == 1
+}
+
+test "a link with other ewes or other sections improves nothing" {
+  var diary = Diary {}
+  wide = made_nook(wide_fold).plan
+  plan = each(Plan { ..wide, ewes: [at("C3"), at("C2")] }, Plan { ..wide, sections: Section.all })
+  link = Made.from_plan(plan) else panic("it can be finished")
+  expect diary.add(made_nook(small_fold)) and diary.receive(link) is :opened
+  expect diary.made_hills().map(hill => diary.yardstick(hill).old_score) == [7, 14]
+}
+
+// The scores of these folds on Little Nook, and the stars that they set, were worked by hand.
+table NookFold    | score: Int | second: Int | third: Int {
+  small           | 7          | 5           | 7
+  small_with_stub | 7          | 5           | 7
+  middle          | 11         | 8           | 10
+  wide            | 14         | 10          | 13
+}
+
+table walls_of(fold: NookFold) -> List<Wall> {
+  :small           => small_fold
+  :small_with_stub => small_fold + [Wall { section: :stub, at: at("F5") }]
+  :middle          => middle_fold
+  :wide            => wide_fold
+}
+
+type Step = open(NookFold) | finish(NookFold) | play(NookFold) | remove_oldest
+type Steps = List<Step> where it.size <= 10
+
+// `stars` is the most that the player has ever been shown there.
+data ModelHill { makers: NookFold, best: Int? = none, stars: Int = 0 }
+
+fn stars_against(makers: NookFold, score: Int) -> Int {
+  if score >= makers.third { 3 } else if score >= makers.second { 2 } else { 1 }
+}
+
+test "opening links, finishing and playing agree with a plain list of hills" (steps: Steps) {
+  set_time_limit(120s)
+  var diary = Diary {}, model = List<ModelHill>(), playing: Int? = none
+  for step in steps {
+    match step {
+      :open(fold) => {
+        receipt = diary.receive(made_nook(walls_of(fold)))
+        playing = model.find_where(hill => hill.makers == fold)
+        if playing is none
+            and model.find_where(hill => hill.makers.score < fold.score) is some(index) {
+          expect receipt == :improved(from: model[index].makers.score, to: fold.score)
+          (model[index].makers, playing) = (fold, index)
+        } else {
+          expect receipt is :opened
+          if playing is none {
+            playing = model.size
+            model.push(ModelHill { makers: fold })
+          }
+        }
+      }
+      :finish(fold) => {
+        expect diary.add(made_nook(walls_of(fold)))
+        playing = model.size
+        model.push(ModelHill { makers: fold })
+      }
+      :play(fold) => if playing is some(index) {
+        diary.keep_if_best(copy diary.place, walls_of(fold))
+        edit hill = model[index]
+        hill.best = max(hill.best else 0, fold.score)
+        hill.stars = max(hill.stars, stars_against(hill.makers, fold.score))
+      }
+      :remove_oldest => if diary.made_hills().first() is some(oldest) {
+        diary.remove(oldest)
+        model.remove(0)
+        playing = if playing is some(index) and index > 0 { some(index - 1) } else { none }
+      }
+    }
+
+    hills = diary.made_hills()
+    expect hills.size == model.size and hills.find(diary.place) == playing
+    for index, hill in hills {
+      best = score_of(hill, diary.entry(hill).best_walls)
+      expect diary.made(hill) == made_nook(walls_of(model[index].makers))
+        and best == model[index].best
+      expect (best.map(score => diary.yardstick(hill).stars_for(score)) else 0)
+        == model[index].stars
+    }
+  }
+
+  expect read_whole(json.encode(diary)) == diary
 }

@@ -49,11 +49,21 @@ pub fn Plan.is_same_as(self, other: Plan) -> Bool {
   claim if self == other { result }
   claim if result { @title == other.title and @ground == other.ground }
 
+  @has_same_hill_as(other) and have_same_items(stones_of(@walls), stones_of(other.walls))
+}
+
+// Whether the two differ in nothing but their walls.
+pub fn Plan.has_same_hill_as(self, other: Plan) -> Bool {
+  claim result
+    == (@title == other.title
+      and @ground == other.ground
+      and (every square: Square { @ewes.has(square) == other.ewes.has(square) })
+      and every section: Section { @sections.has(section) == other.sections.has(section) })
+
   @title == other.title
     and @ground == other.ground
     and have_same_items(@ewes, other.ewes)
     and have_same_items(@sections, other.sections)
-    and have_same_items(stones_of(@walls), stones_of(other.walls))
 }
 
 fn stones_of(walls: [Wall]) -> List<(Section, Square)> {

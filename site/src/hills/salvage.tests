@@ -31,10 +31,14 @@ test "whatever the game saves is read back whole" (plays: Plays) {
   var diary = Diary()
   hills = the_eight + with_two_nooks().made_hills()
   for play in plays {
-    place = hills[play.hill]
-    if place is :made(made, _) { expect diary.receive(made) }
+    var place = copy hills[play.hill]
     walls = place.old_fold().walls
       .filter(wall => { ((play.kept else 0xffff) >> Int(wall.section)) & 1 == 1 })
+    if copy place is :made(made, _) {
+      expect diary.receive(made) is not :no_room
+      place = diary.place
+    }
+
     diary.go_to(place)
     diary.keep_walls(place, walls)
     if play.sends_dog { diary.keep_if_best(place, walls) }
