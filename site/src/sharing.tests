@@ -1,15 +1,15 @@
 import codec
 import json
-import test_tabs { BrowserTab, css, open_tab }
+import test_tabs { BrowserTab, css, open_tab, wait }
 import ./hills/diary { Diary }
 import ./hills/samples {
   made_nook, whole_save, with_thirty_hills, with_two_nooks, with_widened_nook,
 }
 import ./playing {
-  best_shown, build_small_fold, card_of, choose_own_hill, hill_shown, open_on, own_hills,
-  remove_own_hill, report, run_dog, squares_drawn, standing,
+  best_shown, build_small_fold, build_wide_fold, choose_hill, lay, card_of, choose_own_hill,
+  hill_shown, open_on, own_hills, remove_own_hill, report, run_dog, squares_drawn, standing,
 }
-import ./rules/helpers { wide_fold }
+import ./rules/helpers { small_fold, wide_fold }
 
 with test_tabs
 
@@ -18,6 +18,12 @@ const nook = `{"title":"Little Nook","ground":["BQUFBQUAAA==","BQMCAgAAAA==","BQ
   + `"BQAAAAAAAA==","BQAAAAAAAA==","AAAAAAAAAA=="],"ewes":[{"x":2,"y":2}],`
   + `"sections":["stub","rod","corner"],`
   + `"walls":[["rod",5,1,0,false],["corner",4,4,0,true],["stub",1,4,1,false]]}`
+
+// The same with other folds as the maker's, which score 7 and 11.
+const wide_walls = `["rod",5,1,0,false],["corner",4,4,0,true],["stub",1,4,1,false]`
+const small_walls = `["corner",3,3,0,true]`
+const small_nook = nook.replace(wide_walls, small_walls)
+const middle_nook = nook.replace(wide_walls, `["corner",4,3,0,true],["stub",1,3,1,false]`)
 
 fn link_to(hill: Str) -> Text { "/#hill={codec.base64_url(hill)}" }
 
@@ -131,4 +137,154 @@ test "a hill that has taken a wider fold goes by it everywhere, and keeps the st
   tab.click("Hills")
   tab.click(css(".own-hill [aria-label^=Copy]"))
   expect tab.value("Link").ends_with(link_to(nook))
+}
+
+const up_from_7 = "The maker’s fold on Little Nook is now 14, up from 7."
+const up_from_11 = "The maker’s fold on Little Nook is now 14, up from 11."
+
+fn open_links(hills: [Str]) -> BrowserTab {
+  tab = open_tab("/")
+  for hill in hills { tab.visit(link_to(hill)) }
+  tab
+}
+
+test "a link with a wider fold improves the hill, and is what its link then carries" {
+  set_time_limit(120s)
+  tab = open_links([small_nook, nook])
+  for has_reloaded in [false, true] {
+    if has_reloaded { tab.reload() }
+    expect notices(tab) == if has_reloaded { [] } else { [up_from_7] }
+    expect own_hills(tab) == ["Little Nook, 3 sections"] and hill_shown(tab) == "Little Nook"
+    expect tab.count(css("#hill .wall")) == 0 and best_shown(tab) == ("", 0)
+    expect targets(tab) == "Any fold, 10, 13"
+    tab.click("Maker’s fold")
+    expect_wide_fold_on_asking(tab)
+  }
+
+  expect targets(open_tab(copied_link(tab), browser: "friend")) == "Any fold, 10, 13"
+}
+
+test "an improved hill opens, and keeps its place, its walls and its best" {
+  set_time_limit(120s)
+  tab = open_links([middle_nook])
+  build_small_fold(tab)
+  run_dog(tab)
+  tab.visit(link_to(small_nook.replace("Little", "Far")))
+  choose_hill(tab, "raven_scar")
+  tab.visit(link_to(nook))
+  expect hill_shown(tab) == "Little Nook" and standing(tab, "corner") == "D2 D3 B4 C4 D4"
+  expect best_shown(tab) == ("Your best: 7", 1) and notices(tab) == [up_from_11]
+  expect own_hills(tab) == ["Little Nook, Best: 7*", "Far Nook, 3 sections"]
+}
+
+test "a best that beats the new fold too is kept, and the remark names the new one" {
+  set_time_limit(120s)
+  tab = open_links([small_nook])
+  build_wide_fold(tab)
+  run_dog(tab)
+  tab.visit(link_to(middle_nook))
+  expect own_hills(tab) == ["Little Nook, Best: 14***"] and targets(tab) == "Any fold, 8, 10"
+  expect ["rod", "corner", "stub"].map(section => standing(tab, section))
+    == ["E2 F2 G2", "E3 E4 C5 D5 E5", "B5 B6"]
+  run_dog(tab)
+  expect report(tab)[2] == "You’ve beaten the maker’s 11!"
+}
+
+test "a fold that scores no more, another title or other ground makes a second hill" {
+  set_time_limit(120s)
+  (first, second, first_targets) = each(
+    (nook, small_nook, "Any fold, 10, 13"),
+    (small_nook, nook.replace(wide_walls, small_walls + `,["stub",5,4,0,false]`), "Any fold, 5, 7"),
+    (small_nook, nook.replace("Nook", "nook"), "Any fold, 5, 7"),
+    // This has lush grass on G6.
+    (small_nook, nook.replace(`"AAAAAAAAAA=="`, `"AAAAAAAAAg=="`), "Any fold, 5, 7"),
+  )
+
+  tab = open_links([first, second])
+  expect own_hills(tab).size == 2 and notices(tab).is_empty()
+  choose_own_hill(tab, 1)
+  expect targets(tab) == first_targets and copied_link(tab) == link_to(first)
+}
+
+test "only the oldest hill is improved, and the same link again changes nothing" {
+  set_time_limit(120s)
+  tab = open_links([middle_nook, small_nook, nook])
+  expect own_hills(tab).size == 2 and targets(tab) == "Any fold, 10, 13"
+  expect notices(tab) == [up_from_11]
+  saved = tab.stored(:local, "sheepfold")
+  tab.click("Dismiss")
+  choose_own_hill(tab, 2)
+  expect targets(tab) == "Any fold, 5, 7"
+  tab.visit(link_to(nook))
+  expect targets(tab) == "Any fold, 10, 13" and notices(tab).is_empty()
+  expect tab.stored(:local, "sheepfold") == saved
+}
+
+test "with thirty hills, a wider fold needs no room, but one that leaks is refused" {
+  set_time_limit(120s)
+  var diary = with_thirty_hills()
+  diary.remove(diary.made_hills()[0])
+  expect diary.add(made_nook(small_fold))
+  tab = open_on(json.encode(diary))
+  tab.visit(link_to(nook.replace(`,["stub",1,4,1,false]`, "")))
+  expect notices(tab) == [sentence_for(:not_finished)] and targets(tab) == "Any fold, 5, 7"
+  choose_hill(tab, "raven_scar")
+  tab.visit(link_to(nook))
+  expect hill_shown(tab) == "Little Nook" and targets(tab) == "Any fold, 10, 13"
+  expect notices(tab) == [up_from_7] and own_hills(tab).size == 30
+}
+
+test "another tab stays on the hill, with the new scores, and hides the new fold" {
+  set_time_limit(120s)
+  tab = open_links([small_nook])
+  lay(tab, "Rod", "F2")
+  tab.click("Maker’s fold")
+  tab.click("Show me how")
+  other = open_tab(link_to(nook))
+  expect_wide_fold_on_asking(tab)
+  for either in [tab, other] {
+    expect hill_shown(either) == "Little Nook" and standing(either, "rod") == "E2 F2 G2"
+    expect targets(either) == "Any fold, 10, 13"
+  }
+
+  expect notices(tab).is_empty() and notices(other) == [up_from_7] and not tab.is_disabled("Undo")
+}
+
+test "a tab whose dog is out, and that hasn't heard of a wider fold, earns by it and keeps it" {
+  set_time_limit(120s)
+  (tab, other) = (open_links([small_nook]), open_tab(link_to(small_nook), browser: "other"))
+  for either in [tab, other] { build_small_fold(either) }
+  other.visit(link_to(nook))
+  tab.set_frame_rate(4)
+  tab.click("Send the dog")
+  tab.store(:local, "sheepfold", other.stored(:local, "sheepfold"), is_heard: false)
+  wait(6s)
+  expect report(tab)[2] == "Find 3 more for the next star."
+    and tab.count(css(".outcome .earned")) == 1
+  tab.reload()
+  expect targets(tab) == "Any fold, 10, 13" and best_shown(tab) == ("Your best: 7", 1)
+}
+
+test "no star that has been shown is taken back, however many wider folds come" {
+  set_time_limit(120s)
+  tab = open_links([small_nook])
+  build_small_fold(tab)
+  run_dog(tab)
+  other = open_links([middle_nook, nook])
+  expect report(tab)[2] == "The maker found 14." and tab.count(css(".outcome .earned")) == 3
+  other.reload()
+  for either in [tab, other] {
+    expect targets(either) == "Any fold, 10, 13" and best_shown(either) == ("Your best: 7", 3)
+  }
+
+  expect own_hills(other) == ["Little Nook, Best: 7***"] and notices(other).is_empty()
+}
+
+test "each notice outlasts later links, and is dismissed by itself" {
+  set_time_limit(120s)
+  tab = open_links([small_nook, middle_nook, nook, nook, small_nook])
+  expect notices(tab) == ["The maker’s fold on Little Nook is now 11, up from 7.", up_from_11]
+  expect own_hills(tab).size == 2 and targets(tab) == "Any fold, 5, 7"
+  tab.click(css(".masthead + .notice button"))
+  expect notices(tab) == [up_from_11]
 }
