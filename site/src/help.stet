@@ -63,7 +63,9 @@ pub view Help() {
     <p>
       "There’s room for {most_made_hills} finished hills under Your hills. You can copy one into a new draft or remove "
       "it, but not edit it. "<strong>"Copy link"</strong>" gives a link that adds it to a friend’s "
-      "list, with the maker’s fold hidden and none of your own play."
+      "list, with the maker’s fold hidden and none of your own play. If a link brings back one "
+      "of your hills with a wider maker’s fold, yours takes that fold, and you keep your walls, your "
+      "best and the stars that you’ve won."
     </p>
     <h3>"Keys"</h3>
     <p>

@@ -55,6 +55,7 @@ test "the key gives each grass's worth, and the help has the rules and the keys"
   tab.click("How to play")
   expect tab.count(css("dialog figure .stonework")) == 4 and tab.has_text(css("dialog dl"), "Turn")
   expect tab.texts(css("dialog h3")) == ["Making a hill", "Keeping and sharing", "Keys"]
+  expect tab.has_text(css("dialog"), "with a wider maker’s fold, yours takes that fold")
   tab.press("escape")
   expect tab.count(css("dialog")) == 0
 }
