@@ -5,6 +5,7 @@ import ./hills/made { Made, lacks_of }
 import ./hills/place { Place }
 import ./hills/plan { Plan }
 import ./hills/salvage { read_whole, salvage }
+import ./hills/widening { yardstick_of }
 import ./rules/builder { Builder }
 import ./rules/fold { Fold, fold_on }
 import ./rules/trial { Trial }
@@ -29,7 +30,11 @@ pub var builder = Builder(saved_fold())
 pub live diary = @saved.value
 pub live draft_title = @diary.draft?.plan.title else ""
 pub live has_ewes = not @builder.fold.hill.ewes.is_empty()
-pub live yardstick = @diary.yardstick(@place)
+
+// This stands between the diary and the yardstick, so that moving a wall doesn't count the maker's
+// fold again.
+live widening = @diary.entry(@place).widening
+pub live yardstick = yardstick_of(@place, @widening)
 pub live best_walls = best_walls_on(@place)
 pub live best = score_of(@place, @best_walls)
 

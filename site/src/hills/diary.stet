@@ -1,9 +1,9 @@
 // What's kept from one visit to the next.
 import json { Json }
 import ./made { Made, finished }
-import ./place { Place, is_fold_on, the_eight }
+import ./place { Place, is_fold_on, stars_for, the_eight }
 import ./plan { Plan, plan_of }
-import ./widening { Widening, makers_score, remade, yardstick_of }
+import ./widening { Widening, makers_score, remade, suits, yardstick_of }
 import ./yardstick { Yardstick }
 import ../rules/fold { Fold }
 import ../rules/verdict { inspect }
@@ -28,7 +28,6 @@ pub type Diary {
   pub readonly draft: Draft? = none,
 }
   claim not @place.is_made() or @entries.has(@place)
-  // A hill could have been finished with any wider fold that it has taken.
   claim every hill, entry in @entries { suits(hill, entry.widening) }
   // Only this file can write the entries. Short of removing a hill, nothing that it does loses one,
   // or lowers a best score.
@@ -44,6 +43,17 @@ pub type Diary {
       }
     }
   }
+  // Only a link changes a maker's fold.
+  claim every method except [receive, remove] {
+    every hill: Place {
+      if old @has(hill) { @entry(hill).widening == old @entry(hill).widening }
+    }
+  }
+  claim every method except [remove] {
+    every hill: Place {
+      if old @has(hill) { takes_nothing_back(old self, self, hill) }
+    }
+  }
   // Nothing that's done to a hill touches the draft.
   claim every method except [keep_draft, redraft, retitle, finish] {
     @draft?.plan == old @draft?.plan
@@ -51,9 +61,17 @@ pub type Diary {
 
 pub Diary is Json
 
-fn suits(place: Place, widening: Widening?) -> Bool {
-  wider = widening else return true
-  remade(place, wider.walls) is not none
+// The maker's fold scores no less, and no fold that the player can have been shown gets fewer
+// stars.
+spec fn takes_nothing_back(was: Diary, now: Diary, hill: Place) -> Bool {
+  if was.yardstick(hill) returns before {
+    if now.yardstick(hill) returns after {
+      after.old_score >= before.old_score
+        and if score_of(hill, was.entry(hill).best_walls) is some(best) {
+          every score in 0..=best { after.stars_for(score) >= before.stars_for(score) }
+        }
+    }
+  }
 }
 
 pub fn Diary.new() -> Diary { Diary {} }
@@ -88,17 +106,35 @@ pub fn Diary.entry(self, place: Place) -> Entry { @entries.get(place) else Entry
 // One of the player's hills, with the maker's fold that it has now.
 pub fn Diary.made(self, place: Place) -> Made? {
   :made(first, _) = place else return none
-  wider = @entry(place).widening else return first
-  remade(place, wider.walls) else panic("a wider fold suits its hill")
+  @entry(place).widening?.made else first
 }
 
 // The fold that sets the stars.
 pub fn Diary.old_fold(self, place: Place) -> Fold {
-  if @entry(place).widening is some(wider) { place.fold_of(wider.walls) } else { place.old_fold() }
+  if @made(place) is some(made) { place.fold_of(made.plan.walls) } else { place.old_fold() }
 }
 
 pub fn Diary.yardstick(self, place: Place) -> Yardstick {
   yardstick_of(place, @entry(place).widening)
+}
+
+// Whatever a hill has taken from links, a player who lays the walls that he's shown gets the score
+// that sets the stars, and those are the walls in its link.
+pub proof fn can_still_be_won(diary: Diary, place: Place, first: Made, twin: Int) {
+  require place == :made(first, twin)
+  claim if diary.made(place) returns now {
+    if diary.old_fold(place) returns fold {
+      now?.plan == Plan { ..first.plan, walls: fold.walls } and is_fold_on(place, fold)
+    }
+  }
+
+  claim if diary.old_fold(place) returns fold {
+    if inspect(fold) returns report { report.score() is not none }
+  }
+
+  claim if diary.yardstick(place) returns yardstick {
+    inspect(diary.old_fold(place)).score() == yardstick.old_score
+  }
 }
 
 pub fn score_of(place: Place, walls: [Wall]) -> Int? {
@@ -150,7 +186,7 @@ pub fn Diary.keep_if_best(edit self, place: Place, walls: [Wall]) {
 
 // Puts a hill that was saved back in the list.
 pub fn Diary.restore(edit self, place: Place, widening: Widening? = none) {
-  require suits(place, widening)
+  proved require suits(place, widening)
   claim @place == old @place and every hill: Place {
     @has(hill) == (hill == place or old @has(hill))
       and @entry(hill)
@@ -193,15 +229,31 @@ pub fn Diary.receive(edit self, made: Made) -> Receipt {
   claim if is_known { identical(@entries, old @entries) }
   claim match result {
     :opened => @is_copy_of(@place, made)
-    :improved(from, to) => old @made_hills()
-          .first_where(hill => (old self).is_improved_by(hill, made))
-        == @place
-      and @made_hills() == old @made_hills()
-      and @entry(@place).widening?.walls == made.plan.walls
+    :improved(from, to) => @made(@place)?.plan.walls == made.plan.walls
       and from == (old self).yardstick(@place).old_score
       and to == @yardstick(@place).old_score
       and to > from
     :no_room => identical(self, old self)
+  }
+
+  // It's the oldest that's improved, and the list stays as it was.
+  claim if result is :improved(_, _) {
+    hills = old @made_hills()
+    hills.first_where(hill => (old self).is_improved_by(hill, made)) == @place
+      and @made_hills() == hills
+  }
+
+  // An improved hill's stars go by the new fold, but for those that the player's best had won.
+  claim if result is :improved(_, to) {
+    every score: Int {
+      if score >= 0 {
+        @yardstick(@place).stars_for(score) == match score_of(@place, @entry(@place).best_walls) {
+          some(best) =>
+            max(stars_for(score, to), (old self).yardstick(@place).stars_for(min(score, best)))
+          none => stars_for(score, to)
+        }
+      }
+    }
   }
 
   // No walls or best fold change, and nothing else does but on a hill that's improved.
@@ -219,7 +271,8 @@ pub fn Diary.receive(edit self, made: Made) -> Receipt {
   if @made_hills().first_where(hill => @is_improved_by(hill, made)) is some(beaten) {
     before = @yardstick(beaten)
     kept_stars = before.won_by(score_of(beaten, @entry(beaten).best_walls))
-    @entries[beaten].widening = Widening { walls: made.plan.walls, kept_stars }
+    wider = remade(beaten, made.plan.walls) else panic("the fold suits the hill that it improves")
+    @entries[beaten].widening = Widening { made: wider, kept_stars }
     @go_to(beaten)
     return :improved(from: before.old_score, to: @yardstick(beaten).old_score)
   }
@@ -234,8 +287,8 @@ fn Diary.is_copy_of(self, place: Place, made: Made) -> Bool {
 fn Diary.is_improved_by(self, place: Place, made: Made) -> Bool {
   place is :made(own, _)
     and own.plan.has_same_hill_as(made.plan)
-    and makers_score(place, made.plan.walls) is some(score)
-    and score > @yardstick(place).old_score
+    and remade(place, made.plan.walls) is some(wider)
+    and makers_score(place, wider) > @yardstick(place).old_score
 }
 
 // Removes one of the player's hills, with its walls and its best.

@@ -4,7 +4,7 @@ import ./diary { Diary, Draft, score_of }
 import ./made { Made }
 import ./place { Place, targets_for, the_eight }
 import ./plan { Plan }
-import ./widening { Widening, makers_score, yardstick_of }
+import ./widening { Widening, makers_score, remade, suits, yardstick_of }
 import ./yardstick { KeptStars }
 import ../rules/hill { Ground }
 import ../rules/square { Square }
@@ -31,13 +31,14 @@ pub fn salvage(text: Str) -> Diary {
 }
 
 // The walls of a record that can be read, and can stand on the hill that it names.
-data Record {
+type Record {
   place: Place,
   walls: List<Wall>,
   best_walls: List<Wall>,
   has_misfits: Bool,
   widening: Widening?,
 }
+  claim suits(@place, @widening)
 
 fn read_each<T>(list: json.Node, read: fn(json.Node) -> T?) -> List<T> {
   (list.as_list() else json.no_items).filter_map(read)
@@ -80,13 +81,14 @@ fn read_record(pair: json.Node) -> Record? {
   }
 }
 
+// Only its walls are read, since the rest is the hill's own.
 fn read_widening(node: json.Node, place: Place, best_walls: [Wall]) -> Widening? {
-  written = read_each(node.at("walls"), read_wall)
+  written = read_each(node.at("made").at("walls"), read_wall)
   if written.is_empty() { return none }
-  walls = place.fold_of(written).walls
-  (first, now) = (place.old_score(), try makers_score(place, walls))
+  made = try remade(place, place.fold_of(written).walls)
+  (first, now) = (place.old_score(), makers_score(place, made))
   if now <= first { return none }
-  best = score_of(place, best_walls) else return Widening { walls, kept_stars: KeptStars {} }
+  best = score_of(place, best_walls) else return Widening { made, kept_stars: KeptStars {} }
 
   // A star was won by the best fold or a narrower one, against a maker's fold between those two.
   (least, most, kept) = (targets_for(first), targets_for(now), node.at("kept_stars"))
@@ -95,7 +97,7 @@ fn read_widening(node: json.Node, place: Place, best_walls: [Wall]) -> Widening?
     third: read_between(kept.at("third"), least[2], min(most[2], best)),
   }
 
-  Widening { walls, kept_stars }
+  Widening { made, kept_stars }
 }
 
 fn read_between(node: json.Node, least: Int, most: Int) -> Int? {
@@ -130,7 +132,7 @@ fn widening_on(hill: Place, records: [Record]) -> Widening? {
   rivals = records.filter(record => record.place == hill)
   if rivals is [only] { return only.widening }
   widest =
-    try rivals.filter_map(record => record.widening).max_by(it => score_of(hill, it.walls) else 0)
+    try rivals.filter_map(record => record.widening).max_by(it => makers_score(hill, it.made))
   won = rivals.map(it => yardstick_of(hill, it.widening).won_by(score_of(hill, it.best_walls)))
   Widening {
     ..widest,

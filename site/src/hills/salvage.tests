@@ -161,6 +161,7 @@ test "damage to a wider fold or a kept star costs only that, and earns nothing" 
   whole = with_widened_nook()
   (word, spoiled, expected) = each(
     (`"section":"stub","at":{"x":1,"y":4}`, `"section":"stab","at":{"x":1,"y":4}`, (7, 3)),
+    (`"made":{"title":"Little Nook"`, `"made":{"title":"Little Hook"`, (14, 3)),
     (`"third":7`, `"third":6`, (14, 2)),
     (`"third":7`, `"third":8`, (14, 2)),
     (`"second":5`, `"second":"5"`, (14, 3)),
@@ -179,7 +180,7 @@ test "a saved fold that's no wider than the one that a hill came with isn't its 
   var diary = Diary()
   hill = Place.made(made_nook(middle_fold), 0)
   diary.restore(hill, widening: Widening {
-    walls: each(small_fold, middle_fold),
+    made: made_nook(each(small_fold, middle_fold)),
     kept_stars: KeptStars {},
   })
 
@@ -203,10 +204,10 @@ test "no change to a word of a wider fold touches anything else" {
 
 test "a hill keeps its wider fold and its stars when its twin's record takes its name" {
   hill = Place.made(made_nook(small_fold), 0)
-  widened = Entry { widening: Widening { walls: wide_fold, kept_stars: KeptStars {} } }
+  widened = Entry { widening: Widening { made: made_nook(wide_fold), kept_stars: KeptStars {} } }
   played = Entry {
     best_walls: middle_fold,
-    widening: each(none, some(Widening { walls: middle_fold, kept_stars: KeptStars {} })),
+    widening: each(none, some(Widening { made: made_nook(middle_fold), kept_stars: KeptStars {} })),
   }
 
   entries = each([(hill, widened), (hill, played)], [(hill, played), (hill, widened)])

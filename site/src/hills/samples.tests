@@ -48,7 +48,7 @@ pub fn with_widened_nook() -> Diary {
   var diary = salvage(whole_save)
   place = Place.made(made_nook(small_fold), 0)
   diary.restore(place, widening: Widening {
-    walls: wide_fold,
+    made: made_nook(wide_fold),
     kept_stars: KeptStars { second: 5, third: 7 },
   })
 
