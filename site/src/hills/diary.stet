@@ -193,6 +193,8 @@ pub fn Diary.restore(edit self, place: Place, widening: Widening? = none) {
         == if hill == place and not old @has(hill) { Entry { widening } } else { old @entry(hill) }
   }
 
+  claim if not old @has(place) { @made_hills() == old @made_hills() + [place] }
+
   if not @has(place) { @entries[place] = Entry { widening } }
 }
 
