@@ -214,3 +214,26 @@ test "a hill keeps its wider fold and its stars when its twin's record takes its
   diary = salvage(json.fill(`{"place":"home_paddock","entries":?}`, entries[..]))
   expect standing_of(diary, hill) == (14, 3) and read_whole(json.encode(diary)) == diary
 }
+
+// Little Nook as the release before wider folds saved it, with the small fold as its maker's.
+const corner = `[{"section":"corner","at":{"x":3,"y":3},"turns":0,"is_flipped":true}]`
+
+const nook_name = `{"made":[{"title":"Little Nook","ground":[`
+  + `["cliff","cliff","cliff","cliff","cliff","thin","thin"],`
+  + `["cliff","spring","lush","lush","thin","thin","thin"],`
+  + `["cliff","thin","lush","thin","thin","thin","thin"],`
+  + `["cliff","thin","thin","thin","thin","thin","thin"],`
+  + `["cliff","thin","thin","thin","thin","thin","thin"],`
+  + `["thin","thin","thin","thin","thin","thin","thin"]],`
+  + `"ewes":[{"x":2,"y":2}],"sections":["stub","rod","corner"],"walls":`
+  + corner
+  + "},0]}"
+
+test "a hill that was saved before hills could be improved is read whole, and can be" {
+  record = "[" + nook_name + `,{"walls":[],"best_walls":` + corner + "}]"
+  text = `{"place":` + nook_name + `,"entries":[` + record + "]}"
+  var diary = read_whole(text) else panic("it's whole")
+  expect json.encode(diary) == text and standing_of(diary, diary.place) == (7, 3)
+  expect diary.receive(made_nook(wide_fold)) == :improved(from: 7, to: 14)
+  expect standing_of(diary, diary.place) == (14, 3) and read_whole(json.encode(diary)) == diary
+}
