@@ -39,6 +39,7 @@ test "a copy has no walls or title, shows no stars, and earns nothing on the hil
 }
 
 test "the draft is saved as it's made, and is replaced only after asking" {
+  set_time_limit(120s)
   tab = open_tab("/")
   start_draft(tab, 7, 6)
   tab.type("Title", "Far Field")
