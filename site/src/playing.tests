@@ -2,8 +2,10 @@
 import json
 import test_tabs { BrowserTab, css, open_tab }
 import ./hills/diary { Diary, Draft }
+import ./hills/link { code_for }
 import ./hills/place { Place }
 import ./hills/plan { plan_of }
+import ./hills/samples { made_nook }
 import ./rules/fold { fold_on }
 import ./rules/helpers { at, names, nook }
 import ./rules/square { Square }
@@ -124,6 +126,11 @@ pub fn open_on(saved: Str) -> BrowserTab {
   tab.store(:local, "sheepfold", saved)
   tab.reload()
   tab
+}
+
+// The address of a link to Little Nook, with these walls as the maker's.
+pub fn nook_link(walls: [Wall], title: Str = "Little Nook") -> Text {
+  "/#hill={code_for(made_nook(walls, title))}"
 }
 
 pub fn hill_shown(tab: BrowserTab) -> Text { tab.texts(css("h2"))[0] }
