@@ -1,10 +1,14 @@
 // What the page does when a save fails.
-import test_tabs { BrowserTab, open_tab }
+import json
+import test_tabs { BrowserTab, css, open_tab }
+import ./hills/diary { Diary, score_of }
+import ./hills/salvage { read_whole }
+import ./hills/samples { made_nook }
 import ./playing {
-  build_small_fold, choose_hill, choose_own_hill, lay, nook_link, own_hills, remove_own_hill,
-  run_dog, standing, start_copy,
+  build_small_fold, choose_hill, choose_own_hill, lay, nook_link, open_on, own_hills,
+  remove_own_hill, run_dog, standing, start_copy,
 }
-import ./rules/helpers { small_fold }
+import ./rules/helpers { small_fold, wide_fold }
 
 with test_tabs
 
@@ -12,7 +16,7 @@ const notice = "Your changes couldn't be saved on this device."
 
 fn dismiss_notice(tab: BrowserTab) {
   expect tab.is_visible(notice)
-  tab.click("Dismiss")
+  tab.click(css("[role=alert]:not(.success) button", text: "Dismiss"))
   expect not tab.is_visible(notice)
 }
 
@@ -31,6 +35,7 @@ fn score_seven(tab: BrowserTab) {
 
 fn finish_copy(tab: BrowserTab, title: Str) {
   start_copy(tab)
+  if tab.count(css(".confirm")) > 0 { tab.click("Replace") }
   tab.type("Title", title)
   score_seven(tab)
   tab.click("Finish")
@@ -76,4 +81,61 @@ test "while saves go on failing, a new best and a finished hill each bring the n
   expect not tab.is_visible(notice)
   finish_copy(tab, "Mine")
   expect tab.is_visible(notice)
+}
+
+type Work = wall | best | finished_hill | new_link | wider_link | removal
+data Turn { work: Work, is_second_tab: Bool, has_room: Bool }
+type Turns = List<Turn> where it.size <= 5
+
+// Each turn has a hill of its own to work on, which has this title.
+fn do_work(tab: BrowserTab, work: Work, title: Str) {
+  if work is not :new_link | :wider_link { tab.visit(nook_link(small_fold, title)) }
+  match work {
+    :wall => lay(tab, "Rod", "F4")
+    :best => score_seven(tab)
+    :finished_hill => finish_copy(tab, "New {title}")
+    :new_link => tab.visit(nook_link(small_fold, "New {title}"))
+    :wider_link => tab.visit(nook_link(wide_fold, title))
+    :removal => {
+      tab.click("Hills")
+      tab.click("Remove {title}")
+      tab.click(css(".confirm button", text: "Remove"))
+      tab.click("Close")
+    }
+  }
+}
+
+fn holds_work(diary: Diary, work: Work, title: Str) -> Bool {
+  hill = diary.made_hills().first_where(it => it.title() == title) else return work is :removal
+  match work {
+    :wall => diary.entry(hill).walls.size == 1
+    :best => score_of(hill, diary.entry(hill).best_walls) == 7
+    :finished_hill | :new_link => diary.made_hills().any(it => it.title() == "New {title}")
+    :wider_link => diary.yardstick(hill).old_score == 14
+    :removal => false
+  }
+}
+
+test "work that has room is saved for good, and a player is told of a best or hill that hasn't" (
+  turns: Turns,
+) {
+  set_time_limit(120s)
+  var diary = Diary()
+  for number in 0..turns.size { expect diary.add(made_nook(small_fold, "{number}")) }
+  tabs = [open_on(json.encode(diary)), open_tab("/")]
+  for number, turn in turns {
+    for either in tabs { either.set_storage_full(not turn.has_room) }
+    tab = tabs[if turn.is_second_tab { 1 } else { 0 }]
+    do_work(tab, turn.work, "{number}")
+    if turn.has_room {
+      expect not tab.is_visible(notice)
+    } else if turn.work is not :wall | :removal or tab.is_visible(notice) {
+      dismiss_notice(tab)
+    }
+
+    saved = read_whole(tab.stored(:local, "sheepfold") else "") else panic("the save is damaged")
+    for earlier, done in turns[..=number] {
+      if done.has_room { expect holds_work(saved, done.work, "{earlier}") }
+    }
+  }
 }
