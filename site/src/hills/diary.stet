@@ -76,8 +76,22 @@ spec fn takes_nothing_back(was: Diary, now: Diary, hill: Place) -> Bool {
 
 pub fn Diary.new() -> Diary { Diary {} }
 
+// It opens on Home Paddock if `place` isn't one of its hills.
+pub fn Diary.of(place: Place, entries: Map<Place, Entry>, draft: Draft?) -> Diary {
+  proved require every hill, entry in entries { suits(hill, entry.widening) }
+
+  Diary {
+    place: if place.is_made() and not entries.has(place) { :home_paddock } else { place },
+    entries,
+    draft,
+  }
+}
+
 // Another tab may have removed a hill. Then nothing that's done on it is kept, or brings it back.
 pub fn Diary.has(self, place: Place) -> Bool { not place.is_made() or @entries.has(place) }
+
+// The hills that have entries.
+pub fn Diary.hills(self) -> List<Place> { @entries.keys() }
 
 pub fn Diary.made_hills(self) -> List<Place> {
   claim every hill: Place { result.has(hill) == (hill.is_made() and @has(hill)) }

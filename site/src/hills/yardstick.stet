@@ -19,6 +19,17 @@ fn KeptStars.stars_for(self, score: Int) -> Int {
   if @second is some(target) and score >= target { 2 } else { 0 }
 }
 
+// Each star that either has, at the lower of the scores that won it.
+pub fn KeptStars.joined_with(self, other: KeptStars) -> KeptStars {
+  claim every score: Int {
+    result.stars_for(score) == max(@stars_for(score), other.stars_for(score))
+  }
+
+  KeptStars { second: lower_of(@second, other.second), third: lower_of(@third, other.third) }
+}
+
+fn lower_of(one: Int?, other: Int?) -> Int? { min(one else return other, other else return one) }
+
 // The stars that a player's best score has won.
 pub fn Yardstick.won_by(self, best: Int?) -> KeptStars {
   // They're worth just what each fold up to his best was, and a wider fold gains nothing from them.
