@@ -30,6 +30,7 @@ view Page() {
         "Some saved work couldn’t be read, and has been left out."
       </Notice>
     }
+    if game.shows_save_notice { <SaveNotice/> }
     if sharing.refusal is some(refusal) {
       <Notice on.dismiss={sharing.dismiss_refusal()}>{refusal}</Notice>
     }
@@ -92,6 +93,15 @@ view Notice(children: view(), on.dismiss, tone: Literal = "warning", ...div) {
       "Dismiss"
     </button>
   </div>
+}
+
+view SaveNotice() {
+  // The player may be far down the page.
+  task come_into_view { Window.scroll_into_view("save-notice") }
+
+  <Notice id="save-notice" on.dismiss={game.dismiss_save_notice()}>
+    "Your changes couldn't be saved on this device."
+  </Notice>
 }
 
 view Opener(sheet: Sheet, label: Str, children: view()) {

@@ -1,26 +1,21 @@
 // The game's state: which hill is being played, what has been built on it, and what the dog found.
-import storage
-import ./hills/diary { Diary, Draft, Receipt, score_of }
+import ./hills/diary { Draft, Receipt, score_of }
 import ./hills/made { Made, lacks_of }
 import ./hills/place { Place }
 import ./hills/plan { Plan }
-import ./hills/salvage { read_whole, salvage }
 import ./hills/widening { yardstick_of }
 import ./rules/builder { Builder }
 import ./rules/fold { Fold, fold_on }
 import ./rules/trial { Trial }
 import ./rules/wall { Wall }
+import ./saving { saved_diary }
 
-const save_key = "sheepfold"
-
-// The slot refuses damaged text, and sets it aside at the next save. Until then it gives its
-// default, which is what could be salvaged.
-var salvaged = salvage_if_damaged()
-live saved = storage.slot(save_key, @salvaged, from_text: read_whole, on.outside_change: catch_up())
+live saved = saved_diary(on.outside_change: catch_up())
 
 // A tab that's already open when the text is damaged keeps the diary that it has, and loses
 // nothing.
-pub var shows_damage_notice = @saved.is_unreadable
+pub var shows_damage_notice = @saved.is_damaged
+pub live shows_save_notice = @saved.shows_notice
 
 // While the draft is on show, `place` is the hill that was last played.
 pub var place = @saved.value.place
@@ -68,12 +63,9 @@ tested claim if not @is_drafting
   score_of(@place, @diary.entry(@place).best_walls) is some(kept) and kept >= score
 }
 
-fn salvage_if_damaged() -> Diary {
-  text = Storage.get(:local, save_key) else return Diary()
-  if read_whole(text) is none { salvage(text) } else { Diary() }
-}
-
 pub fn dismiss_damage_notice() { @shows_damage_notice = false }
+
+pub fn dismiss_save_notice() { @saved.dismiss_notice() }
 
 fn saved_fold() -> Fold {
   if not @is_drafting { return @place.fold_of(@saved.value.entry(@place).walls) }

@@ -1,5 +1,6 @@
 // What the page does when a save fails.
 import json
+import random
 import test_tabs { BrowserTab, css, open_tab }
 import ./hills/diary { Diary, score_of }
 import ./hills/salvage { read_whole }
@@ -83,9 +84,39 @@ test "while saves go on failing, a new best and a finished hill each bring the n
   expect tab.is_visible(notice)
 }
 
+test "a best that's earned again once there's room is saved, and the notice goes" {
+  tab = open_tab(nook_link(small_fold))
+  tab.set_storage_full(true)
+  score_seven(tab)
+  expect tab.is_visible(notice)
+  tab.set_storage_full(false)
+  run_dog(tab)
+  expect not tab.is_visible(notice)
+  tab.reload()
+  expect own_hills(tab) == ["Little Nook, Best: 7***"]
+}
+
+test "a wall that couldn't be saved gives way to another tab's" {
+  tab = open_tab("/")
+  fail_a_save(tab)
+  tab.set_storage_full(false)
+  lay(open_tab("/"), "Rod", "F6")
+  score_seven(tab)
+  tab.reload()
+  expect standing(tab, "rod") == "E6 F6 G6" and standing(tab, "corner") == "D2 D3 B4 C4 D4"
+}
+
 type Work = wall | best | finished_hill | new_link | wider_link | removal
 data Turn { work: Work, is_second_tab: Bool, has_room: Bool }
-type Turns = List<Turn> where it.size <= 5
+
+fn draw_turns(seed: Int) -> List<Turn> {
+  var dice = random.new(u64(seed))
+  List.filled_by(6, _ => Turn {
+    work: Work.all[dice.below(Work.all.size)],
+    is_second_tab: dice.below(2) == 0,
+    has_room: dice.below(2) == 0,
+  })
+}
 
 // Each turn has a hill of its own to work on, which has this title.
 fn do_work(tab: BrowserTab, work: Work, title: Str) {
@@ -116,10 +147,9 @@ fn holds_work(diary: Diary, work: Work, title: Str) -> Bool {
   }
 }
 
-test "work that has room is saved for good, and a player is told of a best or hill that hasn't" (
-  turns: Turns,
-) {
+test "work that has room is saved for good, and a player is told of a best or hill that hasn't" {
   set_time_limit(120s)
+  turns = draw_turns(each(0..16))
   var diary = Diary()
   for number in 0..turns.size { expect diary.add(made_nook(small_fold, "{number}")) }
   tabs = [open_on(json.encode(diary)), open_tab("/")]

@@ -117,6 +117,13 @@ pub fn Diary.go_to(edit self, place: Place) {
 
 pub fn Diary.entry(self, place: Place) -> Entry { @entries.get(place) else Entry {} }
 
+// Whether it has a hill, a best or a maker's fold that `before` hadn't.
+pub fn Diary.has_gained_on(self, before: Diary) -> Bool {
+  @entries.any((hill, entry) => {
+    not before.has(hill) or Entry { ..before.entry(hill), walls: entry.walls } != entry
+  })
+}
+
 // One of the player's hills, with the maker's fold that it has now.
 pub fn Diary.made(self, place: Place) -> Made? {
   :made(first, _) = place else return none
