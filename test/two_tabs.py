@@ -1,6 +1,7 @@
 #!/usr/bin/env python3
 """Two tabs that save at once. A busy tab sees storage as it was when its work began, and only real
 tabs show that, since a page test's tabs take turns."""
+import json
 import time
 
 from chromium import SLOW_READING, Tab
@@ -140,10 +141,45 @@ def a_slow_change_loses_nothing(browser, start, kind):
     quick.close()
 
 
+def the_last_room_goes_to_one_hill(browser, start, kind):
+    """The slow tab's hill is refused, as it would have been if that tab had known."""
+    plan = start["draft"]["plan"]
+    unplayed = {"walls": [], "best_walls": []}
+    fillers = [[{"made": [{**plan, "title": f"{n}"}, 0]}, unplayed] for n in range(23)]
+    slow = open_on(browser, {**start, "entries": start["entries"] + fillers}, SLOW_READING)
+    buttons, script, _ = changes_by("A")[kind]
+    click(slow, *buttons)
+    time.sleep(0.5)
+    slow.start(f"isSlow = true; {script}")
+    with browser.while_a_tab_is_slow():
+        quick = Tab(browser).visit("/" + nook_link(SMALL, "B"))
+        quick.wait_for("localStorage.sheepfold.includes('\"B\"')")
+    slow.wait_for("document.body.textContent.includes('You already have 30 hills of your own')")
+    slow.close()
+    diary = saved(quick.visit("/"))
+    assert len(diary["entries"]) == 30 and "B" in own_hills(diary) and diary["draft"]["plan"] == plan
+    quick.close()
+
+
+def a_best_outlasts_a_page_that_leaves_at_once(browser, start):
+    tab = open_on(browser, start)
+    buttons, script, is_in = changes_by("A")["best"]
+    click(tab, *buttons)
+
+    # The page is told that it's going in the very turn that earned the best.
+    assert is_in(json.loads(tab.run(f"""{script}
+        dispatchEvent(new PageTransitionEvent("pagehide"))
+        localStorage.sheepfold""")))
+    tab.close()
+
+
 with open_browser() as browser:
     start = nooks(browser)
     for kind in changes_by("A"):
         a_slow_change_loses_nothing(browser, start, kind)
+    for kind in ("link", "finish"):
+        the_last_room_goes_to_one_hill(browser, start, kind)
+    a_best_outlasts_a_page_that_leaves_at_once(browser, start)
     moss = black_moss(browser)
     for copies in (10, 29):
         a_link_keeps_a_best_that_is_earned_while_it_loads(browser, moss, copies)

@@ -131,9 +131,22 @@ pub fn open_draft() {
   start_afresh()
 }
 
-pub fn finish_draft() {
+// If the hill doesn't stay, the draft is shown again, and says that there's no room.
+pub action finish_draft() {
+  overlap if running
+
   if not is_still_here() or not @lacks.is_empty() { return }
-  if @saved.change(it => it.finish()) { show(copy @diary.place) }
+  if not @saved.change(it => it.finish()) { return }
+  show(copy @diary.place)
+  if not await hill_stays() { open_draft() }
+}
+
+// Waits for the save of a hill that has just been added. Another tab may turn out to have taken the
+// last room first, or to have removed the hill.
+pub fn hill_stays() -> Bool {
+  hill = @place
+  await until not @saved.is_saving
+  @diary.has(hill)
 }
 
 // Takes up what another tab has done here, or leaves a hill or a draft that has gone. Undo is
@@ -203,7 +216,7 @@ pub fn hurry_dog() {
 
 fn finish_trial() { play_to(@trial?.seconds() else return) }
 
-// A fold is saved in the very step that the dog passes it, so nothing can come between the two.
+// A fold is kept in the very step that the dog passes it, so nothing can come between the two.
 fn play_to(time: F64) {
   had_passed = @has_passed
   @seconds = time

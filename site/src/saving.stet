@@ -1,4 +1,5 @@
 // Keeps the diary in the browser's storage, and in step with the other tabs.
+import browser
 import json
 import storage
 import ./hills/diary { Diary }
@@ -12,6 +13,19 @@ data Reading { text: Text?, diary: Diary? }
 
 fn reading_of(text: Str?) -> Reading {
   Reading { text, diary: if text is some(found) { read_whole(found) } else { Diary() } }
+}
+
+// A tab sees storage as it was when its turn began, and hears of other tabs' saves only between
+// turns. This gives up its turn until it has had a few quick ones in a row, so that what it sees is
+// only moments old. A tab that's never idle still has to save, so it doesn't try for ever.
+fn wait_for_lull() {
+  var quick_turns = 0
+  for _ in 0..50 {
+    start = Clock.monotonic()
+    await sleep(0s)
+    quick_turns = if Clock.monotonic() - start <= 2ms { quick_turns + 1 } else { 0 }
+    if quick_turns == 3 { return }
+  }
 }
 
 // `on.outside_change` runs when another tab's save has been taken in.
@@ -55,27 +69,52 @@ pub helper saved_diary(on.outside_change) {
     on.outside_change()
   }
 
+  // The change shows at once, and is saved a moment later.
   pub fn change<R: Owned>(make_change: fn(edit Diary) -> R) -> R {
     read_again()
     result = make_change(edit @value)
-    write(json.encode(@value))
+    save()
     result
   }
 
-  fn write(text: Str) {
+  // All that's slow comes before the lull, so that another tab has no time to save after it.
+  action save() {
+    restart if running
+
+    loop {
+      read_again()
+      (seen, diary, text) = (@reading.text, @value, json.encode(@value))
+      await wait_for_lull()
+      if Storage.get(:local, save_key) == seen { return write(diary, text) }
+    }
+  }
+
+  pub live is_saving = save.running
+
+  // A page that's going gets no more turns.
+  task save_before_leaving {
+    window.on_pagehide(_ => {
+      if not save.running { return }
+      save.stop()
+      read_again()
+      write(@value, json.encode(@value))
+    })
+  }
+
+  fn write(take diary: Diary, text: Str) {
     if @reading.text != text {
       @slot.set(text)
-      if @slot.has_failed { return note_failure() }
+      if @slot.has_failed { return note_failure(diary) }
     }
 
-    (@reading, @base) = (Reading { text, diary: @value }, @value)
+    (@reading, @base) = (Reading { text, diary }, diary)
     (@refused, @shows_notice) = (none, false)
   }
 
   // Once the notice has been dismissed, it takes more than a wall to bring it back.
-  fn note_failure() {
-    if @refused is not some(before) or @value.has_gained_on(before) { @shows_notice = true }
-    @refused = @value
+  fn note_failure(diary: Diary) {
+    if @refused is not some(before) or diary.has_gained_on(before) { @shows_notice = true }
+    @refused = diary
   }
 
   pub fn dismiss_notice() { @shows_notice = false }

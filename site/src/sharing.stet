@@ -28,23 +28,33 @@ task hear_links {
 
   fragment = router.fragment()
   code = fragment.strip_prefix(marker) else return
+  open_link(code)
+}
+
+action open_link(code: Str) {
+  overlap if running
+
   sheets.close()
-  @refusal = open_link(code)
+  @refusal = none
+  if await receive(code) is some(refusal) { @refusal = refusal }
 
   // The link leaves the address, so that a reload or Back doesn't open it again.
   router.replace(Href.on_this_site(router.url.cut('#').0) else "#")
 }
 
-fn open_link(code: Str) -> Text? {
+// Returns why the link is refused, if it is.
+fn receive(code: Str) -> Text? {
   made = hill_in(code) catch fault { return sentence_for(fault) }
-  match game.receive(made) {
-    :opened => {}
-    :improved(from, to) =>
-      @improvements.push("The maker’s fold on {made.plan.title} is now {to}, up from {from}.")
-    :no_room => return "That link’s hill wasn’t added. {no_room}"
-  }
+  loop {
+    match game.receive(made) {
+      :opened => {}
+      :improved(from, to) =>
+        @improvements.push("The maker’s fold on {made.plan.title} is now {to}, up from {from}.")
+      :no_room => return "That link’s hill wasn’t added. {no_room}"
+    }
 
-  none
+    if await game.hill_stays() { return none }
+  }
 }
 
 table sentence_for(fault: BadLink) -> Text {
