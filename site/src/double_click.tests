@@ -1,7 +1,9 @@
 // The rest of a double click does nothing to what its first click uncovered.
-import test_tabs { BrowserTab, css, open_tab }
-import ./playing { click_on, ground_on, nook_link, squares_drawn }
-import ./rules/helpers { small_fold }
+import test_tabs { BrowserTab, css, open_tab, wait }
+import ./playing {
+  build_small_fold, click_on, ground_on, nook_link, run_dog, squares_drawn, start_copy,
+}
+import ./rules/helpers { middle_fold, small_fold, wide_fold }
 
 with test_tabs
 
@@ -28,4 +30,106 @@ test "a double click that starts a draft or closes its sections paints nothing" 
   tab.click("Start with thin grass")
   tab.double_click("Replace")
   expect tab.count(css("#hill [data-ground=thin]")) == 12 * 9 and tab.is_disabled("Undo")
+}
+
+// The controls whose click takes away what was under the pointer.
+type Closer =
+  | start_with_grass
+  | start_with_copy
+  | replace
+  | cancel
+  | done
+  | close
+  | outside
+  | hill_card
+  | remove
+  | dismiss
+  | next_hill
+  | finish
+
+// Plays up to that click, and returns its target.
+fn lead_up_to(tab: BrowserTab, closer: Closer) -> Text {
+  if closer is :replace | :cancel | :done | :close | :outside | :finish { start_copy(tab) }
+  match closer {
+    :start_with_grass | :start_with_copy | :replace | :cancel => open_make_a_hill(tab)
+    :done | :close | :outside => tab.click("Choose sections")
+    :hill_card | :remove => tab.click("Hills")
+    :dismiss => for fold in [middle_fold, wide_fold] { tab.visit(nook_link(fold)) }
+    :next_hill => {
+      tab.visit(nook_link(small_fold, "Far Nook"))
+      tab.visit(nook_link(small_fold))
+    }
+    :finish => tab.type("Title", "Mine")
+  }
+
+  match closer {
+    :replace | :cancel => tab.click("Start with thin grass")
+    :remove => tab.click("Remove Little Nook")
+    :next_hill | :finish => {
+      build_small_fold(tab)
+      run_dog(tab)
+    }
+    else => {}
+  }
+
+  target_of(closer)
+}
+
+table target_of(closer: Closer) -> Text {
+  :start_with_grass => "Start with thin grass"
+  :start_with_copy  => "Start with a copy"
+  :replace          => "Replace"
+  :cancel           => "Cancel"
+  :done             => "Done"
+  :close            => "Close"
+  :outside          => css("dialog")
+  :hill_card        => css("[data-place=mire_foot]")
+  :remove           => css(".confirm button", text: "Remove")
+  :dismiss          => css(".masthead + .notice button")
+  :next_hill        => "On to Far Nook"
+  :finish           => "Finish"
+}
+
+// `x` and `y` are in the window.
+fn tap_at(tab: BrowserTab, target: Str, x: F64, y: F64) {
+  box = tab.bounding_box(target)
+  tab.finger_down(target, x - box.x, y - box.y)
+  tab.finger_up()
+}
+
+// All that shows and all that's saved, after one click or two.
+fn outcome_of(
+  closer: Closer,
+  width: Int,
+  height: Int,
+  is_touch: Bool,
+  clicks: Int,
+) -> (Text, Text?) {
+  tab = open_tab(nook_link(small_fold), browser: "{clicks}")
+  tab.resize(width, height)
+  target = lead_up_to(tab, closer)
+  wait(1s)
+  box = tab.bounding_box(target)
+  (x, y) = if closer is :outside { (200.0, -20.0) } else { (box.width / 2.0, box.height / 2.0) }
+  tab.point_at(target, x, y)
+  if is_touch {
+    point = tab.bounding_box(target)
+    tap_at(tab, target, point.x + x, point.y + y)
+    beneath = css(if tab.count(css("dialog")) > 0 { "dialog" } else { ".page" })
+    if clicks == 2 { tap_at(tab, beneath, point.x + x, point.y + y) }
+  } else if clicks == 2 {
+    tab.double_click(target)
+  } else {
+    tab.click(target)
+  }
+
+  (tab.screen(), tab.stored(:local, "sheepfold"))
+}
+
+test "wherever a click takes something away, a double click or tap does just what one would" {
+  set_time_limit(120s)
+  closer = each(Closer.all)
+  (width, height, is_touch) = each((1280, 900, false), (390, 800, true))
+  expect outcome_of(closer, width, height, is_touch, 2)
+    == outcome_of(closer, width, height, is_touch, 1)
 }
