@@ -21,6 +21,7 @@ view Page() {
   <div
     class="page"
     on.keydown={commands.hear(event)}
+    on.mousedown={gestures.count_press(event)}
     on.pointerup={gestures.release(event)}
     on.pointercancel={gestures.cancel(event)}
   >
@@ -34,8 +35,8 @@ view Page() {
     if sharing.refusal is some(refusal) {
       <Notice on.dismiss={sharing.dismiss_refusal()}>{refusal}</Notice>
     }
-    for index, improvement in sharing.improvements key index {
-      <Notice tone="success" on.dismiss={sharing.dismiss_improvement(index)}>{improvement}</Notice>
+    for improvement in sharing.improvements {
+      <Notice tone="success" on.dismiss={sharing.dismiss_improvement(improvement.id)}>{improvement.sentence}</Notice>
     }
     <main class="game">
       <div class="hillside">

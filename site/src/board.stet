@@ -30,7 +30,7 @@ pub view Board() {
       tabindex="0"
       class.carrying={game.builder.is_carrying()}
       class.painting={painting.brush is not none}
-      on.pointerdown={gestures.press_hill(event)}
+      on.pointerdown={gestures.press_on(event, :hill)}
       on.pointermove={gestures.move(event)}
       on.pointerleave={gestures.leave_hill()}
       on.contextmenu.prevent={gestures.right_click(event)}

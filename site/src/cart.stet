@@ -27,7 +27,7 @@ view CartSection(section: Section) {
     aria-label={section.label}
     aria-description={if @standing is some(wall) { "Laid at {wall.at.name()}" }}
     aria-pressed={@is_held}
-    on.pointerdown={gestures.press_cart(event, section)}
+    on.pointerdown={gestures.press_on(event, :cart(section))}
     on.pointermove={gestures.move(event)}
     on.contextmenu.prevent={gestures.right_click(event)}
     on.click={if event.click_count == 0 { choose_by_key(section) }}

@@ -1,7 +1,7 @@
 // The rest of a double click does nothing to what its first click uncovered.
 import test_tabs { BrowserTab, css, open_tab, wait }
 import ./playing {
-  build_small_fold, click_on, ground_on, nook_link, run_dog, squares_drawn, start_copy,
+  build_small_fold, click_on, ground_on, nook_link, point_to, run_dog, squares_drawn, start_copy,
 }
 import ./rules/helpers { middle_fold, small_fold, wide_fold }
 
@@ -30,6 +30,38 @@ test "a double click that starts a draft or closes its sections paints nothing" 
   tab.click("Start with thin grass")
   tab.double_click("Replace")
   expect tab.count(css("#hill [data-ground=thin]")) == 12 * 9 and tab.is_disabled("Undo")
+}
+
+test "a click of its own counts, however near to the one that closed a sheet" {
+  set_time_limit(120s)
+  tab = open_tab(nook_link(small_fold))
+  tab.resize(1280, 900)
+  open_make_a_hill(tab)
+  box = tab.bounding_box("Start with a copy")
+  (x, y) = (box.x + box.width / 2.0, box.y + box.height / 2.0)
+  if each(true, false) {
+    tab.tap("Start with a copy")
+    wait(600ms)
+    tap_at(tab, css(".page"), x, y)
+  } else {
+    tab.click("Start with a copy")
+    tab.point_at(css(".page"), x, y)
+    tab.pointer_down()
+    tab.pointer_up()
+  }
+
+  expect lush(tab) == "C2 D2 C3 G5"
+}
+
+test "both clicks count if the first is on the hill" {
+  tab = open_tab(nook_link(small_fold))
+  start_copy(tab)
+  tab.click("Ewe")
+  point_to(tab, "E4")
+  tab.double_click(css("#hill"))
+  expect tab.count(css("#hill [data-ewe]")) == 1
+  tab.click("Undo")
+  expect tab.count(css("#hill [data-ewe]")) == 2
 }
 
 // The controls whose click takes away what was under the pointer.
@@ -120,7 +152,8 @@ fn outcome_of(
   } else if clicks == 2 {
     tab.double_click(target)
   } else {
-    tab.click(target)
+    tab.pointer_down()
+    tab.pointer_up()
   }
 
   (tab.screen(), tab.stored(:local, "sheepfold"))

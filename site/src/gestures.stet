@@ -1,4 +1,5 @@
 // Turns what a mouse, a pen or a finger does into moves of the builder's hand, or of the brush.
+import browser
 import page
 import ./art/geometry { Point, full_width, margin, square_of, squares_crossed }
 import ./game
@@ -8,6 +9,10 @@ import ./rules/wall { Section }
 
 // A press that wanders no farther than this, in pixels, is a click.
 const click_slack = 6.0
+
+// A tap that's this near to the last, and this soon after it, makes a double tap.
+const double_tap_slack = 40.0
+const double_tap_ms = 500.0
 
 pub data Drag {
   press: PointerEvent,
@@ -44,15 +49,59 @@ fn can_begin(event: PointerEvent) -> Bool {
 
 fn is_dragging(event: PointerEvent) -> Bool { @drag?.press.id == event.id }
 
-pub fn press_cart(event: PointerEvent, section: Section) {
+pub type Target = hill | cart(Section)
+
+// The latest click, unless it was on the hill or the cart. It may have uncovered them.
+var click_elsewhere: PointerEvent? = none
+var uncounted_press: (PointerEvent, Target)? = none
+
+// Stet keeps the rest of a double click from a control that it has uncovered, but not until the
+// mouse's events, which come after this one. Only they count clicks, so a mouse's press waits for
+// them. A finger's come when it's lifted, which is too late, so it goes by the time.
+pub fn press_on(event: PointerEvent, target: Target) {
+  if @click_elsewhere is some(click) and distance(click, event) <= double_tap_slack {
+    if not event.touch and not event.pen {
+      @uncounted_press = (event, target)
+      return
+    }
+
+    if event.time_stamp - click.time_stamp <= double_tap_ms { return }
+  }
+
+  begin(event, target)
+}
+
+var first_pressed: Element? = none
+
+// Nor does the rest of a double click select the words that its first click has uncovered.
+pub fn count_press(mouse_down: PointerEvent) {
+  if mouse_down.click_count <= 1 {
+    @first_pressed = browser.event_of(mouse_down.handle)?.target_element
+    if @uncounted_press.take() is some((event, target)) { begin(event, target) }
+  } else if @first_pressed?.is_connected == false {
+    mouse_down.prevent_default()
+  }
+}
+
+fn distance(from: PointerEvent, to: PointerEvent) -> F64 {
+  (to.client_x - from.client_x).hypot(to.client_y - from.client_y)
+}
+
+fn begin(event: PointerEvent, target: Target) {
   if not can_begin(event) { return }
+  match target {
+    :hill => press_hill(event)
+    :cart(section) => press_cart(event, section)
+  }
+}
+
+fn press_cart(event: PointerEvent, section: Section) {
   @drag = Drag { press: event, latest: event }
   painting.put_down()
   game.build(it => it.choose(section))
 }
 
-pub fn press_hill(event: PointerEvent) {
-  if not can_begin(event) { return }
+fn press_hill(event: PointerEvent) {
   square = square_under(event) else return
   @drag = Drag { press: event, latest: event, has_been_on_hill: true }
   if painting.brush is not none { return move_brush(event) }
@@ -84,8 +133,7 @@ pub fn move(event: PointerEvent) {
 
 fn drag_to(event: PointerEvent, square: Square?) {
   Drag { press, has_moved, has_been_on_hill, .. } = @drag else return
-  distance = (event.client_x - press.client_x).hypot(event.client_y - press.client_y)
-  if not has_moved and distance <= click_slack { return }
+  if not has_moved and distance(press, event) <= click_slack { return }
   @drag = Drag {
     press,
     latest: event,
@@ -102,6 +150,8 @@ fn drag_to(event: PointerEvent, square: Square?) {
 // A section that's dragged off the hill goes back in the cart. One that never got there stays
 // chosen. A click counts where it began, even if it slips over the rim.
 pub fn release(event: PointerEvent) {
+  @uncounted_press = none
+  @click_elsewhere = if is_dragging(event) { none } else { event }
   if not is_dragging(event) { return }
   Drag { has_moved, has_been_on_hill, .. } = @drag.take() else return
   painting.end_stroke()

@@ -19,9 +19,16 @@ pub var refusal: Text? = none
 pub fn dismiss_refusal() { @refusal = none }
 
 // What links have improved since the page was loaded. Each stays until it's dismissed.
-pub var improvements: List<Text> = []
+pub var improvements: List<Improvement> = []
 
-pub fn dismiss_improvement(index: Int) { @improvements.remove(index) }
+// Each has a button of its own, or a double click would dismiss two.
+pub data Improvement { key id: Int, sentence: Text }
+
+fn announce(sentence: Str) {
+  @improvements.push(Improvement { id: (@improvements.last()?.id else 0) + 1, sentence })
+}
+
+pub fn dismiss_improvement(id: Int) { @improvements.retain(it => it.id != id) }
 
 task hear_links {
   restart on router.fragment()
@@ -49,7 +56,7 @@ fn receive(code: Str) -> Text? {
     match game.receive(made) {
       :opened => {}
       :improved(from, to) =>
-        @improvements.push("The maker’s fold on {made.plan.title} is now {to}, up from {from}.")
+        announce("The maker’s fold on {made.plan.title} is now {to}, up from {from}.")
       :no_room => return "That link’s hill wasn’t added. {no_room}"
     }
 
