@@ -1,6 +1,6 @@
 // The page in small windows.
-import test_tabs { BoundingBox, BrowserTab, css, open_tab }
-import ./playing { choose_hill, nook_link, start_draft }
+import test_tabs { BoundingBox, BrowserTab, css, open_blank_tab, open_tab }
+import ./playing { build_small_fold, choose_hill, lay, nook_link, run_dog, start_copy, start_draft }
 import ./rules/helpers { small_fold, wide_fold }
 
 with test_tabs
@@ -38,5 +38,93 @@ test "a notice about the widest title is all on a phone's screen" {
   tab.visit(nook_link(wide_fold, widest_title))
   for box in tab.bounding_boxes(css(".notice, .notice p, .notice button")) {
     expect is_across(box, 360) and box.y >= 0.0 and box.y + box.height <= 700.0
+  }
+}
+
+type Screen =
+  | notices_and_score
+  | leaks
+  | square_draft
+  | tall_draft
+  | hills
+  | question
+  | new_draft
+  | sections
+  | makers_fold
+  | link
+  | help
+
+// Each screen is as crowded as it can be. This returns the selector of the part that's in front.
+fn show(tab: BrowserTab, screen: Screen) -> Text {
+  tab.visit(nook_link(small_fold, widest_title))
+  match screen {
+    :notices_and_score => {
+      tab.visit(nook_link(small_fold, "M".repeat(30)))
+      tab.visit(nook_link(wide_fold, widest_title))
+      tab.set_storage_full(true)
+      build_small_fold(tab)
+      run_dog(tab)
+    }
+    :leaks => {
+      choose_hill(tab, "black_moss")
+      lay(tab, "Rod", "A1")
+      run_dog(tab)
+    }
+    :square_draft => start_draft(tab, 13, 13)
+    :tall_draft => start_draft(tab, 6, 13)
+    :hills | :question | :new_draft => tab.click("Hills")
+    :sections => start_copy(tab)
+    :makers_fold => tab.click("Maker’s fold")
+    :link => tab.click("Copy link")
+    :help => tab.click("How to play")
+  }
+
+  match screen {
+    :question => tab.click("Remove {widest_title}")
+    :new_draft => tab.click("Make a hill")
+    :sections => tab.click("Choose sections")
+    else => {}
+  }
+
+  if screen is :question {
+    ".confirm"
+  } else if tab.count(css("dialog")) > 0 {
+    "dialog"
+  } else {
+    ".page"
+  }
+}
+
+// The least window, and one on each side of every width at which the styles change.
+const windows: List<(Int, Int)> = [
+  (320, 240), (320, 400), (360, 700), (375, 300), (412, 380), (543, 320), (544, 320), (639, 360),
+  (640, 240), (703, 375), (704, 900), (769, 400), (895, 900), (896, 240),
+]
+
+const words = "button, h1, h2, h3, p, li, dt, dd, figcaption"
+
+test "on every screen and in any window, nothing overlaps or runs off the side" {
+  set_time_limit(120s)
+  tab = open_blank_tab()
+  if each(false, true) { tab.add_touch_screen() }
+  front = show(tab, each(Screen.all))
+  for (width, height) in windows {
+    tab.resize(width, height)
+    hill = tab.bounding_box(css("#hill"))
+    boxes = tab.bounding_boxes(css("{front} :is({words}, input, textarea, #hill)"))
+    var faults = List<Text>()
+    if max(hill.width, hill.height) < 280.0 { faults.push("the hill is too small") }
+    for selector in ["html", front[..], "{front} :is({words}, label, .record)"] {
+      if tab.overflows_horizontally(css(selector)) { faults.push("{selector} overflows") }
+    }
+
+    for index, box in boxes {
+      if not is_across(box, width) { faults.push("the box at {box.x}, {box.y} runs off the side") }
+      if boxes[..index].any(other => other.overlaps(box)) {
+        faults.push("the box at {box.x}, {box.y} overlaps")
+      }
+    }
+
+    expect (width, height, faults) == (width, height, [])
   }
 }
