@@ -23,9 +23,12 @@ html, body { background: var(--paper) }
 .notice { display: flex; align-items: center; gap: 0.75rem; margin-bottom: 0.5rem; padding-block: 0.35rem }
 .notice p { flex: 1; margin: 0 }
 
+/* A title may be one word that's wider than the window. */
+.notice p, dialog :is(h2, p) { overflow-wrap: anywhere }
+
 .game { display: grid; grid-template-columns: minmax(0, 1fr) 22rem; gap: 1.5rem; align-items: start }
 
-.panel { display: grid; gap: 0.65rem }
+.panel { display: grid; grid-template-columns: minmax(0, 1fr); gap: 0.65rem }
 .panel h2 { margin: 0; font: 700 1.5rem var(--font-heading); overflow-wrap: anywhere }
 .panel p { margin: 0 }
 
@@ -35,11 +38,16 @@ html, body { background: var(--paper) }
 /* In a short window the panel is wider, so that the cart takes two rows and the report stays in view. */
 @media (height < 52rem) {
   :root { --cart-columns: 6 }
-  .game { grid-template-columns: minmax(0, 1fr) clamp(20rem, 32vw, 27rem) }
+  .game { grid-template-columns: minmax(18rem, 1fr) minmax(0, clamp(20rem, 32vw, 27rem)) }
+}
+
+@media (width < 44rem) {
+  .page { padding-inline: 0.5rem }
+  .game { gap: 0.75rem }
 }
 
 /* In one column, the hill's name goes above the board and the key to the map goes last. */
-@media (width < 56rem) and (orientation: portrait) {
+@media (width < 40rem), (width < 56rem) and (orientation: portrait) {
   :root { --cart-columns: 6 }
   .page { padding-inline: 0.5rem }
   .masthead { min-height: 3rem; gap: 0 }

@@ -36,7 +36,9 @@ view Page() {
       <Notice on.dismiss={sharing.dismiss_refusal()}>{refusal}</Notice>
     }
     for improvement in sharing.improvements {
-      <Notice tone="success" on.dismiss={sharing.dismiss_improvement(improvement.id)}>{improvement.sentence}</Notice>
+      <Notice tone="success" on.dismiss={sharing.dismiss_improvement(improvement.id)}>
+        {improvement.sentence}
+      </Notice>
     }
     <main class="game">
       <div class="hillside">

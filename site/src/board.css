@@ -1,6 +1,7 @@
-/* The board is as large as it can be without running off the bottom of the window. */
+/* The board is as large as it can be without running off the bottom of the window, unless its longer
+   side would then be too short to build on. */
 .board {
-  width: min(100%, max(20rem * min(1, var(--shape)), (100dvh - 9.5rem) * var(--shape)));
+  width: min(100%, max(var(--least-side, 20rem) * min(1, var(--shape)), (100dvh - 9.5rem) * var(--shape)));
   margin-inline: auto;
   border-radius: 14px;
   background: var(--moor);
@@ -8,8 +9,13 @@
 }
 
 /* In one column, a tall hill leaves room for the cart below it. */
-@media (width < 56rem) and (orientation: portrait) {
-  .board { max-width: calc(max(52dvh, 80vw) * var(--shape)) }
+@media (width < 40rem), (width < 56rem) and (orientation: portrait) {
+  .board { max-width: calc(max(52dvh, 80vw, 282px) * var(--shape)) }
+}
+
+/* A finger can't scroll the page from the hill, so in the least windows it leaves room at its sides. */
+@media (width < 24rem) and (height < 24rem) {
+  .board { --least-side: 282px }
 }
 
 svg { display: block; width: 100%; user-select: none; touch-action: none }

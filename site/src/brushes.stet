@@ -22,19 +22,21 @@ table label_of(brush: Brush) -> Str {
 }
 
 pub view Brushes() {
-  <div class="brushes" role="group" aria-label="Brushes">
-    for ground in Ground.all key ground.name {
-      <BrushButton brush={:ground(ground)}><Swatch ground={ground}/></BrushButton>
-    }
-    <BrushButton brush={:ewe}>
-      <svg viewBox="-22 -21 46 46" aria-hidden="true"><Ewe/></svg>
-    </BrushButton>
-    <button class="plain" aria-pressed={painting.brush is none} on.click={painting.put_down()}>
-      <svg viewBox="-6 -46 92 92" aria-hidden="true">
-        <Stonework wall={Wall { section: :elbow, at: Square { x: 0, y: 0 } }}/>
-      </svg>
-      "Walls"
-    </button>
+  <div class="rack">
+    <div class="brushes" role="group" aria-label="Brushes">
+      for ground in Ground.all key ground.name {
+        <BrushButton brush={:ground(ground)}><Swatch ground={ground}/></BrushButton>
+      }
+      <BrushButton brush={:ewe}>
+        <svg viewBox="-22 -21 46 46" aria-hidden="true"><Ewe/></svg>
+      </BrushButton>
+      <button class="plain" aria-pressed={painting.brush is none} on.click={painting.put_down()}>
+        <svg viewBox="-6 -46 92 92" aria-hidden="true">
+          <Stonework wall={Wall { section: :elbow, at: Square { x: 0, y: 0 } }}/>
+        </svg>
+        "Walls"
+      </button>
+    </div>
   </div>
 }
 

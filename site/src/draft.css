@@ -11,7 +11,7 @@
 }
 
 .start > :global(svg) { height: min(12rem, 20dvh) !important }
-.start p { margin: 0; overflow-wrap: anywhere }
+.start p { margin: 0 }
 
 .side-length { display: flex; align-items: center; gap: 0.5rem; min-height: 2rem }
 .side-length span { flex: 0 0 3rem }

@@ -1,4 +1,4 @@
-.goals { display: flex; align-items: center; justify-content: space-between; min-height: 1.75rem }
+.goals { display: flex; flex-wrap: wrap; align-items: center; justify-content: space-between; min-height: 1.75rem }
 
 ul { display: flex; gap: 0.75rem; margin: 0; padding: 0; list-style: none }
 li { display: flex; align-items: center; gap: 0.25rem; margin: 0; font-size: 0.85rem; font-weight: 600 }

@@ -1,5 +1,8 @@
 // The page in small windows.
+import json
 import test_tabs { BoundingBox, BrowserTab, css, open_blank_tab, open_tab }
+import ./hills/diary { Diary }
+import ./hills/place { Place }
 import ./playing { build_small_fold, choose_hill, lay, nook_link, run_dog, start_copy, start_draft }
 import ./rules/helpers { small_fold, wide_fold }
 
@@ -41,8 +44,30 @@ test "a notice about the widest title is all on a phone's screen" {
   }
 }
 
+test "in the least window, the notice of a failed save is scrolled into view each time" {
+  set_time_limit(120s)
+  tab = open_tab(nook_link(small_fold))
+  tab.resize(320, 240)
+  build_small_fold(tab)
+  tab.set_storage_full(true)
+  for is_finishing in [false, true] {
+    if is_finishing {
+      start_copy(tab)
+      tab.type("Title", "Mine")
+      build_small_fold(tab)
+    }
+
+    run_dog(tab)
+    if is_finishing { tab.click("Finish") }
+    notice = tab.bounding_box(css("#save-notice"))
+    expect notice.y >= 0.0 and notice.y + notice.height <= 240.0
+    tab.click("Dismiss")
+  }
+}
+
 type Screen =
   | notices_and_score
+  | high_score
   | leaks
   | square_draft
   | tall_draft
@@ -63,6 +88,14 @@ fn show(tab: BrowserTab, screen: Screen) -> Text {
       tab.visit(nook_link(wide_fold, widest_title))
       tab.set_storage_full(true)
       build_small_fold(tab)
+      run_dog(tab)
+    }
+    :high_score => {
+      var diary = Diary()
+      diary.go_to(:black_moss)
+      diary.keep_walls(:black_moss, Place.black_moss.old_fold().walls)
+      tab.store(:local, "sheepfold", json.encode(diary))
+      tab.reload()
       run_dog(tab)
     }
     :leaks => {

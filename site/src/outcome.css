@@ -14,6 +14,8 @@
 /* The look dims whatever is busy, but the count should be read as it climbs. */
 .outcome[aria-busy="true"] { opacity: 1 }
 
+.outcome button { padding-block: 0.25rem; white-space: normal; overflow-wrap: anywhere }
+
 h3 { margin: 0; font: 700 1.15rem var(--font-heading) }
 .fault { color: var(--alarm-text) }
 .score { display: flex; align-items: center; justify-content: space-between; font-size: 1.15rem }

@@ -3,4 +3,4 @@
 .sheet-of-notes { width: 42rem }
 
 header { display: flex; flex-wrap: nowrap; align-items: center; justify-content: space-between }
-h2 { margin: 0; font: 700 1.5rem var(--font-heading); overflow-wrap: anywhere }
+h2 { margin: 0; font: 700 1.5rem var(--font-heading) }

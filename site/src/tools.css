@@ -10,3 +10,7 @@ button:hover:enabled { border-color: var(--primary) }
   .tools { grid-template-columns: repeat(6, minmax(0, 1fr)) }
   button { flex-direction: column; gap: 0.1rem; height: 3.1rem; padding: 0; font-size: 0.72rem }
 }
+
+@media (width < 22rem) {
+  .tools { grid-template-columns: repeat(3, minmax(0, 1fr)) }
+}
