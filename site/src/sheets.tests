@@ -1,5 +1,6 @@
 import test_tabs { css, open_tab, wait }
-import ./playing { build_first_fold, choose_hill, lay, run_dog, standing }
+import ./playing { build_first_fold, choose_hill, lay, nook_link, run_dog, standing }
+import ./rules/helpers { small_fold }
 
 with test_tabs
 
@@ -47,6 +48,18 @@ test "the old shepherd's fold is shown only when it's asked for, and leaves the 
   tab.press("r")
   tab.click("Close")
   expect standing(tab, "rod") == "D7 E7 F7" and tab.count(css("dialog")) == 0
+}
+
+test "the picture of a fold is named for whoever built it" {
+  (address, opener, name) = each(
+    (nook_link(small_fold), "Maker’s fold", "The maker’s walls"),
+    ("/", "Old shepherd’s fold", "The old shepherd’s walls"),
+  )
+
+  tab = open_tab(address)
+  tab.click(opener)
+  tab.click("Show me how")
+  expect tab.name_of(css("dialog .portrait")) == name
 }
 
 test "the key gives each grass's worth, and the help has the rules and the keys" {
