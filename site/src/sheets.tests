@@ -1,5 +1,7 @@
 import test_tabs { css, open_tab, wait }
-import ./playing { build_first_fold, choose_hill, lay, nook_link, run_dog, standing }
+import ./playing {
+  build_first_fold, build_small_fold, choose_hill, lay, nook_link, run_dog, standing,
+}
 import ./rules/helpers { small_fold }
 
 with test_tabs
@@ -60,6 +62,21 @@ test "the picture of a fold is named for whoever built it" {
   tab.click(opener)
   tab.click("Show me how")
   expect tab.name_of(css("dialog .portrait")) == name
+}
+
+test "on a player's hill, nothing that's shown or read out mentions the old shepherd" {
+  tab = open_tab(nook_link(small_fold))
+  build_small_fold(tab)
+  controls = [
+    "Send the dog", "Skip ahead", "Maker’s fold", "Show me how", "Close", "Copy link", "Close",
+    "How to play", "Close", "Hills", "Make a hill",
+  ]
+
+  for control in controls {
+    tab.click(control)
+    expect not tab.screen().contains("shepherd")
+    expect tab.count(css("[aria-label*=shepherd], [aria-description*=shepherd]")) == 0
+  }
 }
 
 test "the key gives each grass's worth, and the help has the rules and the keys" {
