@@ -65,7 +65,7 @@ view OldFold() {
     if not game.place.is_made() { " It’s the widest fold that we know of." }
   </p>
   if @is_revealed {
-    <Portrait fold={game.diary.old_fold(game.place)} label="The old shepherd’s walls"/>
+    <Portrait fold={game.diary.old_fold(game.place)} label="The {game.place.rival()}’s walls"/>
   } else {
     <button class="primary" on.click={@is_revealed = true}>
       <Icon name={icons.eye}/>"Show me how"
