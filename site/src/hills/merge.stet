@@ -31,29 +31,57 @@ pub fn merged(base: Diary, mine: Diary, theirs: Diary) -> Diary {
     }
   }
 
-  kept = theirs.hills().filter(hill => mine.has(hill) or has_touched(theirs, base, hill))
-  added = mine.hills().filter(
-    hill => not theirs.hills().has(hill)
-      and has_touched(mine, base, hill)
-      and (not hill.is_made() or not base.has(hill))
-  )
-  var entries = Map<Place, Entry>(), is_crowded = false
-  for hill in kept + added {
-    if hill.is_made()
-        and not theirs.has(hill)
-        and entries.count((it, _) => it.is_made()) >= most_made_hills {
-      is_crowded = true
-    } else if mine.has(hill) {
-      entries[hill] = merged_entry(hill, base.entry(hill), mine.entry(hill), theirs.entry(hill))
-    } else {
-      entries[hill] = theirs.entry(hill)
-    }
+  (hills, is_crowded) = hills_that_stay(base, mine, theirs)
+  var entries = Map<Place, Entry>()
+  for index, hill in hills {
+    invariant every other: Place { entries.has(other) == hills[..index].has(other) }
+    invariant every other, entry in entries { is_fair_entry(other, entry, base, mine, theirs) }
+
+    entries[hill] = entry_on(hill, base, mine, theirs)
   }
 
-  // The hill that there's no longer room for may have been finished from the draft that's saved.
+  // A hill that there's no longer room for may have been finished from the draft that's saved.
   var draft = merged_draft(base.draft, mine.draft, theirs.draft)
   if is_crowded and draft is none { draft = theirs.draft }
   Diary.of(pick(base.place, mine.place, theirs.place), entries, draft)
+}
+
+// The hills that get entries, and whether any of mine was left out for want of room.
+fn hills_that_stay(base: Diary, mine: Diary, theirs: Diary) -> (List<Place>, Bool) {
+  claim every hill: Place {
+    if theirs.hills().has(hill) and (mine.has(hill) or has_touched(theirs, base, hill)) {
+      result.0.has(hill)
+    }
+  }
+
+  claim every hill: Place {
+    if not hill.is_made() and mine.hills().has(hill) and has_touched(mine, base, hill) {
+      result.0.has(hill)
+    }
+  }
+
+  claim every hill in result.0 { theirs.has(hill) or not base.has(hill) }
+
+  kept = theirs.hills().filter(hill => mine.has(hill) or has_touched(theirs, base, hill))
+  begun = mine.hills().filter(hill => not hill.is_made() and has_touched(mine, base, hill))
+  added = mine.made_hills().filter(hill => not base.has(hill) and not theirs.has(hill))
+  room = max(0, most_made_hills - kept.count(hill => hill.is_made()))
+  (kept + begun + added[..min(room, added.size)], added.size > room)
+}
+
+spec fn is_fair_entry(hill: Place, entry: Entry, base: Diary, mine: Diary, theirs: Diary) -> Bool {
+  suits(hill, entry.widening)
+    and (theirs.entry(hill) == base.entry(hill) or is_as_good(hill, entry, theirs.entry(hill)))
+    and (not mine.has(hill)
+      or mine.entry(hill) == base.entry(hill)
+      or is_as_good(hill, entry, mine.entry(hill)))
+}
+
+fn entry_on(hill: Place, base: Diary, mine: Diary, theirs: Diary) -> Entry {
+  claim is_fair_entry(hill, result, base, mine, theirs)
+
+  if not mine.has(hill) { return theirs.entry(hill) }
+  merged_entry(hill, base.entry(hill), mine.entry(hill), theirs.entry(hill))
 }
 
 fn has_touched(diary: Diary, base: Diary, hill: Place) -> Bool {
