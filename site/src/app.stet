@@ -11,6 +11,7 @@ import ./game
 import ./gestures
 import ./goals { Goals }
 import ./help { Legend }
+import ./notice { Notice, SaveNotice }
 import ./outcome { Outcome }
 import ./sharing { CopyLink }
 import ./sheets { Sheet, Sheets }
@@ -31,7 +32,7 @@ view Page() {
         "Some saved work couldn’t be read, and has been left out."
       </Notice>
     }
-    if game.shows_save_notice { <SaveNotice/> }
+    if game.shows_save_notice and not sheets.is_open { <SaveNotice/> }
     if sharing.refusal is some(refusal) {
       <Notice on.dismiss={sharing.dismiss_refusal()}>{refusal}</Notice>
     }
@@ -81,30 +82,6 @@ view Heading() {
     <hgroup><h2>{game.place.title()}</h2><p>{game.place.advice()}</p></hgroup>
     if game.place.is_made() { <CopyLink place={game.place}/> }
   </div>
-}
-
-view Notice(children: view(), on.dismiss, tone: Literal = "warning", ...div) {
-  <div class="alert {tone} notice" role="alert" ...>
-    <p>children()</p>
-    <button
-      class="small"
-      on.click={
-        on.dismiss()
-        Window.focus("hill")
-      }
-    >
-      "Dismiss"
-    </button>
-  </div>
-}
-
-view SaveNotice() {
-  // The player may be far down the page.
-  task come_into_view { Window.scroll_into_view("save-notice") }
-
-  <Notice id="save-notice" on.dismiss={game.dismiss_save_notice()}>
-    "Your changes couldn't be saved on this device."
-  </Notice>
 }
 
 view Opener(sheet: Sheet, label: Str, children: view()) {

@@ -1,7 +1,7 @@
 // What the page does when a save fails.
 import json
 import random
-import test_tabs { BrowserTab, css, open_tab }
+import test_tabs { BrowserTab, css, open_tab, wait }
 import ./hills/diary { Diary, score_of }
 import ./hills/salvage { read_whole }
 import ./hills/samples { made_nook }
@@ -94,6 +94,19 @@ test "a best that's earned again once there's room is saved, and the notice goes
   expect not tab.is_visible(notice)
   tab.reload()
   expect own_hills(tab) == ["Little Nook, Best: 7***"]
+}
+
+test "a best that fails to save behind a sheet has its notice in that sheet" {
+  tab = open_tab("/")
+  tab.set_frame_rate(4)
+  fail_a_save(tab)
+  build_small_fold(tab)
+  tab.click("Send the dog")
+  tab.click("Hills")
+  wait(6s)
+  expect tab.texts(css(".notice p")) == [notice] and tab.count(css("dialog .notice")) == 1
+  tab.click("Close")
+  dismiss_notice(tab)
 }
 
 test "a wall that couldn't be saved gives way to another tab's" {

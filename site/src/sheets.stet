@@ -6,11 +6,13 @@ import ./draft { NewDraft, SectionChoice }
 import ./game
 import ./help { Help }
 import ./hill_list { Hills }
+import ./notice { SaveNotice }
 import ./sharing { Link }
 
 pub type Sheet = hills | old_fold | help | new_draft | sections | link(title: Text, link: Text)
 
 var shown: Sheet? = none
+pub live is_open = @shown is not none
 
 pub fn open(sheet: Sheet) { @shown = sheet }
 
@@ -50,6 +52,7 @@ view Frame(title: Str, children: view(), is_wide: Bool = false) {
         <Icon name={icons.x}/>
       </button>
     </header>
+    if game.shows_save_notice { <SaveNotice/> }
     children()
   </Dialog>
 }
