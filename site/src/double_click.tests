@@ -1,5 +1,5 @@
 // The rest of a double click does nothing to what its first click uncovered.
-import test_tabs { BrowserTab, css, open_tab, wait }
+import test_tabs { BrowserTab, css, open_blank_tab, open_tab, wait }
 import ./playing {
   build_small_fold, click_on, ground_on, nook_link, point_to, run_dog, squares_drawn, start_copy,
 }
@@ -62,6 +62,20 @@ test "both clicks count if the first is on the hill" {
   expect tab.count(css("#hill [data-ewe]")) == 1
   tab.click("Undo")
   expect tab.count(css("#hill [data-ewe]")) == 2
+}
+
+test "a slider that a tap has just uncovered doesn't move until a double tap would be over" {
+  tab = open_blank_tab()
+  tab.add_touch_screen()
+  tab.visit("/")
+  tab.click("Hills")
+  tab.tap("Make a hill")
+  slider = tab.bounding_box(css("[aria-label=Width]"))
+  for (pause, width) in [(0s, "12"), (1s, "18")] {
+    wait(pause)
+    tap_at(tab, css("dialog"), slider.x + slider.width - 4.0, slider.y + slider.height / 2.0)
+    expect tab.value(css("[aria-label=Width]")) == width
+  }
 }
 
 // The controls whose click takes away what was under the pointer.

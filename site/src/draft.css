@@ -16,6 +16,7 @@
 .side-length { display: flex; align-items: center; gap: 0.5rem; min-height: 2rem }
 .side-length span { flex: 0 0 3rem }
 .side-length input { flex: 1; min-width: 0 }
+.side-length.out-of-reach { pointer-events: none }
 .side-length strong { flex: 0 0 1.2rem; text-align: end }
 
 .heading.draft-heading { align-items: center; gap: 0.75rem }

@@ -4,6 +4,7 @@ import widgets/dialog
 import ./art/portrait { Portrait }
 import ./art/stonework { SectionPicture }
 import ./game
+import ./gestures
 import ./hills/made { Lack, longest_title }
 import ./hills/plan { Plan, plan_of, thin_grass }
 import ./painting
@@ -37,7 +38,15 @@ view Start(plan: Plan, label: Str, children: view()) {
 }
 
 view Side(name: Str, edit squares: Int, most: Int) {
-  <label class="side-length">
+  // A slider moves as soon as it's touched, so it lets the rest of a double tap go by.
+  var is_out_of_reach = gestures.was_last_click_a_tap
+
+  task come_within_reach {
+    await sleep(gestures.double_tap_time)
+    @is_out_of_reach = false
+  }
+
+  <label class="side-length" class.out-of-reach={@is_out_of_reach}>
     <span>{name}</span>
     <input type="range" aria-label={name} min={least_side} max={most} value={edit @squares}/>
     <strong>"{@squares}"</strong>

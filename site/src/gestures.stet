@@ -12,7 +12,7 @@ const click_slack = 6.0
 
 // A tap that's this near to the last, and this soon after it, makes a double tap.
 const double_tap_slack = 40.0
-const double_tap_ms = 500.0
+pub const double_tap_time = 500ms
 
 pub data Drag {
   press: PointerEvent,
@@ -53,6 +53,7 @@ pub type Target = hill | cart(Section)
 
 // The latest click, unless it was on the hill or the cart. It may have uncovered them.
 var click_elsewhere: PointerEvent? = none
+pub live was_last_click_a_tap = @click_elsewhere?.touch == true
 var uncounted_press: (PointerEvent, Target)? = none
 
 // Stet keeps the rest of a double click from a control that it has uncovered, but not until the
@@ -65,7 +66,7 @@ pub fn press_on(event: PointerEvent, target: Target) {
       return
     }
 
-    if event.time_stamp - click.time_stamp <= double_tap_ms { return }
+    if event.time_stamp - click.time_stamp <= F64(double_tap_time.ms()) { return }
   }
 
   begin(event, target)
