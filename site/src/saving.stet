@@ -53,7 +53,7 @@ pub helper saved_diary(on.outside_change) {
     shows_notice: false,
   )
 
-  // Reading thirty hills takes a second, so the slot is told what has been found already.
+  // Reading many hills is slow, so the slot is told what has been found already.
   fn is_whole(text: Str) -> Bool {
     if @reading.text == text { not @is_damaged } else { read_whole(text) is not none }
   }
