@@ -3,7 +3,7 @@
 
     stet build && SITE=site/tmp/site slow/race_tabs.py
 
-Run it on an idle machine. It takes about five minutes."""
+Run it on an idle machine. It takes about three minutes."""
 import os
 import sys
 import time
