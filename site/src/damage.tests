@@ -5,8 +5,8 @@ import ./hills/samples {
   home_record, raven_record, whole_save, with_a_word_changed, with_two_nooks,
 }
 import ./playing {
-  best_shown, build_first_fold, card_of, choose_hill, choose_own_hill, hill_shown, lay,
-  open_nook_draft, open_on, own_hills, run_dog, standing,
+  best_shown, build_first_fold, card_of, choose_hill, hill_shown, lay, open_nook_draft, open_on,
+  own_hills, run_dog, save_in, standing, store_save,
 }
 import ./rules/helpers { wide_fold }
 
@@ -37,7 +37,7 @@ test "a first visit and a whole save show no notice" {
   choose_hill(tab, "raven_scar")
   lay(tab, "Rod", "P6")
   lay(tab, "Stub", "J4")
-  expect tab.stored(:local, "sheepfold") == whole_save
+  expect save_in(tab) == whole_save
   tab.reload()
   expect has_two_walls(tab) and not tab.is_visible(notice)
 }
@@ -100,7 +100,7 @@ test "text that can't be taken apart starts afresh, with a notice that can be di
 test "a tab that's open when the text is damaged loses nothing, and its next save mends it" {
   tab = open_on(whole_save)
   damaged = whole_save.replace("rod", "road")
-  tab.store(:local, "sheepfold", damaged, is_heard: each(true, false))
+  store_save(tab, damaged, is_heard: each(true, false))
   lay(tab, "Elbow", "F8")
   expect not tab.is_visible(notice) and tab.stored(:local, "sheepfold.unread") == damaged
   tab.reload()
@@ -124,7 +124,7 @@ test "while nothing can be saved, the damaged text stays and so does what was sa
   tab = open_on(damaged)
   tab.set_storage_full(true)
   lay(tab, "Rod", "P6")
-  expect has_two_walls(tab) and tab.stored(:local, "sheepfold") == damaged
+  expect has_two_walls(tab) and save_in(tab) == damaged
   tab.set_storage_full(false)
   expect_home_paddock_as_it_was(tab)
   choose_hill(tab, "raven_scar")
@@ -176,7 +176,7 @@ test "a hill whose maker's fold leaks without its lost wall is left out alone" {
 }
 
 test "a draft loses only a wall that can't be read, and one that can't be read is left out alone" {
-  text = open_nook_draft(wide_fold, diary: with_two_nooks()).stored(:local, "sheepfold") else ""
+  text = save_in(open_nook_draft(wide_fold, diary: with_two_nooks())) else ""
   (hills, some(draft)) = text.cut_text(`"draft"`) else panic("there's a draft")
   word = each(`"section":"stub"`, `"spring"`, `"ewes"`)
   tab = open_on(hills + `"draft"` + draft.replace(word, word.replace("s", "z")))

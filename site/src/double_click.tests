@@ -1,16 +1,12 @@
 // The rest of a double click does nothing to what its first click uncovered.
 import test_tabs { BrowserTab, css, open_blank_tab, open_tab, wait }
 import ./playing {
-  build_small_fold, click_on, ground_on, nook_link, point_to, run_dog, squares_drawn, start_copy,
+  build_small_fold, click_on, ground_on, nook_link, open_make_a_hill, point_to, run_dog, save_in,
+  squares_drawn, start_copy,
 }
 import ./rules/helpers { middle_fold, small_fold, wide_fold }
 
 with test_tabs
-
-fn open_make_a_hill(tab: BrowserTab) {
-  tab.click("Hills")
-  tab.click("Make a hill")
-}
 
 fn lush(tab: BrowserTab) -> Text { squares_drawn(tab, "#hill .lush") }
 
@@ -170,7 +166,7 @@ fn outcome_of(
     tab.pointer_up()
   }
 
-  (tab.screen(), tab.stored(:local, "sheepfold"))
+  (tab.screen(), save_in(tab))
 }
 
 test "wherever a click takes something away, a double click or tap does just what one would" {

@@ -2,9 +2,9 @@ import json
 import test_tabs { BrowserTab, css, open_tab, wait }
 import ./hills/samples { made_nook, with_thirty_hills }
 import ./playing {
-  best_shown, build_first_fold, build_small_fold, choose_hill, hill_shown, lay, open_nook_draft,
-  report, return_to_draft, run_dog, standing, start_copy, build_wide_fold, own_hills, paint,
-  remove_own_hill, start_draft,
+  best_shown, build_first_fold, build_small_fold, build_wide_fold, choose_hill, hill_shown, lay,
+  open_nook_draft, own_hills, paint, pass_save, remove_own_hill, report, return_to_draft, run_dog,
+  save_in, standing, start_copy, start_draft,
 }
 import ./rules/helpers { small_fold, wide_fold }
 
@@ -100,7 +100,7 @@ test "Little Nook is drafted, finished and played" {
   tab.type("Title", " Little Nook ")
   expect report(tab) == ["14 points of grazing", "3 lush × 3 + 0 fair × 2 + 5 thin × 1"]
   tab.click("Finish")
-  expect (tab.stored(:local, "sheepfold") else "").contains(json.encode(made_nook(wide_fold).plan))
+  expect (save_in(tab) else "").contains(json.encode(made_nook(wide_fold).plan))
   expect tab.count(css(".cart button:not(.used)")) == 3 and best_shown(tab) == ("", 0)
   expect tab.texts(css(".goals li")) == ["Any fold", "10", "13"] and tab.is_disabled("Undo")
   build_small_fold(tab)
@@ -181,13 +181,13 @@ test "with thirty hills, Finish is refused and the draft is kept until there's r
 test "a tab leaves a draft that another has finished, and can't finish it again" {
   tab = open_nook_draft(wide_fold)
   other = open_tab("/", browser: "other")
-  other.store(:local, "sheepfold", tab.stored(:local, "sheepfold"))
+  pass_save(tab, other)
   other.reload()
   for each_tab in [tab, other] { run_dog(each_tab) }
   other.click("Finish")
   is_heard = each(true, false)
   if is_heard { tab.click("Choose sections") }
-  tab.store(:local, "sheepfold", other.stored(:local, "sheepfold"), is_heard: is_heard)
+  pass_save(other, tab, is_heard: is_heard)
   if not is_heard { tab.click("Finish") }
   expect hill_shown(tab) == "Home Paddock" and tab.count(css("dialog")) == 0
   expect own_hills(tab) == ["Little Nook, 3 sections"]

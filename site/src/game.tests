@@ -1,11 +1,10 @@
 import test_tabs { BrowserTab, becomes_true, css, open_tab, wait }
 import ./playing {
-  best_shown, build_first_fold, card_of, choose_hill, lay, open_with, report, run_dog, standing,
+  best_shown, build_first_fold, card_of, choose_hill, lay, open_on, open_with, pass_save, report,
+  run_dog, save_in, standing,
 }
 
 with test_tabs
-
-fn stars_won(tab: BrowserTab) -> Int { tab.count(css(".goals .earned")) }
 
 // Moves the first fold's east side out a column. That gains 8 points, and builds over the 1 at C7.
 fn widen(tab: BrowserTab) {
@@ -17,12 +16,12 @@ fn widen(tab: BrowserTab) {
 
 test "a score earns stars, and says how far off the next one is" {
   tab = open_tab("/")
-  expect tab.texts(css(".goals li")) == ["Any fold", "48", "62"] and stars_won(tab) == 0
+  expect tab.texts(css(".goals li")) == ["Any fold", "48", "62"] and best_shown(tab) == ("", 0)
   build_first_fold(tab)
   tab.click("Send the dog")
-  expect stars_won(tab) == 0
+  expect best_shown(tab) == ("", 0)
   tab.click("Skip ahead")
-  expect stars_won(tab) == 2 and tab.count(css(".outcome .earned")) == 2
+  expect best_shown(tab) == ("Your best: 52", 2) and tab.count(css(".outcome .earned")) == 2
   expect report(tab)[2] == "Find 10 more for the next star."
 }
 
@@ -174,36 +173,31 @@ test "two tabs on one hill build the same fold, and one's dog is called off by t
   lay(second, "Rod", "K4")
   wait(6s)
   expect standing(first, "rod") == "K3 K4 K5" and standing(second, "crook") == "B7 B8 C8 D8"
-  expect first.is_disabled("Undo") and first.count(css(".score")) == 0 and stars_won(first) == 0
+  expect first.is_disabled("Undo")
+    and first.count(css(".score")) == 0
+    and best_shown(first) == ("", 0)
 }
 
 test "two tabs on different hills leave each other's dog, undo and best score alone" {
   (first, second) = (open_tab("/"), open_tab("/"))
-  second.click("Hills")
-  second.click(css("[data-place=raven_scar]"))
+  choose_hill(second, "raven_scar")
   first.set_frame_rate(4)
   build_first_fold(first)
   first.click("Send the dog")
   lay(second, "Rod", "P6")
   wait(6s)
   expect report(first)[0] == "52 points of grazing" and not first.is_disabled("Undo")
-  expect stars_won(second) == 0 and not second.is_disabled("Undo")
+  expect best_shown(second) == ("", 0) and not second.is_disabled("Undo")
   first.reload()
   expect standing(first, "rod") == "O6 P6 Q6"
   first.click("Hills")
   expect first.texts(css("[data-place=home_paddock] small")) == ["Best: 52"]
 }
 
-// `tab` and `other` are in different browsers. This gives `tab` what the other saved, and no news
-// of it.
-fn miss_save(tab: BrowserTab, other: BrowserTab) {
-  tab.store(:local, "sheepfold", other.stored(:local, "sheepfold"), is_heard: false)
-}
-
 test "a tab that hasn't heard of another's walls doesn't save over them" {
   (tab, other) = (open_tab("/"), open_tab("/", browser: "other"))
   build_first_fold(other)
-  miss_save(tab, other)
+  pass_save(other, tab, is_heard: false)
   lay(tab, "Elbow", "J3")
   tab.reload()
   expect standing(tab, "rod") == "G3 G4 G5" and standing(tab, "elbow") == "J2 J3 K3"
@@ -211,9 +205,8 @@ test "a tab that hasn't heard of another's walls doesn't save over them" {
 
 test "a wall that's laid just after another tab has saved another hill stays up" {
   (tab, other) = (open_tab("/"), open_tab("/", browser: "other"))
-  other.click("Hills")
-  other.click(css("[data-place=raven_scar]"))
-  miss_save(tab, other)
+  choose_hill(other, "raven_scar")
+  pass_save(other, tab, is_heard: false)
   lay(tab, "Elbow", "J3")
   expect standing(tab, "elbow") == "J2 J3 K3" and not tab.is_disabled("Undo")
 }
@@ -221,7 +214,7 @@ test "a wall that's laid just after another tab has saved another hill stays up"
 // The walls on the screen, whether they can be undone, and all that's saved.
 fn state_of(tab: BrowserTab) -> (List<Text>, Bool, Text?) {
   walls = ["rod", "elbow", "crook", "corner"].map(section => standing(tab, section))
-  (walls, tab.is_disabled("Undo"), tab.stored(:local, "sheepfold"))
+  (walls, tab.is_disabled("Undo"), save_in(tab))
 }
 
 test "whatever changes the walls, a tab that missed a save ends up as one that heard of it" {
@@ -229,16 +222,13 @@ test "whatever changes the walls, a tab that missed a save ends up as one that h
   (deaf, hearing) = (open_tab("/"), open_tab("/", browser: "hearing"))
   other = open_tab("/", browser: "other")
   for tab in [deaf, hearing, other] { lay(tab, "Elbow", "J3") }
-  if each(false, true) {
-    other.click("Hills")
-    other.click(css("[data-place=raven_scar]"))
-  }
+  if each(false, true) { choose_hill(other, "raven_scar") }
 
   lay(other, "Rod", "F8")
   keys = each("r", "f", "backspace", "ctrl+z", "enter")
   for tab in [deaf, hearing] {
     if keys == "enter" { tab.press("down") }
-    tab.store(:local, "sheepfold", other.stored(:local, "sheepfold"), is_heard: tab == hearing)
+    pass_save(other, tab, is_heard: tab == hearing)
     tab.press(keys)
   }
 
@@ -249,21 +239,14 @@ test "choosing the hill that's being played keeps its report and its undo" {
   tab = open_tab("/")
   build_first_fold(tab)
   run_dog(tab)
-  tab.click("Hills")
-  tab.click(css("[data-place=home_paddock]"))
+  choose_hill(tab, "home_paddock")
   expect report(tab)[0] == "52 points of grazing" and not tab.is_disabled("Undo")
 }
 
 test "saved text that's damaged, or claims a fold that leaks, earns nothing" {
   rod = `{"section":"rod","at":{"x":4,"y":6}}`
-  tab = open_tab("/")
-  tab.store(
-    :local,
-    "sheepfold",
-    each("\{oops", `{"entries":[["home_paddock",{"best_walls":[` + rod + "]}]]}"),
-  )
-  tab.reload()
-  expect stars_won(tab) == 0
+  tab = open_on(each("\{oops", `{"entries":[["home_paddock",{"best_walls":[` + rod + "]}]]}"))
+  expect best_shown(tab) == ("", 0)
   build_first_fold(tab)
   run_dog(tab)
   expect tab.is_visible("Your best: 52")
@@ -278,13 +261,7 @@ test "a diary that the first release saved is still read" {
   ]
 
   entry = `{"walls":` + walls + `,"best_walls":[` + widest.join(",") + "]}"
-  tab = open_tab("/")
-  tab.store(
-    :local,
-    "sheepfold",
-    `{"place":"home_paddock","entries":[["home_paddock",` + entry + "]]}",
-  )
-  tab.reload()
+  tab = open_on(`{"place":"home_paddock","entries":[["home_paddock",` + entry + "]]}")
   expect standing(tab, "crook") == "C6 C7 C8 D8" and tab.is_visible("Your best: 52")
   expect tab.count(css(".damage-notice")) == 0
 }
@@ -303,8 +280,7 @@ test "what couldn't be saved outlasts a change of hill, and is saved once there'
   build_first_fold(tab)
   run_dog(tab)
   tab.click("On to Giant’s Marbles")
-  tab.click("Hills")
-  tab.click(css("[data-place=home_paddock]"))
+  choose_hill(tab, "home_paddock")
   tab.set_storage_full(false)
   lay(tab, "Elbow", "J3")
   tab.reload()

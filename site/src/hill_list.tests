@@ -2,8 +2,8 @@ import json
 import test_tabs { css, open_tab, wait }
 import ./hills/samples { with_two_nooks }
 import ./playing {
-  best_shown, choose_own_hill, hill_shown, open_on, open_with, own_hills, remove_own_hill, report,
-  run_dog, standing,
+  best_shown, choose_own_hill, hill_shown, open_on, own_hills, remove_own_hill, report, run_dog,
+  save_in, standing, store_save,
 }
 
 with test_tabs
@@ -45,8 +45,8 @@ test "a tab that hasn't heard of a removal neither undoes it nor changes Home Pa
   var diary = with_two_nooks()
   tab = open_on(json.encode(diary))
   diary.remove(copy diary.place)
-  tab.store(:local, "sheepfold", json.encode(diary), is_heard: false)
+  store_save(tab, json.encode(diary), is_heard: false)
   if each(true, false) { tab.click("Clear") } else { run_dog(tab) }
   expect hill_shown(tab) == "Home Paddock" and standing(tab, "rod") == "G3 G4 G5"
-  expect tab.stored(:local, "sheepfold") == json.encode(diary)
+  expect save_in(tab) == json.encode(diary)
 }

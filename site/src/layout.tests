@@ -3,7 +3,9 @@ import json
 import test_tabs { BoundingBox, BrowserTab, css, open_blank_tab, open_tab }
 import ./hills/diary { Diary }
 import ./hills/place { Place }
-import ./playing { build_small_fold, choose_hill, lay, nook_link, run_dog, start_copy, start_draft }
+import ./playing {
+  build_small_fold, choose_hill, lay, nook_link, run_dog, start_copy, start_draft, store_save,
+}
 import ./rules/helpers { small_fold, wide_fold }
 
 with test_tabs
@@ -94,7 +96,7 @@ fn show(tab: BrowserTab, screen: Screen) -> Text {
       var diary = Diary()
       diary.go_to(:black_moss)
       diary.keep_walls(:black_moss, Place.black_moss.old_fold().walls)
-      tab.store(:local, "sheepfold", json.encode(diary))
+      store_save(tab, json.encode(diary))
       tab.reload()
       run_dog(tab)
     }

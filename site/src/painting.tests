@@ -1,15 +1,11 @@
 import test_tabs { BrowserTab, css, open_blank_tab }
-import ./hills/link { code_for }
-import ./hills/samples { made_nook }
 import ./playing {
-  choose_hill, click_on, ground_on, held, middle_of, open_nook_draft, paint, point_to, report,
-  return_to_draft, trail, run_dog, standing, start_draft,
+  choose_hill, click_on, ground_on, held, hint, middle_of, nook_link, open_nook_draft, paint,
+  point_to, report, return_to_draft, run_dog, standing, start_draft, trail,
 }
 import ./rules/helpers { wide_fold }
 
 with test_tabs
-
-fn hint(tab: BrowserTab) -> Text { tab.texts(css(".hint"))[0] }
 
 test "a stroke removes the report, and one Undo brings back all that it displaced" {
   tab = open_nook_draft(wide_fold)
@@ -121,7 +117,7 @@ test "a stroke that a link breaks off leaves no mark on either hill" {
   tab.click("Bog")
   point_to(tab, "F4")
   tab.pointer_down()
-  tab.visit("/#hill={code_for(made_nook(wide_fold))}")
+  tab.visit(nook_link(wide_fold))
   tab.pointer_up()
   expect tab.is_visible("Maker’s fold") and ground_on(tab, "F4") == "thin"
   return_to_draft(tab)

@@ -56,7 +56,7 @@ pub fn click_on(tab: BrowserTab, name: Str) {
 pub fn lay(tab: BrowserTab, section: Str, name: Str, pose: Str = "") {
   tab.press_in(section, "enter")
   for key in pose.words() { tab.press(key) }
-  (_, some(rest)) = tab.texts(css(".hint"))[0].cut_text(" at ") else panic("it isn't on the hill")
+  (_, some(rest)) = hint(tab).cut_text(" at ") else panic("it isn't on the hill")
   from = at(rest.cut('.').0.cut(':').0)
   (right, down) = (at(name).x - from.x, at(name).y - from.y)
   for _ in 0..right.abs() {
@@ -70,8 +70,7 @@ pub fn lay(tab: BrowserTab, section: Str, name: Str, pose: Str = "") {
   tab.press("enter")
 }
 
-// A sound fold on the first hill, down column G and back along row 8. By hand, it has 6 lush
-// squares, 15 fair and 4 thin, which make 52.
+// This scores 52 on Home Paddock.
 pub fn build_first_fold(tab: BrowserTab) {
   lay(tab, "Rod", "G4", pose: "r")
   lay(tab, "Corner", "G8", pose: "f")
@@ -105,12 +104,30 @@ pub fn best_shown(tab: BrowserTab) -> (Text, Int) {
   (tab.texts(css(".goals button")).join(""), tab.count(css(".goals .earned")))
 }
 
+pub fn targets(tab: BrowserTab) -> Text { tab.texts(css(".goals li")).join(", ") }
+
+pub fn notices(tab: BrowserTab) -> List<Text> { tab.texts(css(".notice p")) }
+
+pub fn hint(tab: BrowserTab) -> Text { tab.texts(css(".hint"))[0] }
+
 pub fn report(tab: BrowserTab) -> List<Text> { tab.texts(css(".outcome :is(h3, p, li)")) }
 
 // The squares that a trail is drawn through, in order.
 pub fn trail(tab: BrowserTab, within: Str) -> Text {
   points = tab.attribute(css("{within} .trail"), "points") else panic("there's no trail")
   names(points.split(',').list().map(point => square_at(point)))
+}
+
+pub fn save_in(tab: BrowserTab) -> Text? { tab.stored(:local, "sheepfold") }
+
+// Saves this text as another tab would. Unless it's heard, `tab` gets no news of it.
+pub fn store_save(tab: BrowserTab, text: Str?, is_heard: Bool = true) {
+  tab.store(:local, "sheepfold", text, is_heard: is_heard)
+}
+
+// The two tabs are in different browsers, so that the test decides when a save gets through.
+pub fn pass_save(from: BrowserTab, to: BrowserTab, is_heard: Bool = true) {
+  store_save(to, save_in(from), is_heard: is_heard)
 }
 
 // Opens the page on a hill where these walls are already standing.
@@ -123,14 +140,16 @@ pub fn open_with(place: Place, walls: [Wall]) -> BrowserTab {
 
 pub fn open_on(saved: Str) -> BrowserTab {
   tab = open_tab("/")
-  tab.store(:local, "sheepfold", saved)
+  store_save(tab, saved)
   tab.reload()
   tab
 }
 
+pub fn address_of(code: Str) -> Text { "/#hill={code}" }
+
 // The address of a link to Little Nook, with these walls as the maker's.
 pub fn nook_link(walls: [Wall], title: Str = "Little Nook") -> Text {
-  "/#hill={code_for(made_nook(walls, title))}"
+  address_of(code_for(made_nook(walls, title)))
 }
 
 pub fn hill_shown(tab: BrowserTab) -> Text { tab.texts(css("h2"))[0] }
@@ -161,17 +180,20 @@ pub fn remove_own_hill(tab: BrowserTab, number: Int, answer: Str = "Remove") {
   tab.click("Close")
 }
 
-pub fn start_draft(tab: BrowserTab, width: Int, height: Int) {
+pub fn open_make_a_hill(tab: BrowserTab) {
   tab.click("Hills")
   tab.click("Make a hill")
+}
+
+pub fn start_draft(tab: BrowserTab, width: Int, height: Int) {
+  open_make_a_hill(tab)
   tab.type(css("[aria-label=Width]"), "{width}")
   tab.type(css("[aria-label=Height]"), "{height}")
   tab.click("Start with thin grass")
 }
 
 pub fn start_copy(tab: BrowserTab) {
-  tab.click("Hills")
-  tab.click("Make a hill")
+  open_make_a_hill(tab)
   tab.click("Start with a copy")
 }
 

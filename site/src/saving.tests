@@ -7,7 +7,7 @@ import ./hills/salvage { read_whole }
 import ./hills/samples { made_nook }
 import ./playing {
   build_small_fold, choose_hill, choose_own_hill, lay, nook_link, open_on, own_hills,
-  remove_own_hill, run_dog, standing, start_copy,
+  remove_own_hill, run_dog, save_in, standing, start_copy,
 }
 import ./rules/helpers { small_fold, wide_fold }
 
@@ -176,7 +176,7 @@ test "work that has room is saved for good, and a player is told of a best or hi
       dismiss_notice(tab)
     }
 
-    saved = read_whole(tab.stored(:local, "sheepfold") else "") else panic("the save is damaged")
+    saved = read_whole(save_in(tab) else "") else panic("the save is damaged")
     for earlier, done in turns[..=number] {
       if done.has_room { expect holds_work(saved, done.work, "{earlier}") }
     }

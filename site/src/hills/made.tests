@@ -9,7 +9,7 @@ import ../rules/wall { Wall }
 test "a title is trimmed, and then has 1 to 30 characters" {
   fold = fold_on(nook(), wide_fold)
   expect finished("\u{a0} {"ŷ".repeat(30)} ", fold)?.plan.title == "ŷ".repeat(30)
-  (title, lack) = each((" \u{a0}".repeat(1), Lack.title), ("a".repeat(31), Lack.shorter_title))
+  (title, lack) = each<(Text, Lack)>((" \u{a0}", :title), ("a".repeat(31), :shorter_title))
   expect lacks_of(title, fold, has_passed: true) == [lack] and finished(title, fold) is none
 }
 

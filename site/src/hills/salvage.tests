@@ -3,13 +3,7 @@ import ./samples {
   home_record, made_nook, raven_record, whole_save, with_a_word_changed, with_two_nooks,
   with_widened_nook,
 }
-import ../rules/helpers { at, middle_fold, small_fold, wide_fold }
-
-const first_fold: List<Wall> = [
-  Wall { section: :rod, at: at("G4"), turns: 1 },
-  Wall { section: :corner, at: at("G8"), is_flipped: true },
-  Wall { section: :crook, at: at("C8") },
-]
+import ../rules/helpers { at, first_fold, middle_fold, small_fold, wide_fold }
 
 const rod = Wall { section: :rod, at: at("P6") }
 const stub = Wall { section: :stub, at: at("J4") }

@@ -13,7 +13,8 @@ pub fn made_nook(walls: [Wall], title: Str = "Little Nook") -> Made {
   finished(title, fold_on(nook(), walls)) else panic("it can be finished")
 }
 
-const first_fold = `[{"section":"rod","at":{"x":6,"y":3},"turns":1,"is_flipped":false},`
+// These are written out, so that what has been saved goes on being read.
+const three_walls = `[{"section":"rod","at":{"x":6,"y":3},"turns":1,"is_flipped":false},`
   + `{"section":"corner","at":{"x":6,"y":7},"turns":0,"is_flipped":true},`
   + `{"section":"crook","at":{"x":2,"y":7},"turns":0,"is_flipped":false}]`
 
@@ -21,7 +22,7 @@ const two_walls = `[{"section":"rod","at":{"x":15,"y":5},"turns":0,"is_flipped":
   + `{"section":"stub","at":{"x":9,"y":3},"turns":0,"is_flipped":false}]`
 
 pub const home_record =
-  `["home_paddock",{"walls":` + first_fold + `,"best_walls":` + first_fold + "}]"
+  `["home_paddock",{"walls":` + three_walls + `,"best_walls":` + three_walls + "}]"
 
 pub const raven_record = `["raven_scar",{"walls":` + two_walls + `,"best_walls":[]}]`
 

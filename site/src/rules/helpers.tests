@@ -32,6 +32,14 @@ pub fn rocky_hill(rocks: u64, wet: u64 = 0) -> Hill {
   Hill.read(map)
 }
 
+// A sound fold on Home Paddock, down column G and back along row 8. By hand, it has 6 lush squares,
+// 15 fair and 4 thin, which make 52.
+pub const first_fold: List<Wall> = [
+  Wall { section: :rod, at: at("G4"), turns: 1 },
+  Wall { section: :corner, at: at("G8"), is_flipped: true },
+  Wall { section: :crook, at: at("C8") },
+]
+
 const nook_map = """
   # # # # # . .
   # S * * . . .
