@@ -1,6 +1,5 @@
 import test_tabs { css, open_tab }
-import ./hills/place { Place }
-import ./playing { open_with, run_dog, squares_drawn, start_draft }
+import ./playing { squares_drawn }
 
 with test_tabs
 
@@ -17,35 +16,6 @@ test "the lush grass and the ewes are drawn where the map has them" {
   expect squares_drawn(tab, "#hill .lush") == "E2 F2 E3 F3 H4 I4 H5 I5 D7 E7 D8 E8"
   places = ["D3", "E5"].map(name => tab.attribute(css("[data-ewe={name}]"), "transform") else "")
   expect places[0].starts_with("translate(140 100)") and places[1].starts_with("translate(180 180)")
-}
-
-test "on a phone, the hill, the cart and the dog's button are all on the first screen" {
-  tab = open_with(:raven_scar, [])
-  tab.resize(375, 720)
-  expect not tab.overflows_horizontally(css("html"))
-  button = tab.bounding_box("Send the dog")
-  expect button.y + button.height <= 720.0
-}
-
-test "a draft of any shape has its brushes and its cart on the first screen" {
-  set_time_limit(120s)
-  tab = open_tab("/")
-  (width, height) = each((375, 720), (1280, 680))
-  tab.resize(width, height)
-  start_draft(tab, each(6, 18), 13)
-  expect not tab.overflows_horizontally(css("html"))
-  for part in [".brushes", ".cart"] {
-    box = tab.bounding_box(css(part))
-    expect box.y + box.height <= F64(height)
-  }
-}
-
-test "on a small laptop, the whole report is in view" {
-  tab = open_with(:raven_scar, Place.raven_scar.old_fold().walls)
-  tab.resize(1280, 680)
-  run_dog(tab)
-  report = tab.bounding_box(css(".outcome"))
-  expect report.y + report.height <= 680.0
 }
 
 test "clicking about at random breaks nothing" {

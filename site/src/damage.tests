@@ -83,6 +83,15 @@ test "a best fold that leaks without its lost wall earns nothing, and can be ear
   expect best_shown(tab) == ("Your best: 52", 2)
 }
 
+test "saved text that's damaged, or claims a fold that leaks, earns nothing" {
+  rod = `{"section":"rod","at":{"x":4,"y":6}}`
+  tab = open_on(each("\{oops", `{"entries":[["home_paddock",{"best_walls":[` + rod + "]}]]}"))
+  expect best_shown(tab) == ("", 0)
+  build_first_fold(tab)
+  run_dog(tab)
+  expect tab.is_visible("Your best: 52")
+}
+
 test "text that can't be taken apart starts afresh, with a notice that can be dismissed" {
   tab = open_on("\{oops")
   expect hill_shown(tab) == "Home Paddock" and tab.count(css("#hill .wall")) == 0
@@ -137,15 +146,6 @@ test "a wall that's far off the map is left out" {
     whole_save.replace(`"x":15`, `"x":` + each("9007199254740991", "9223372036854775807"))
   )
   expect standing(tab, "stub") == "J4 K4" and standing(tab, "rod") == "" and tab.is_visible(notice)
-}
-
-test "the notice covers nothing, on a phone or a laptop" {
-  tab = open_on("\{oops")
-  (width, height) = each((375, 720), (1280, 680))
-  tab.resize(width, height)
-  box = tab.bounding_box(css(".damage-notice"))
-  expect [".masthead", ".game"].all(part => not box.overlaps(tab.bounding_box(css(part))))
-  expect box.y + box.height <= F64(height) and not tab.overflows_horizontally(css("html"))
 }
 
 test "whichever word of a record is spoiled, the player is told and the other hill is whole" {

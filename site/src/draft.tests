@@ -3,8 +3,8 @@ import test_tabs { BrowserTab, css, open_tab, wait }
 import ./hills/samples { made_nook, with_thirty_hills }
 import ./playing {
   best_shown, build_first_fold, build_small_fold, build_wide_fold, choose_hill, hill_shown, lay,
-  open_nook_draft, own_hills, paint, pass_save, remove_own_hill, report, return_to_draft, run_dog,
-  save_in, standing, start_copy, start_draft,
+  open_nook_draft, own_hills, paint, remove_own_hill, report, return_to_draft, run_dog, save_in,
+  standing, start_copy, start_draft,
 }
 import ./rules/helpers { small_fold, wide_fold }
 
@@ -56,17 +56,6 @@ test "the draft is saved as it's made, and is replaced only after asking" {
   start_copy(tab)
   tab.click("Replace")
   expect tab.count(css("#hill [data-square]")) == 18 * 13 and tab.is_disabled("Undo")
-}
-
-test "two tabs share the draft, and only the title leaves the other's report alone" {
-  first = open_nook_draft([])
-  second = open_tab("/")
-  build_small_fold(first)
-  run_dog(second)
-  first.type("Title", "Snug")
-  expect second.value("Title") == "Snug" and report(second)[0] == "7 points of grazing"
-  lay(first, "Stub", "F5")
-  expect standing(second, "stub") == "F5 G5" and second.count(css(".score")) == 0
 }
 
 // What the page says is missing, which is nothing just when Finish can be pressed.
@@ -176,19 +165,4 @@ test "with thirty hills, Finish is refused and the draft is kept until there's r
   remove_own_hill(tab, 30)
   tab.click("Finish")
   expect own_hills(tab)[28..] == ["Nook 29, 3 sections", "Little Nook, 3 sections"]
-}
-
-test "a tab leaves a draft that another has finished, and can't finish it again" {
-  tab = open_nook_draft(wide_fold)
-  other = open_tab("/", browser: "other")
-  pass_save(tab, other)
-  other.reload()
-  for each_tab in [tab, other] { run_dog(each_tab) }
-  other.click("Finish")
-  is_heard = each(true, false)
-  if is_heard { tab.click("Choose sections") }
-  pass_save(other, tab, is_heard: is_heard)
-  if not is_heard { tab.click("Finish") }
-  expect hill_shown(tab) == "Home Paddock" and tab.count(css("dialog")) == 0
-  expect own_hills(tab) == ["Little Nook, 3 sections"]
 }

@@ -1,7 +1,6 @@
 import test_tabs { BrowserTab, becomes_true, css, open_tab, wait }
 import ./playing {
-  best_shown, build_first_fold, card_of, choose_hill, lay, open_on, open_with, pass_save, report,
-  run_dog, save_in, standing,
+  best_shown, build_first_fold, card_of, choose_hill, lay, open_with, report, run_dog, standing,
 }
 
 with test_tabs
@@ -155,134 +154,10 @@ test "however and whenever he's interrupted, the fold is kept just if he had fin
   }
 }
 
-test "the walls and the best score outlast a reload" {
-  tab = open_tab("/")
-  tab.set_frame_rate(4)
-  build_first_fold(tab)
-  tab.click("Send the dog")
-  wait(6s)
-  lay(tab, "Rod", "K4")
-  tab.reload()
-  expect standing(tab, "rod") == "K3 K4 K5" and tab.is_visible("Your best: 52")
-}
-
-test "two tabs on one hill build the same fold, and one's dog is called off by the other's change" {
-  (first, second) = (open_tab("/"), open_tab("/"))
-  build_first_fold(first)
-  first.click("Send the dog")
-  lay(second, "Rod", "K4")
-  wait(6s)
-  expect standing(first, "rod") == "K3 K4 K5" and standing(second, "crook") == "B7 B8 C8 D8"
-  expect first.is_disabled("Undo")
-    and first.count(css(".score")) == 0
-    and best_shown(first) == ("", 0)
-}
-
-test "two tabs on different hills leave each other's dog, undo and best score alone" {
-  (first, second) = (open_tab("/"), open_tab("/"))
-  choose_hill(second, "raven_scar")
-  first.set_frame_rate(4)
-  build_first_fold(first)
-  first.click("Send the dog")
-  lay(second, "Rod", "P6")
-  wait(6s)
-  expect report(first)[0] == "52 points of grazing" and not first.is_disabled("Undo")
-  expect best_shown(second) == ("", 0) and not second.is_disabled("Undo")
-  first.reload()
-  expect standing(first, "rod") == "O6 P6 Q6"
-  first.click("Hills")
-  expect first.texts(css("[data-place=home_paddock] small")) == ["Best: 52"]
-}
-
-test "a tab that hasn't heard of another's walls doesn't save over them" {
-  (tab, other) = (open_tab("/"), open_tab("/", browser: "other"))
-  build_first_fold(other)
-  pass_save(other, tab, is_heard: false)
-  lay(tab, "Elbow", "J3")
-  tab.reload()
-  expect standing(tab, "rod") == "G3 G4 G5" and standing(tab, "elbow") == "J2 J3 K3"
-}
-
-test "a wall that's laid just after another tab has saved another hill stays up" {
-  (tab, other) = (open_tab("/"), open_tab("/", browser: "other"))
-  choose_hill(other, "raven_scar")
-  pass_save(other, tab, is_heard: false)
-  lay(tab, "Elbow", "J3")
-  expect standing(tab, "elbow") == "J2 J3 K3" and not tab.is_disabled("Undo")
-}
-
-// The walls on the screen, whether they can be undone, and all that's saved.
-fn state_of(tab: BrowserTab) -> (List<Text>, Bool, Text?) {
-  walls = ["rod", "elbow", "crook", "corner"].map(section => standing(tab, section))
-  (walls, tab.is_disabled("Undo"), save_in(tab))
-}
-
-test "whatever changes the walls, a tab that missed a save ends up as one that heard of it" {
-  set_time_limit(120s)
-  (deaf, hearing) = (open_tab("/"), open_tab("/", browser: "hearing"))
-  other = open_tab("/", browser: "other")
-  for tab in [deaf, hearing, other] { lay(tab, "Elbow", "J3") }
-  if each(false, true) { choose_hill(other, "raven_scar") }
-
-  lay(other, "Rod", "F8")
-  keys = each("r", "f", "backspace", "ctrl+z", "enter")
-  for tab in [deaf, hearing] {
-    if keys == "enter" { tab.press("down") }
-    pass_save(other, tab, is_heard: tab == hearing)
-    tab.press(keys)
-  }
-
-  expect state_of(deaf) == state_of(hearing)
-}
-
 test "choosing the hill that's being played keeps its report and its undo" {
   tab = open_tab("/")
   build_first_fold(tab)
   run_dog(tab)
   choose_hill(tab, "home_paddock")
   expect report(tab)[0] == "52 points of grazing" and not tab.is_disabled("Undo")
-}
-
-test "saved text that's damaged, or claims a fold that leaks, earns nothing" {
-  rod = `{"section":"rod","at":{"x":4,"y":6}}`
-  tab = open_on(each("\{oops", `{"entries":[["home_paddock",{"best_walls":[` + rod + "]}]]}"))
-  expect best_shown(tab) == ("", 0)
-  build_first_fold(tab)
-  run_dog(tab)
-  expect tab.is_visible("Your best: 52")
-}
-
-test "a diary that the first release saved is still read" {
-  walls = `[{"section":"crook","at":{"x":2,"y":6},"turns":1,"is_flipped":true}]`
-  widest = [
-    `{"section":"rod","at":{"x":6,"y":3},"turns":1,"is_flipped":false}`,
-    `{"section":"corner","at":{"x":6,"y":7},"turns":0,"is_flipped":true}`,
-    `{"section":"crook","at":{"x":2,"y":7},"turns":0,"is_flipped":false}`,
-  ]
-
-  entry = `{"walls":` + walls + `,"best_walls":[` + widest.join(",") + "]}"
-  tab = open_on(`{"place":"home_paddock","entries":[["home_paddock",` + entry + "]]}")
-  expect standing(tab, "crook") == "C6 C7 C8 D8" and tab.is_visible("Your best: 52")
-  expect tab.count(css(".damage-notice")) == 0
-}
-
-test "the game goes on when nothing can be saved" {
-  tab = open_tab("/")
-  tab.set_storage_full(true)
-  build_first_fold(tab)
-  run_dog(tab)
-  expect report(tab)[0] == "52 points of grazing"
-}
-
-test "what couldn't be saved outlasts a change of hill, and is saved once there's room" {
-  tab = open_tab("/")
-  tab.set_storage_full(true)
-  build_first_fold(tab)
-  run_dog(tab)
-  tab.click("On to Giant’s Marbles")
-  choose_hill(tab, "home_paddock")
-  tab.set_storage_full(false)
-  lay(tab, "Elbow", "J3")
-  tab.reload()
-  expect standing(tab, "rod") == "G3 G4 G5" and tab.is_visible("Your best: 52")
 }

@@ -3,7 +3,7 @@ import test_tabs { css, open_tab, wait }
 import ./hills/samples { with_two_nooks }
 import ./playing {
   best_shown, choose_own_hill, hill_shown, open_on, own_hills, remove_own_hill, report, run_dog,
-  save_in, standing, store_save,
+  standing,
 }
 
 with test_tabs
@@ -30,23 +30,4 @@ test "a hill is removed only after asking, and the others keep what they had" {
   expect own_hills(tab) == ["Little Nook, Best: 14***"] and standing(tab, "stub") == "B5 B6"
   remove_own_hill(tab, 1)
   expect hill_shown(tab) == "Home Paddock" and best_shown(tab) == ("Your best: 52", 2)
-}
-
-test "a tab whose dog is out leaves a hill that another tab removes" {
-  tab = open_on(json.encode(with_two_nooks()))
-  other = open_tab("/")
-  tab.click("Send the dog")
-  remove_own_hill(other, 2)
-  wait(6s)
-  expect hill_shown(tab) == "Home Paddock" and own_hills(tab) == ["Little Nook, Best: 7*"]
-}
-
-test "a tab that hasn't heard of a removal neither undoes it nor changes Home Paddock" {
-  var diary = with_two_nooks()
-  tab = open_on(json.encode(diary))
-  diary.remove(copy diary.place)
-  store_save(tab, json.encode(diary), is_heard: false)
-  if each(true, false) { tab.click("Clear") } else { run_dog(tab) }
-  expect hill_shown(tab) == "Home Paddock" and standing(tab, "rod") == "G3 G4 G5"
-  expect save_in(tab) == json.encode(diary)
 }

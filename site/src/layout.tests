@@ -1,10 +1,11 @@
-// The page in small windows.
+// How the page fits its window.
 import json
 import test_tabs { BoundingBox, BrowserTab, css, open_blank_tab, open_tab }
 import ./hills/diary { Diary }
 import ./hills/place { Place }
 import ./playing {
-  build_small_fold, choose_hill, lay, nook_link, run_dog, start_copy, start_draft, store_save,
+  build_small_fold, choose_hill, lay, nook_link, open_on, open_with, run_dog, start_copy,
+  start_draft, store_save,
 }
 import ./rules/helpers { small_fold, wide_fold }
 
@@ -14,6 +15,35 @@ const widest_title = "W".repeat(30)
 
 fn is_across(box: BoundingBox, width: Int) -> Bool {
   box.x >= 0.0 and box.x + box.width <= F64(width)
+}
+
+test "on a phone, the hill, the cart and the dog's button are all on the first screen" {
+  tab = open_with(:raven_scar, [])
+  tab.resize(375, 720)
+  expect not tab.overflows_horizontally(css("html"))
+  button = tab.bounding_box("Send the dog")
+  expect button.y + button.height <= 720.0
+}
+
+test "a draft of any shape has its brushes and its cart on the first screen" {
+  set_time_limit(120s)
+  tab = open_tab("/")
+  (width, height) = each((375, 720), (1280, 680))
+  tab.resize(width, height)
+  start_draft(tab, each(6, 18), 13)
+  expect not tab.overflows_horizontally(css("html"))
+  for part in [".brushes", ".cart"] {
+    box = tab.bounding_box(css(part))
+    expect box.y + box.height <= F64(height)
+  }
+}
+
+test "on a small laptop, the whole report is in view" {
+  tab = open_with(:raven_scar, Place.raven_scar.old_fold().walls)
+  tab.resize(1280, 680)
+  run_dog(tab)
+  report = tab.bounding_box(css(".outcome"))
+  expect report.y + report.height <= 680.0
 }
 
 test "in a small window the hill can be played, and the key and the brushes fit" {
@@ -35,6 +65,15 @@ test "in a small window the hill can be played, and the key and the brushes fit"
     expect tab.bounding_boxes(parts).all(box => is_across(box, width))
     expect not tab.overflows_horizontally(parts)
   }
+}
+
+test "the notice of damage covers nothing, on a phone or a laptop" {
+  tab = open_on("\{oops")
+  (width, height) = each((375, 720), (1280, 680))
+  tab.resize(width, height)
+  box = tab.bounding_box(css(".damage-notice"))
+  expect [".masthead", ".game"].all(part => not box.overlaps(tab.bounding_box(css(part))))
+  expect box.y + box.height <= F64(height) and not tab.overflows_horizontally(css("html"))
 }
 
 test "a notice about the widest title is all on a phone's screen" {

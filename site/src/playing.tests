@@ -85,6 +85,11 @@ pub fn run_dog(tab: BrowserTab) {
   tab.click("Skip ahead")
 }
 
+pub fn score_seven(tab: BrowserTab) {
+  build_small_fold(tab)
+  run_dog(tab)
+}
+
 pub fn choose_hill(tab: BrowserTab, place: Str) {
   tab.click("Hills")
   tab.click(css("[data-place={place}]"))
@@ -195,6 +200,14 @@ pub fn start_draft(tab: BrowserTab, width: Int, height: Int) {
 pub fn start_copy(tab: BrowserTab) {
   open_make_a_hill(tab)
   tab.click("Start with a copy")
+}
+
+pub fn finish_copy(tab: BrowserTab, title: Str) {
+  start_copy(tab)
+  if tab.count(css(".confirm")) > 0 { tab.click("Replace") }
+  tab.type("Title", title)
+  score_seven(tab)
+  tab.click("Finish")
 }
 
 pub fn return_to_draft(tab: BrowserTab) {

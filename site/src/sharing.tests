@@ -7,8 +7,8 @@ import ./hills/samples {
 }
 import ./playing {
   address_of, best_shown, build_small_fold, build_wide_fold, card_of, choose_hill, choose_own_hill,
-  hill_shown, lay, nook_link, notices, open_on, own_hills, pass_save, remove_own_hill, report,
-  run_dog, save_in, squares_drawn, standing, targets,
+  hill_shown, nook_link, notices, open_on, own_hills, remove_own_hill, report, run_dog, save_in,
+  squares_drawn, standing, targets,
 }
 import ./rules/helpers { at, small_fold, wide_fold }
 import ./rules/wall { Wall }
@@ -44,7 +44,7 @@ fn copied_link(tab: BrowserTab) -> Text {
 }
 
 // This starts with "Maker's fold" open, and closes it.
-fn expect_wide_fold_on_asking(tab: BrowserTab) {
+pub fn expect_wide_fold_on_asking(tab: BrowserTab) {
   expect tab.is_visible("14 points") and tab.count(css("dialog .stonework")) == 0
   tab.click("Show me how")
   expect [2, 3, 4].map(nth => squares_drawn(tab, "dialog .stonework:nth-of-type({nth}) .joints"))
@@ -141,7 +141,7 @@ test "a hill that has taken a wider fold goes by it everywhere, and keeps the st
   expect tab.value("Link").ends_with(wide_link)
 }
 
-const up_from_7 = "The maker’s fold on Little Nook is now 14, up from 7."
+pub const up_from_7 = "The maker’s fold on Little Nook is now 14, up from 7."
 const up_from_11 = "The maker’s fold on Little Nook is now 14, up from 11."
 
 fn open_links(links: [Str]) -> BrowserTab {
@@ -235,37 +235,6 @@ test "with thirty hills, a wider fold needs no room, but one that leaks is refus
   tab.visit(wide_link)
   expect hill_shown(tab) == "Little Nook" and targets(tab) == "Any fold, 10, 13"
   expect notices(tab) == [up_from_7] and own_hills(tab).size == 30
-}
-
-test "another tab stays on the hill, with the new scores, and hides the new fold" {
-  set_time_limit(120s)
-  tab = open_links([small_link])
-  lay(tab, "Rod", "F2")
-  tab.click("Maker’s fold")
-  tab.click("Show me how")
-  other = open_tab(wide_link)
-  expect_wide_fold_on_asking(tab)
-  for either in [tab, other] {
-    expect hill_shown(either) == "Little Nook" and standing(either, "rod") == "E2 F2 G2"
-    expect targets(either) == "Any fold, 10, 13"
-  }
-
-  expect notices(tab).is_empty() and notices(other) == [up_from_7] and not tab.is_disabled("Undo")
-}
-
-test "a tab whose dog is out, and that hasn't heard of a wider fold, earns by it and keeps it" {
-  set_time_limit(120s)
-  (tab, other) = (open_links([small_link]), open_tab(small_link, browser: "other"))
-  for either in [tab, other] { build_small_fold(either) }
-  other.visit(wide_link)
-  tab.set_frame_rate(4)
-  tab.click("Send the dog")
-  pass_save(other, tab, is_heard: false)
-  wait(6s)
-  expect report(tab)[2] == "Find 3 more for the next star."
-    and tab.count(css(".outcome .earned")) == 1
-  tab.reload()
-  expect targets(tab) == "Any fold, 10, 13" and best_shown(tab) == ("Your best: 7", 1)
 }
 
 test "no star that has been shown is taken back, however many wider folds come" {
