@@ -1,8 +1,8 @@
 // The rest of a double click does nothing to what its first click uncovered.
 import test_tabs { BrowserTab, css, open_blank_tab, open_tab, wait }
 import ./playing {
-  build_small_fold, click_on, ground_on, nook_link, open_make_a_hill, point_to, run_dog, save_in,
-  squares_drawn, start_copy,
+  click_on, ground_on, nook_link, open_make_a_hill, point_to, save_in, score_seven, squares_drawn,
+  start_copy,
 }
 import ./rules/helpers { middle_fold, small_fold, wide_fold }
 
@@ -91,45 +91,48 @@ type Closer =
 
 // Plays up to that click, and returns its target.
 fn lead_up_to(tab: BrowserTab, closer: Closer) -> Text {
-  if closer is :replace | :cancel | :done | :close | :outside | :finish { start_copy(tab) }
   match closer {
-    :start_with_grass | :start_with_copy | :replace | :cancel => open_make_a_hill(tab)
-    :done | :close | :outside => tab.click("Choose sections")
-    :hill_card | :remove => tab.click("Hills")
-    :dismiss => for fold in [middle_fold, wide_fold] { tab.visit(nook_link(fold)) }
+    :start_with_grass | :start_with_copy => {
+      open_make_a_hill(tab)
+      if closer is :start_with_grass { "Start with thin grass" } else { "Start with a copy" }
+    }
+    :replace | :cancel => {
+      start_copy(tab)
+      open_make_a_hill(tab)
+      tab.click("Start with thin grass")
+      if closer is :replace { "Replace" } else { "Cancel" }
+    }
+    :done | :close | :outside => {
+      start_copy(tab)
+      tab.click("Choose sections")
+      if closer is :done { "Done" } else if closer is :close { "Close" } else { css("dialog") }
+    }
+    :hill_card => {
+      tab.click("Hills")
+      css("[data-place=mire_foot]")
+    }
+    :remove => {
+      tab.click("Hills")
+      tab.click("Remove Little Nook")
+      css(".confirm button", text: "Remove")
+    }
+    :dismiss => {
+      for fold in [middle_fold, wide_fold] { tab.visit(nook_link(fold)) }
+      css(".masthead + .notice button")
+    }
     :next_hill => {
       tab.visit(nook_link(small_fold, "Far Nook"))
       tab.visit(nook_link(small_fold))
+      score_seven(tab)
+      "On to Far Nook"
     }
-    :finish => tab.type("Title", "Mine")
-  }
-
-  match closer {
-    :replace | :cancel => tab.click("Start with thin grass")
-    :remove => tab.click("Remove Little Nook")
-    :next_hill | :finish => {
-      build_small_fold(tab)
-      run_dog(tab)
+    :finish => {
+      start_copy(tab)
+      tab.type("Title", "Mine")
+      score_seven(tab)
+      "Finish"
     }
-    else => {}
   }
-
-  target_of(closer)
-}
-
-table target_of(closer: Closer) -> Text {
-  :start_with_grass => "Start with thin grass"
-  :start_with_copy  => "Start with a copy"
-  :replace          => "Replace"
-  :cancel           => "Cancel"
-  :done             => "Done"
-  :close            => "Close"
-  :outside          => css("dialog")
-  :hill_card        => css("[data-place=mire_foot]")
-  :remove           => css(".confirm button", text: "Remove")
-  :dismiss          => css(".masthead + .notice button")
-  :next_hill        => "On to Far Nook"
-  :finish           => "Finish"
 }
 
 // `x` and `y` are in the window.

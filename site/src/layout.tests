@@ -4,8 +4,8 @@ import test_tabs { BoundingBox, BrowserTab, css, open_blank_tab, open_tab }
 import ./hills/diary { Diary }
 import ./hills/place { Place }
 import ./playing {
-  build_small_fold, choose_hill, lay, nook_link, open_on, open_with, run_dog, start_copy,
-  start_draft, store_save,
+  build_small_fold, choose_hill, lay, nook_link, open_make_a_hill, open_on, open_with, run_dog,
+  score_seven, start_copy, start_draft, store_save,
 }
 import ./rules/helpers { small_fold, wide_fold }
 
@@ -120,16 +120,15 @@ type Screen =
   | link
   | help
 
-// Each screen is as crowded as it can be. This returns the selector of the part that's in front.
-fn show(tab: BrowserTab, screen: Screen) -> Text {
+// Each screen is as crowded as it can be.
+fn show(tab: BrowserTab, screen: Screen) {
   tab.visit(nook_link(small_fold, widest_title))
   match screen {
     :notices_and_score => {
       tab.visit(nook_link(small_fold, "M".repeat(30)))
       tab.visit(nook_link(wide_fold, widest_title))
       tab.set_storage_full(true)
-      build_small_fold(tab)
-      run_dog(tab)
+      score_seven(tab)
     }
     :high_score => {
       var diary = Diary()
@@ -146,27 +145,26 @@ fn show(tab: BrowserTab, screen: Screen) -> Text {
     }
     :square_draft => start_draft(tab, 13, 13)
     :tall_draft => start_draft(tab, 6, 13)
-    :hills | :question | :new_draft => tab.click("Hills")
-    :sections => start_copy(tab)
+    :hills => tab.click("Hills")
+    :question => {
+      tab.click("Hills")
+      tab.click("Remove {widest_title}")
+    }
+    :new_draft => open_make_a_hill(tab)
+    :sections => {
+      start_copy(tab)
+      tab.click("Choose sections")
+    }
     :makers_fold => tab.click("Maker’s fold")
     :link => tab.click("Copy link")
     :help => tab.click("How to play")
   }
+}
 
-  match screen {
-    :question => tab.click("Remove {widest_title}")
-    :new_draft => tab.click("Make a hill")
-    :sections => tab.click("Choose sections")
-    else => {}
-  }
-
-  if screen is :question {
-    ".confirm"
-  } else if tab.count(css("dialog")) > 0 {
-    "dialog"
-  } else {
-    ".page"
-  }
+// The selector of the part that's in front.
+fn front_of(tab: BrowserTab) -> Text {
+  if tab.count(css(".confirm")) > 0 { return ".confirm" }
+  if tab.count(css("dialog")) > 0 { "dialog" } else { ".page" }
 }
 
 // The least window, and one on each side of every width at which the styles change.
@@ -181,7 +179,8 @@ test "on every screen and in any window, nothing overlaps or runs off the side" 
   set_time_limit(120s)
   tab = open_blank_tab()
   if each(false, true) { tab.add_touch_screen() }
-  front = show(tab, each(Screen.all))
+  show(tab, each(Screen.all))
+  front = front_of(tab)
   for (width, height) in windows {
     tab.resize(width, height)
     hill = tab.bounding_box(css("#hill"))
