@@ -5,8 +5,8 @@ import ./hills/samples {
   home_record, raven_record, whole_save, with_a_word_changed, with_two_nooks,
 }
 import ./playing {
-  best_shown, build_first_fold, card_of, choose_hill, hill_shown, lay, open_nook_draft, open_on,
-  own_hills, run_dog, save_in, standing, store_save,
+  best_shown, build_first_fold, card_of, choose_hill, hill_shown, lay, notices, open_nook_draft,
+  open_on, own_hills, run_dog, save_in, standing, store_save,
 }
 import ./rules/helpers { wide_fold }
 
@@ -104,6 +104,19 @@ test "text that can't be taken apart starts afresh, with a notice that can be di
   expect not tab.is_visible(notice)
   lay(tab, "Rod", "E7")
   expect not tab.is_visible(notice) and tab.stored(:local, "sheepfold.unread") == "\{oops"
+}
+
+test "text that's damaged a second time is set aside beside the first" {
+  tab = open_on("oops")
+  lay(tab, "Rod", "E7")
+  store_save(tab, "again")
+  tab.reload()
+  expect notices(tab) == [notice] and tab.count(css("#hill .wall")) == 0
+  lay(tab, "Rod", "E7")
+  tab.reload()
+  expect standing(tab, "rod") == "D7 E7 F7" and notices(tab).is_empty()
+  expect tab.stored(:local, "sheepfold.unread") == "oops"
+  expect tab.stored(:local, "sheepfold.unread.2") == "again"
 }
 
 test "a tab that's open when the text is damaged loses nothing, and its next save mends it" {

@@ -2,9 +2,10 @@ import json
 import test_tabs { css, open_tab, wait }
 import ./hills/samples { with_two_nooks }
 import ./playing {
-  best_shown, choose_own_hill, hill_shown, open_on, own_hills, remove_own_hill, report, run_dog,
-  standing,
+  best_shown, choose_own_hill, hill_shown, nook_link, open_on, own_hills, remove_own_hill, report,
+  run_dog, standing, start_copy,
 }
+import ./rules/helpers { small_fold }
 
 with test_tabs
 
@@ -30,4 +31,20 @@ test "a hill is removed only after asking, and the others keep what they had" {
   expect own_hills(tab) == ["Little Nook, Best: 14***"] and standing(tab, "stub") == "B5 B6"
   remove_own_hill(tab, 1)
   expect hill_shown(tab) == "Home Paddock" and best_shown(tab) == ("Your best: 52", 2)
+}
+
+test "the list counts the player's hills, and gives the draft's title once it has one" {
+  set_time_limit(120s)
+  tab = open_tab("/")
+  tab.click("Hills")
+  expect tab.texts(css(".own hgroup p")) == ["None yet. Make one, or open a friend’s link."]
+  tab.visit(nook_link(small_fold))
+  start_copy(tab)
+  for (title, shown) in [("  ", "Untitled"), ("Mine", "Mine")] {
+    tab.type("Title", title)
+    tab.click("Hills")
+    expect tab.texts(css(".own hgroup p")) == ["1 of 30"]
+    expect tab.texts(css(".draft-card :is(strong, small)")) == [shown, "Your draft"]
+    tab.click("Close")
+  }
 }

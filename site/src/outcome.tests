@@ -1,9 +1,10 @@
 import test_tabs { BrowserTab, css, open_tab, wait }
 import ./hills/place { Place, the_eight }
 import ./playing {
-  build_first_fold, lay, open_with, report, run_dog, square_at, squares_drawn, trail,
+  build_first_fold, choose_hill, hill_shown, lay, nook_link, open_with, report, run_dog, square_at,
+  squares_drawn, trail,
 }
-import ./rules/helpers { at, names }
+import ./rules/helpers { at, names, small_fold }
 import ./rules/square { Square }
 import ./rules/wall { Section, Turns, Wall }
 
@@ -111,6 +112,18 @@ test "on every hill, the old shepherd's walls are given his score and three star
   expect report(tab)[2] == "That’s as wide as the old shepherd’s own fold!"
   expect tab.texts(css(".counted text")).sum(text => text.to_int() else 0) == score
   expect tab.count(css(".outcome .earned")) == 3
+}
+
+test "the eighth hill leads on to the player's own, once there is one" {
+  set_time_limit(120s)
+  tab = open_with(:black_moss, Place.black_moss.old_fold().walls)
+  run_dog(tab)
+  expect report(tab)[0] == "133 points of grazing" and tab.count(css(".outcome button")) == 0
+  tab.visit(nook_link(small_fold))
+  choose_hill(tab, "black_moss")
+  run_dog(tab)
+  tab.click("On to Little Nook")
+  expect hill_shown(tab) == "Little Nook"
 }
 
 fn wall(section: Section, name: Str, turns: Turns = 0, is_flipped: Bool = false) -> Wall {

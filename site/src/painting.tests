@@ -1,9 +1,10 @@
-import test_tabs { BrowserTab, css, open_blank_tab }
+import test_tabs { BrowserTab, css, open_blank_tab, open_tab }
 import ./playing {
-  choose_hill, click_on, ground_on, held, hint, middle_of, nook_link, open_nook_draft, paint,
-  point_to, report, return_to_draft, run_dog, standing, start_draft, trail,
+  build_small_fold, choose_hill, click_on, ground_on, held, hint_shown, middle_of, nook_link,
+  open_nook_draft, paint, point_to, report, return_to_draft, run_dog, standing, start_copy,
+  start_draft, trail,
 }
-import ./rules/helpers { wide_fold }
+import ./rules/helpers { small_fold, wide_fold }
 
 with test_tabs
 
@@ -40,12 +41,27 @@ test "a stroke shows as it's made, and paints nothing while it's off the hill" {
 test "a ewe is refused on the edge and on the spring, and a second press removes one" {
   tab = open_nook_draft([])
   paint(tab, "Ewe", "G4")
-  expect hint(tab) == "A ewe can’t stand on the edge."
+  expect hint_shown(tab) == "A ewe can’t stand on the edge."
   click_on(tab, "B2")
-  expect hint(tab) == "A ewe can only stand on grass." and tab.is_disabled("Undo")
+  expect hint_shown(tab) == "A ewe can only stand on grass." and tab.is_disabled("Undo")
   click_on(tab, "D4")
   click_on(tab, "C3")
   expect tab.attribute(css("#hill [data-ewe]"), "data-ewe") == "D4"
+}
+
+test "the dog names each ewe that has lost her spring, and a seventh is refused" {
+  set_time_limit(120s)
+  tab = open_tab(nook_link(small_fold))
+  start_copy(tab)
+  paint(tab, "Thin", "B2")
+  paint(tab, "Ewe", "C2")
+  build_small_fold(tab)
+  run_dog(tab)
+  expect report(tab)
+    == ["Closed, but short of water", "The ewes at C3 and C2 can’t reach a spring."]
+  for square in ["B2", "B3", "E2", "E3", "E4"] { paint(tab, "Ewe", square) }
+  expect hint_shown(tab) == "A hill has room for only six ewes."
+  expect tab.count(css("#hill [data-ewe]")) == 6
 }
 
 test "the keyboard paints and places ewes, and leaves the title its own keys" {
@@ -53,7 +69,7 @@ test "the keyboard paints and places ewes, and leaves the title its own keys" {
   tab.press_in("Fair", "enter")
   for key in "enter down down down enter left".words() { tab.press(key) }
   expect ground_on(tab, "D4 D5 D6") == "fair thin fair"
-  expect hint(tab) == "C6: thin grass. Press or drag to paint fair grass."
+  expect hint_shown(tab) == "C6: thin grass. Press or drag to paint fair grass."
   tab.press_in("Ewe", "enter")
   for key in ["up", "enter"] { tab.press(key) }
   tab.press_in("Title", "d")

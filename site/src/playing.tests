@@ -56,7 +56,7 @@ pub fn click_on(tab: BrowserTab, name: Str) {
 pub fn lay(tab: BrowserTab, section: Str, name: Str, pose: Str = "") {
   tab.press_in(section, "enter")
   for key in pose.words() { tab.press(key) }
-  (_, some(rest)) = hint(tab).cut_text(" at ") else panic("it isn't on the hill")
+  (_, some(rest)) = hint_shown(tab).cut_text(" at ") else panic("it isn't on the hill")
   from = at(rest.cut('.').0.cut(':').0)
   (right, down) = (at(name).x - from.x, at(name).y - from.y)
   for _ in 0..right.abs() {
@@ -113,7 +113,7 @@ pub fn targets(tab: BrowserTab) -> Text { tab.texts(css(".goals li")).join(", ")
 
 pub fn notices(tab: BrowserTab) -> List<Text> { tab.texts(css(".notice p")) }
 
-pub fn hint(tab: BrowserTab) -> Text { tab.texts(css(".hint"))[0] }
+pub fn hint_shown(tab: BrowserTab) -> Text { tab.texts(css(".hint"))[0] }
 
 pub fn report(tab: BrowserTab) -> List<Text> { tab.texts(css(".outcome :is(h3, p, li)")) }
 

@@ -8,10 +8,11 @@ import ./hills/salvage { read_whole }
 import ./hills/samples { made_nook, with_two_nooks }
 import ./playing {
   best_shown, build_first_fold, build_small_fold, choose_hill, choose_own_hill, finish_copy,
-  hill_shown, lay, nook_link, notices, open_nook_draft, open_on, own_hills, pass_save,
-  remove_own_hill, report, run_dog, save_in, score_seven, standing, store_save, targets,
+  hill_shown, lay, nook_link, notices, open_make_a_hill, open_nook_draft, open_on, own_hills,
+  pass_save, remove_own_hill, report, run_dog, save_in, score_seven, standing, start_copy,
+  store_save, targets,
 }
-import ./rules/helpers { small_fold, wide_fold }
+import ./rules/helpers { middle_fold, small_fold, wide_fold }
 import ./saving { dismiss_save_notice, fail_a_save, save_notice }
 import ./sharing { expect_wide_fold_on_asking, up_from_7 }
 
@@ -65,6 +66,18 @@ test "a tab whose dog is out leaves a hill that another tab removes" {
   remove_own_hill(other, 2)
   wait(6s)
   expect hill_shown(tab) == "Home Paddock" and own_hills(tab) == ["Little Nook, Best: 7*"]
+}
+
+test "a draft keeps its report and its Undo when another tab removes the hill last played" {
+  set_time_limit(120s)
+  (tab, other) = (open_tab(nook_link(small_fold)), open_tab("/"))
+  start_copy(tab)
+  score_seven(tab)
+  remove_own_hill(other, 1)
+  expect hill_shown(tab) == "Your draft" and report(tab)[0] == "7 points of grazing"
+  expect not tab.is_disabled("Undo")
+  open_make_a_hill(tab)
+  expect tab.texts(css(".start p")) == ["The ground, ewes and sections of Home Paddock."]
 }
 
 test "another tab stays on the hill, with the new scores, and hides the new fold" {
@@ -205,6 +218,39 @@ test "a wall that couldn't be saved gives way to another tab's" {
   score_seven(tab)
   tab.reload()
   expect standing(tab, "rod") == "E6 F6 G6" and standing(tab, "corner") == "D2 D3 B4 C4 D4"
+}
+
+test "a removal that couldn't be saved gives way to another tab's play on that hill" {
+  set_time_limit(120s)
+  (first, second) = (open_tab(nook_link(small_fold)), open_tab("/"))
+  first.set_storage_full(true)
+  remove_own_hill(first, 1)
+  expect hill_shown(first) == "Home Paddock" and notices(first) == [save_notice]
+  first.set_storage_full(false)
+  score_seven(second)
+  lay(first, "Rod", "E7")
+  first.reload()
+  expect hill_shown(first) == "Home Paddock" and standing(first, "rod") == "D7 E7 F7"
+  expect own_hills(first) == ["Little Nook, Best: 7***"]
+}
+
+test "a wider fold that couldn't be saved joins the stars that another tab has won meanwhile" {
+  set_time_limit(120s)
+  first = open_tab(nook_link(small_fold))
+  first.set_storage_full(true)
+  first.visit(nook_link(wide_fold))
+  first.set_storage_full(false)
+  second = open_tab(nook_link(middle_fold))
+  lay(second, "Corner", "E4", pose: "f")
+  lay(second, "Stub", "B4", pose: "r")
+  run_dog(second)
+  expect targets(second) == "Any fold, 8, 10" and best_shown(second) == ("Your best: 11", 3)
+  lay(first, "Rod", "F6")
+  first.reload()
+  for tab in [first, second] {
+    expect own_hills(tab) == ["Little Nook, Best: 11***"] and tab.count(css("#hill .wall")) == 3
+    expect targets(tab) == "Any fold, 10, 13" and best_shown(tab) == ("Your best: 11", 3)
+  }
 }
 
 type Work = wall | best | finished_hill | new_link | wider_link | removal
