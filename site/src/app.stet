@@ -67,7 +67,7 @@ view Masthead() {
     <Opener sheet={:hills} label="Hills"><Icon name={icons.mountain}/></Opener>
     if not game.is_drafting {
       <Opener
-        sheet={:old_fold}
+        sheet={:fold_to_beat}
         label={if game.place.is_made() { "Maker’s fold" } else { "Old shepherd’s fold" }}
       >
         <Icon name={icons.trophy}/>

@@ -125,7 +125,7 @@ type Interruption = leave | reload | close | redo | clear | change_in_another_ta
 
 test "however and whenever he's interrupted, the fold is kept just if he had finished running" {
   set_time_limit(120s)
-  tab = open_with(:home_paddock, Place.home_paddock.old_fold().walls)
+  tab = open_with(:home_paddock, Place.home_paddock.original_fold().walls)
   other = open_tab("/")
   tab.set_frame_rate(4)
   tab.click("Clear")

@@ -17,7 +17,7 @@ view Star(is_earned: Bool) {
 pub view Goals() {
   <div class="goals">
     <ul aria-label="Stars to earn">
-      for index, target in targets_for(game.yardstick.old_score) key index {
+      for index, target in targets_for(game.yardstick.score_to_beat) key index {
         <li>
           <Star is_earned={game.best is some(best) and index < game.yardstick.stars_for(best)}/>
           if index == 0 { "Any fold" } else { "{target}" }
@@ -39,17 +39,17 @@ pub view Goals() {
 
 // What a score means, and what to aim for next.
 pub fn remark_on(place: Place, yardstick: Yardstick, score: Int, best_before: Int?) -> Text {
-  old_score = yardstick.old_score
-  if score > old_score { return "You’ve beaten the {place.rival()}’s {old_score}!" }
-  if score == old_score { return "That’s as wide as the {place.rival()}’s own fold!" }
+  to_beat = yardstick.score_to_beat
+  if score > to_beat { return "You’ve beaten the {place.rival()}’s {to_beat}!" }
+  if score == to_beat { return "That’s as wide as the {place.rival()}’s own fold!" }
   news = match best_before {
     some(best) if score > best => "A new best! "
     some(best) if score < best => return "Your best here is {best}."
     else => ""
   }
 
-  match targets_for(old_score).get(yardstick.stars_for(score)) {
+  match targets_for(to_beat).get(yardstick.stars_for(score)) {
     some(target) => "{news}Find {target - score} more for the next star."
-    none => "{news}The {place.rival()} found {old_score}."
+    none => "{news}The {place.rival()} found {to_beat}."
   }
 }

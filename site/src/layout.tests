@@ -39,7 +39,7 @@ test "a draft of any shape has its brushes and its cart on the first screen" {
 }
 
 test "on a small laptop, the whole report is in view" {
-  tab = open_with(:raven_scar, Place.raven_scar.old_fold().walls)
+  tab = open_with(:raven_scar, Place.raven_scar.original_fold().walls)
   tab.resize(1280, 680)
   run_dog(tab)
   report = tab.bounding_box(css(".outcome"))
@@ -133,7 +133,7 @@ fn show(tab: BrowserTab, screen: Screen) {
     :high_score => {
       var diary = Diary()
       diary.go_to(:black_moss)
-      diary.keep_walls(:black_moss, Place.black_moss.old_fold().walls)
+      diary.keep_walls(:black_moss, Place.black_moss.original_fold().walls)
       store_save(tab, json.encode(diary))
       tab.reload()
       run_dog(tab)

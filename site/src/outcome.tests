@@ -106,7 +106,7 @@ test "on every hill, the old shepherd's walls are given his score and three star
   set_time_limit(120s)
   index = each(0..the_eight.size)
   (place, score) = (the_eight[index], [68, 98, 148, 216, 202, 162, 164, 133][index])
-  tab = open_with(place, place.old_fold().walls)
+  tab = open_with(place, place.original_fold().walls)
   run_dog(tab)
   expect report(tab)[0] == "{score} points of grazing"
   expect report(tab)[2] == "That’s as wide as the old shepherd’s own fold!"
@@ -116,7 +116,7 @@ test "on every hill, the old shepherd's walls are given his score and three star
 
 test "the eighth hill leads on to the player's own, once there is one" {
   set_time_limit(120s)
-  tab = open_with(:black_moss, Place.black_moss.old_fold().walls)
+  tab = open_with(:black_moss, Place.black_moss.original_fold().walls)
   run_dog(tab)
   expect report(tab)[0] == "133 points of grazing" and tab.count(css(".outcome button")) == 0
   tab.visit(nook_link(small_fold))
@@ -219,7 +219,7 @@ test "once the grass is counted, only what's outside the fold is in shade" {
 
 // Builds the old shepherd's fold, all but these sections, and sends the dog.
 fn old_fold_tested(place: Place, left_out: [Section]) -> BrowserTab {
-  tab = open_with(place, place.old_fold().walls.filter(wall => not left_out.has(wall.section)))
+  tab = open_with(place, place.original_fold().walls.filter(wall => not left_out.has(wall.section)))
   run_dog(tab)
   tab
 }

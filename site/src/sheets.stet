@@ -9,7 +9,7 @@ import ./hill_list { Hills }
 import ./notice { SaveNotice }
 import ./sharing { Link }
 
-pub type Sheet = hills | old_fold | help | new_draft | sections | link(title: Text, link: Text)
+pub type Sheet = hills | fold_to_beat | help | new_draft | sections | link(title: Text, link: Text)
 
 var shown: Sheet? = none
 pub live is_open = @shown is not none
@@ -30,8 +30,8 @@ pub view Sheets() {
 
   match sheet {
     :hills => <Frame title="Choose a hill" is_wide={true}><Hills/></Frame>
-    :old_fold => <Frame title="The {game.place.rival()}’s fold">
-      <OldFold key={(game.place.name, game.yardstick.old_score)}/>
+    :fold_to_beat => <Frame title="The {game.place.rival()}’s fold">
+      <FoldToBeat key={(game.place.name, game.yardstick.score_to_beat)}/>
     </Frame>
     :help => <Frame title="How to play"><Help/></Frame>
     :new_draft => <Frame title="Make a hill"><NewDraft/></Frame>
@@ -58,17 +58,17 @@ view Frame(title: Str, children: view(), is_wide: Bool = false) {
 }
 
 // This gives the puzzle away, so it takes a second press, and another if the fold gets wider.
-view OldFold() {
+view FoldToBeat() {
   var is_revealed = false
 
   <p>
     "With the same stones, the {game.place.rival()} walled in "
-    <strong>"{game.yardstick.old_score} points"</strong>
+    <strong>"{game.yardstick.score_to_beat} points"</strong>
     " of grazing on {game.place.title()}."
     if not game.place.is_made() { " It’s the widest fold that we know of." }
   </p>
   if @is_revealed {
-    <Portrait fold={game.diary.old_fold(game.place)} label="The {game.place.rival()}’s walls"/>
+    <Portrait fold={game.diary.fold_to_beat(game.place)} label="The {game.place.rival()}’s walls"/>
   } else {
     <button class="primary" on.click={@is_revealed = true}>
       <Icon name={icons.eye}/>"Show me how"

@@ -289,7 +289,7 @@ fn holds_work(diary: Diary, work: Work, title: Str) -> Bool {
     :wall => diary.entry(hill).walls.size == 1
     :best => score_of(hill, diary.entry(hill).best_walls) == 7
     :finished_hill | :new_link => diary.made_hills().any(it => it.title() == "New {title}")
-    :wider_link => diary.yardstick(hill).old_score == 14
+    :wider_link => diary.yardstick(hill).score_to_beat == 14
     :removal => false
   }
 }

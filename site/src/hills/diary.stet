@@ -66,7 +66,7 @@ pub Diary is Json
 spec fn takes_nothing_back(was: Diary, now: Diary, hill: Place) -> Bool {
   if was.yardstick(hill) returns before {
     if now.yardstick(hill) returns after {
-      after.old_score >= before.old_score
+      after.score_to_beat >= before.score_to_beat
         and if score_of(hill, was.entry(hill).best_walls) is some(best) {
           every score in 0..=best { after.stars_for(score) >= before.stars_for(score) }
         }
@@ -130,9 +130,9 @@ pub fn Diary.made(self, place: Place) -> Made? {
   @entry(place).widening?.made else first
 }
 
-// The fold that sets the stars.
-pub fn Diary.old_fold(self, place: Place) -> Fold {
-  if @made(place) is some(made) { place.fold_of(made.plan.walls) } else { place.old_fold() }
+// The fold that sets the stars. It's the hill's original one until a link brings a wider.
+pub fn Diary.fold_to_beat(self, place: Place) -> Fold {
+  if @made(place) is some(made) { place.fold_of(made.plan.walls) } else { place.original_fold() }
 }
 
 pub fn Diary.yardstick(self, place: Place) -> Yardstick {
@@ -144,17 +144,17 @@ pub fn Diary.yardstick(self, place: Place) -> Yardstick {
 pub proof fn can_still_be_won(diary: Diary, place: Place, first: Made, twin: Int) {
   require place == :made(first, twin)
   claim if diary.made(place) returns now {
-    if diary.old_fold(place) returns fold {
+    if diary.fold_to_beat(place) returns fold {
       now?.plan == Plan { ..first.plan, walls: fold.walls } and is_fold_on(place, fold)
     }
   }
 
-  claim if diary.old_fold(place) returns fold {
+  claim if diary.fold_to_beat(place) returns fold {
     if inspect(fold) returns report { report.score() is not none }
   }
 
   claim if diary.yardstick(place) returns yardstick {
-    inspect(diary.old_fold(place)).score() == yardstick.old_score
+    inspect(diary.fold_to_beat(place)).score() == yardstick.score_to_beat
   }
 }
 
@@ -253,8 +253,8 @@ pub fn Diary.receive(edit self, made: Made) -> Receipt {
   claim match result {
     :opened => @is_copy_of(@place, made)
     :improved(from, to) => @made(@place)?.plan.walls == made.plan.walls
-      and from == (old self).yardstick(@place).old_score
-      and to == @yardstick(@place).old_score
+      and from == (old self).yardstick(@place).score_to_beat
+      and to == @yardstick(@place).score_to_beat
       and to > from
     :no_room => identical(self, old self)
   }
@@ -297,7 +297,7 @@ pub fn Diary.receive(edit self, made: Made) -> Receipt {
     wider = remade(beaten, made.plan.walls) else panic("the fold suits the hill that it improves")
     @entries[beaten].widening = Widening { made: wider, kept_stars }
     @go_to(beaten)
-    return :improved(from: before.old_score, to: @yardstick(beaten).old_score)
+    return :improved(from: before.score_to_beat, to: @yardstick(beaten).score_to_beat)
   }
 
   if @add(made) { :opened } else { :no_room }
@@ -311,7 +311,7 @@ fn Diary.is_improved_by(self, place: Place, made: Made) -> Bool {
   place is :made(own, _)
     and own.plan.has_same_hill_as(made.plan)
     and remade(place, made.plan.walls) is some(wider)
-    and makers_score(place, wider) > @yardstick(place).old_score
+    and makers_score(place, wider) > @yardstick(place).score_to_beat
 }
 
 // Removes one of the player's hills, with its walls and its best.

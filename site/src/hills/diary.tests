@@ -9,7 +9,7 @@ test "a best fold is replaced only by a better one that's sound" {
   offers = [
     first_fold[..2],
     first_fold[..],
-    place.old_fold().walls[..],
+    place.original_fold().walls[..],
     first_fold[..],
     first_fold[..2],
   ]
@@ -25,7 +25,7 @@ test "a best fold is replaced only by a better one that's sound" {
 
 test "a fold that ties the best doesn't replace it, and no hill's record touches another's" {
   var diary = Diary {}
-  diary.keep_if_best(:mire_foot, Place.mire_foot.old_fold().walls)
+  diary.keep_if_best(:mire_foot, Place.mire_foot.original_fold().walls)
   diary.keep_walls(:home_paddock, first_fold[..1])
   diary.keep_if_best(:home_paddock, first_fold)
   diary.keep_if_best(:home_paddock, first_fold.reversed())
@@ -81,7 +81,7 @@ test "a link with other ewes or other sections improves nothing" {
   plan = each(Plan { ..wide, ewes: [at("C3"), at("C2")] }, Plan { ..wide, sections: Section.all })
   link = Made.from_plan(plan) else panic("it can be finished")
   expect diary.add(made_nook(small_fold)) and diary.receive(link) is :opened
-  expect diary.made_hills().map(hill => diary.yardstick(hill).old_score) == [7, 14]
+  expect diary.made_hills().map(hill => diary.yardstick(hill).score_to_beat) == [7, 14]
 }
 
 // The scores of these folds on Little Nook, and the stars that they set, were worked by hand.

@@ -6,7 +6,7 @@ import ../rules/helpers { wide_fold }
 import ../rules/verdict { inspect }
 
 test "the largest hill, with the title that takes most room, leaves 500 characters for the address" {
-  var fold = Place.raven_scar.old_fold()
+  var fold = Place.raven_scar.original_fold()
   for square in inspect(copy fold).reach.sorted_by(it => (-it.y, -it.x)) {
     if fold.hill.ewes.size < 6 { fold = with_ewe_toggled(fold, square) }
   }

@@ -113,7 +113,7 @@ fn merged_entry(hill: Place, base: Entry, mine: Entry, theirs: Entry) -> Entry {
 // The wider of the makers' folds, with every star that either tab has shown.
 fn merged_widening(hill: Place, mine: Entry, theirs: Entry) -> Widening? {
   (my_stick, their_stick) = (yardstick_of(hill, mine.widening), yardstick_of(hill, theirs.widening))
-  wider = try if my_stick.old_score > their_stick.old_score {
+  wider = try if my_stick.score_to_beat > their_stick.score_to_beat {
     mine.widening
   } else {
     theirs.widening

@@ -91,7 +91,7 @@ test "whatever two tabs have done, the result is a whole save that undoes nothin
     for either in [mine, theirs] {
       if either.has(hill) and either.entry(hill) != base.entry(hill) {
         expect stars_on(result, hill) >= stars_on(either, hill)
-        expect result.yardstick(hill).old_score >= either.yardstick(hill).old_score
+        expect result.yardstick(hill).score_to_beat >= either.yardstick(hill).score_to_beat
       }
     }
 
@@ -120,7 +120,7 @@ test "walls that two tabs lay on one hill both stand, unless they cross or are o
 
 test "a best keeps the stars that it won, if the other tab has widened the maker's fold meanwhile" {
   result = merge_of([:earn(3)], [:open_link(true)])
-  expect result.yardstick(nook_place).old_score == 14 and stars_on(result, nook_place) == 3
+  expect result.yardstick(nook_place).score_to_beat == 14 and stars_on(result, nook_place) == 3
 }
 
 test "two tabs' work on the draft is all kept, though one of them has left it" {

@@ -64,7 +64,7 @@ pub table Place.hill(self) -> Hill {
   :made(made, _)  => made.fold().hill
 }
 
-table old_walls_of(place: Place) -> List<Wall> {
+table original_walls_of(place: Place) -> List<Wall> {
   :home_paddock   => old_folds.home_paddock
   :giants_marbles => old_folds.giants_marbles
   :mire_foot      => old_folds.mire_foot
@@ -83,7 +83,7 @@ fn Place.read(self, map: Str) -> Hill {
 // The player has the same sections that the old shepherd or the maker had.
 pub fn Place.sections(self) -> List<Section> {
   if self is :made(made, _) { return made.plan.sections }
-  old_walls_of(self).map(wall => wall.section)
+  original_walls_of(self).map(wall => wall.section)
 }
 
 pub fn Place.is_made(self) -> Bool { self is :made(_, _) }
@@ -108,23 +108,23 @@ pub fn Place.fold_of(self, walls: [Wall]) -> Fold {
 }
 
 // The fold that the hill came with, which on a player's hill is the maker's. That may have been
-// beaten since, so the page asks the diary for this and for its score.
-pub fn Place.old_fold(self) -> Fold { @fold_of(old_walls_of(self)) }
+// beaten since, and the one that counts now is `Diary.fold_to_beat`.
+pub fn Place.original_fold(self) -> Fold { @fold_of(original_walls_of(self)) }
 
 // Whose fold that is.
 pub fn Place.rival(self) -> Str {
   if @is_made() { "maker" } else { "old shepherd" }
 }
 
-fn Place.count_old_fold(self) -> Int {
-  inspect(@old_fold()).score() else panic("the old fold on {@title()} isn't sound")
+fn Place.count_original_fold(self) -> Int {
+  inspect(@original_fold()).score() else panic("the original fold on {@title()} isn't sound")
 }
 
 // The eight are counted as the page is built.
-const old_scores: List<Int> = the_eight.map(place => place.count_old_fold())
+const original_scores: List<Int> = the_eight.map(place => place.count_original_fold())
 
-pub fn Place.old_score(self) -> Int {
-  if the_eight.find(self) is some(index) { old_scores[index] } else { @count_old_fold() }
+pub fn Place.original_score(self) -> Int {
+  if the_eight.find(self) is some(index) { original_scores[index] } else { @count_original_fold() }
 }
 
 // A player who lays the maker's walls on his hill gets a score, and it's the one that sets the
@@ -133,27 +133,27 @@ pub proof fn can_be_won(place: Place, made: Made, twin: Int) {
   require place == :made(made, twin)
   claim place.fold_of(made.plan.walls).walls == made.plan.walls
   claim if inspect(place.fold_of(made.plan.walls)) returns report { report.score() is not none }
-  claim if place.old_score() returns score {
+  claim if place.original_score() returns score {
     inspect(place.fold_of(made.plan.walls)).score() == score
   }
 }
 
 // The score that earns each of the three stars. Any sound fold earns the first.
-pub fn targets_for(old_score: Int) -> List<Int> {
-  [0, (old_score * 7).ceil_div(10), (old_score * 9).ceil_div(10)]
+pub fn targets_for(score_to_beat: Int) -> List<Int> {
+  [0, (score_to_beat * 7).ceil_div(10), (score_to_beat * 9).ceil_div(10)]
 }
 
-pub fn stars_for(score: Int, old_score: Int) -> Int {
+pub fn stars_for(score: Int, score_to_beat: Int) -> Int {
   claim if score >= 0 {
     result
-      == if 100 * score >= 90 * old_score {
+      == if 100 * score >= 90 * score_to_beat {
         3
-      } else if 100 * score >= 70 * old_score {
+      } else if 100 * score >= 70 * score_to_beat {
         2
       } else {
         1
       }
   }
 
-  targets_for(old_score).count(target => score >= target)
+  targets_for(score_to_beat).count(target => score >= target)
 }

@@ -3,11 +3,11 @@ import ../rules/routes { explore }
 import ../rules/square { Square }
 
 test "the old shepherd's scores are those that a separate program counted" {
-  expect the_eight.map(place => place.old_score()) == [68, 98, 148, 216, 202, 162, 164, 133]
+  expect the_eight.map(place => place.original_score()) == [68, 98, 148, 216, 202, 162, 164, 133]
 }
 
 test "all of the old shepherd's walls fit, and after three lessons there are a dozen" {
-  expect the_eight.map(place => place.old_fold().walls.size) == [4, 7, 10, 12, 12, 12, 12, 12]
+  expect the_eight.map(place => place.original_fold().walls.size) == [4, 7, 10, 12, 12, 12, 12, 12]
 }
 
 test "a bare hill leaks" {
@@ -15,7 +15,8 @@ test "a bare hill leaks" {
 }
 
 test "stars come at seven and nine tenths of the old score, rounded up" {
-  stars = [4, 47, 48, 61, 62, 70].map(score => stars_for(score, Place.home_paddock.old_score()))
+  stars =
+    [4, 47, 48, 61, 62, 70].map(score => stars_for(score, Place.home_paddock.original_score()))
   expect stars == [1, 1, 2, 2, 3, 3]
 }
 
@@ -28,8 +29,9 @@ test "walls that don't belong on a hill are left out" {
 }
 
 test "whichever section is missing from an old fold, a wall could stand on every gap" {
-  (place, missing) = each(the_eight.flat_map(it => it.old_fold().walls.map(wall => (it, wall))))
-  var fold = place.old_fold()
+  (place, missing) =
+    each(the_eight.flat_map(it => it.original_fold().walls.map(wall => (it, wall))))
+  var fold = place.original_fold()
   fold.remove(missing.section)
   :leaky(leaks) = inspect(fold).verdict else panic("it should leak")
   marked = leaks.flat_map(leak => leak.gap)
@@ -38,7 +40,7 @@ test "whichever section is missing from an old fold, a wall could stand on every
 }
 
 test "filling the gap that Mire Foot's Stair leaves closes the fold, with the bog inside" {
-  var fold = Place.mire_foot.old_fold()
+  var fold = Place.mire_foot.original_fold()
   fold.remove(:stair)
   :leaky([leak]) = inspect(fold).verdict else panic("it should have one leak")
   open = Set.of(fold.open_ground().keys().filter(square => not leak.gap.has(square)))

@@ -8,7 +8,7 @@ test "a draft of thin grass is 6 to 18 wide, and 6 to 13 high" {
 }
 
 test "each of the eight hills can be copied" {
-  fold = each(the_eight).old_fold()
+  fold = each(the_eight).original_fold()
   expect plan_of("", fold).fold() == fold
 }
 

@@ -86,7 +86,7 @@ fn read_widening(node: json.Node, place: Place, best_walls: [Wall]) -> Widening?
   written = read_each(node.at("made").at("walls"), read_wall)
   if written.is_empty() { return none }
   made = try remade(place, place.fold_of(written).walls)
-  (first, now) = (place.old_score(), makers_score(place, made))
+  (first, now) = (place.original_score(), makers_score(place, made))
   if now <= first { return none }
   best = score_of(place, best_walls) else return Widening { made, kept_stars: KeptStars {} }
 

@@ -26,7 +26,7 @@ test "whatever the game saves is read back whole" (plays: Plays) {
   hills = the_eight + with_two_nooks().made_hills()
   for play in plays {
     var place = copy hills[play.hill]
-    walls = place.old_fold().walls
+    walls = place.original_fold().walls
       .filter(wall => { ((play.kept else 0xffff) >> Int(wall.section)) & 1 == 1 })
     if copy place is :made(made, _) {
       expect diary.receive(made) is not :no_room
@@ -105,8 +105,8 @@ test "a best fold that leaks is damage, though each of its walls can be read" {
 test "a hill keeps its own record when a finished hill's takes its name, before or after it" {
   (hill, other) = (each(the_eight), each(the_eight))
   if hill == other { return }
-  own = Entry { walls: hill.old_fold().walls[..1] }
-  stray = Entry { walls: other.old_fold().walls, best_walls: other.old_fold().walls }
+  own = Entry { walls: hill.original_fold().walls[..1] }
+  stray = Entry { walls: other.original_fold().walls, best_walls: other.original_fold().walls }
   entries = if each(true, false) {
     [(hill, own), (hill, stray)]
   } else {
@@ -132,7 +132,7 @@ test "no change to a word of a player's hill touches any other hill" {
     diary = salvage(text.replace(record, spoiled))
     expect diary.place == second and diary.entry(second) == whole.entry(second)
     expect diary.entry(:home_paddock) == home and diary.entry(:raven_scar) == raven
-    expect diary.made_hills().all(hill => score_of(hill, hill.old_fold().walls) is not none)
+    expect diary.made_hills().all(hill => score_of(hill, hill.original_fold().walls) is not none)
   }
 }
 
@@ -148,7 +148,7 @@ test "a hill whose maker's fold is sound without its lost wall is kept" {
 fn standing_of(diary: Diary, hill: Place) -> (Int, Int) {
   yardstick = diary.yardstick(hill)
   best = score_of(hill, diary.entry(hill).best_walls)
-  (yardstick.old_score, best.map(score => yardstick.stars_for(score)) else 0)
+  (yardstick.score_to_beat, best.map(score => yardstick.stars_for(score)) else 0)
 }
 
 test "damage to a wider fold or a kept star costs only that, and earns nothing" {
@@ -192,7 +192,7 @@ test "no change to a word of a wider fold touches anything else" {
     diary = salvage(text.replace(written, spoiled))
     expect Entry { ..diary.entry(whole.place), widening: entry.widening } == entry
     expect diary.entry(:home_paddock) == home and diary.entry(:raven_scar) == raven
-    expect diary.made(whole.place) is not none and diary.yardstick(whole.place).old_score >= 7
+    expect diary.made(whole.place) is not none and diary.yardstick(whole.place).score_to_beat >= 7
   }
 }
 

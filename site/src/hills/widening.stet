@@ -27,6 +27,6 @@ pub fn makers_score(place: Place, made: Made) -> Int {
 }
 
 pub fn yardstick_of(place: Place, widening: Widening?) -> Yardstick {
-  wider = widening else return Yardstick { old_score: place.old_score() }
-  Yardstick { old_score: makers_score(place, wider.made), kept: wider.kept_stars }
+  wider = widening else return Yardstick { score_to_beat: place.original_score() }
+  Yardstick { score_to_beat: makers_score(place, wider.made), kept: wider.kept_stars }
 }

@@ -6,12 +6,12 @@ import ./place { stars_for, targets_for }
 // the second and the third. The first is for any fold.
 pub data KeptStars is Json { second: Int? = none, third: Int? = none }
 
-pub data Yardstick { old_score: Int, kept: KeptStars = KeptStars {} }
+pub data Yardstick { score_to_beat: Int, kept: KeptStars = KeptStars {} }
 
 pub fn Yardstick.stars_for(self, score: Int) -> Int {
-  claim if @kept == KeptStars {} { result == stars_for(score, @old_score) }
+  claim if @kept == KeptStars {} { result == stars_for(score, @score_to_beat) }
 
-  max(stars_for(score, @old_score), @kept.stars_for(score))
+  max(stars_for(score, @score_to_beat), @kept.stars_for(score))
 }
 
 fn KeptStars.stars_for(self, score: Int) -> Int {
@@ -43,7 +43,7 @@ pub fn Yardstick.won_by(self, best: Int?) -> KeptStars {
   }
 
   reached = best else return KeptStars {}
-  targets = targets_for(@old_score)
+  targets = targets_for(@score_to_beat)
   KeptStars {
     second: lowest_reached(reached, @kept.second, targets[1]),
     third: lowest_reached(reached, @kept.third, targets[2]),

@@ -4,17 +4,17 @@ fn stars_at(yardstick: Yardstick, scores: [Int]) -> List<Int> {
 }
 
 test "a star that was won is kept from the score that won it, and the rest go by the wider fold" {
-  kept = Yardstick { old_score: 7 }.won_by(6)
+  kept = Yardstick { score_to_beat: 7 }.won_by(6)
   expect kept == KeptStars { second: 5 }
-  expect stars_at(Yardstick { old_score: 14, kept }, [4, 5, 7, 12, 13]) == [1, 2, 2, 2, 3]
+  expect stars_at(Yardstick { score_to_beat: 14, kept }, [4, 5, 7, 12, 13]) == [1, 2, 2, 2, 3]
 }
 
 test "stars that were won against different folds are all kept" {
-  middle = Yardstick { old_score: 11, kept: Yardstick { old_score: 7 }.won_by(6) }
-  wide = Yardstick { old_score: 14, kept: middle.won_by(10) }
+  middle = Yardstick { score_to_beat: 11, kept: Yardstick { score_to_beat: 7 }.won_by(6) }
+  wide = Yardstick { score_to_beat: 14, kept: middle.won_by(10) }
   expect stars_at(wide, [4, 5, 9, 10]) == [1, 2, 2, 3]
 }
 
 test "with no best, or one that won only the first star, nothing is kept" {
-  expect Yardstick { old_score: 7 }.won_by(each(none, some(4))) == KeptStars {}
+  expect Yardstick { score_to_beat: 7 }.won_by(each(none, some(4))) == KeptStars {}
 }
