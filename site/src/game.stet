@@ -3,12 +3,12 @@ import ./hills/diary { Draft, Receipt, score_of }
 import ./hills/made { Made, lacks_of }
 import ./hills/place { Place }
 import ./hills/plan { Plan }
-import ./hills/widening { yardstick_of }
 import ./rules/builder { Builder }
 import ./rules/fold { Fold, fold_on }
 import ./rules/trial { Trial }
 import ./rules/wall { Wall }
 import ./saving { saved_diary }
+import ./hills/yardstick { yardstick_of }
 
 live saved = saved_diary(on.outside_change: catch_up())
 

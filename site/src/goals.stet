@@ -1,8 +1,8 @@
 // The stars that a hill has to offer, and how near the player has come to them.
 import icons { Icon }
 import ./game
-import ./hills/place { Place, targets_for }
-import ./hills/yardstick { Yardstick }
+import ./hills/place { Place }
+import ./hills/yardstick { Yardstick, stars_for_best, targets_for }
 
 pub view Stars(earned: Int) {
   <span class="stars" role="img" aria-label="{earned} of 3 stars">
@@ -15,11 +15,13 @@ view Star(is_earned: Bool) {
 }
 
 pub view Goals() {
+  live earned = stars_for_best(game.best, () => game.yardstick)
+
   <div class="goals">
     <ul aria-label="Stars to earn">
       for index, target in targets_for(game.yardstick.score_to_beat) key index {
         <li>
-          <Star is_earned={game.best is some(best) and index < game.yardstick.stars_for(best)}/>
+          <Star is_earned={index < @earned}/>
           if index == 0 { "Any fold" } else { "{target}" }
         </li>
       }

@@ -6,6 +6,7 @@ import ./game
 import ./goals { Stars }
 import ./hills/diary { most_made_hills, score_of }
 import ./hills/place { Place, the_eight }
+import ./hills/yardstick { stars_for_best }
 import ./sharing { CopyLink }
 import ./sheets
 
@@ -61,7 +62,7 @@ view HillCard(place: Place) {
           {place.sections().size.with_noun("section", "sections")}
         }
       </small>
-      <Stars earned={@best.map(best => game.diary.yardstick(place).stars_for(best)) else 0}/>
+      <Stars earned={stars_for_best(@best, () => game.diary.yardstick(place))}/>
     </span>
   </button>
 }

@@ -1,10 +1,9 @@
 // What's kept from one visit to the next.
 import json { Json }
 import ./made { Made, finished }
-import ./place { Place, is_fold_on, stars_for, the_eight }
+import ./place { Place, is_fold_on, the_eight }
 import ./plan { Plan, plan_of }
-import ./widening { Widening, makers_score, remade, suits, yardstick_of }
-import ./yardstick { Yardstick }
+import ./yardstick { Widening, Yardstick, makers_score, remade, suits, targets_met, yardstick_of }
 import ../rules/fold { Fold }
 import ../rules/verdict { inspect }
 import ../rules/wall { Wall }
@@ -272,8 +271,8 @@ pub fn Diary.receive(edit self, made: Made) -> Receipt {
       if score >= 0 {
         @yardstick(@place).stars_for(score) == match score_of(@place, @entry(@place).best_walls) {
           some(best) =>
-            max(stars_for(score, to), (old self).yardstick(@place).stars_for(min(score, best)))
-          none => stars_for(score, to)
+            max(targets_met(score, to), (old self).yardstick(@place).stars_for(min(score, best)))
+          none => targets_met(score, to)
         }
       }
     }

@@ -1,5 +1,5 @@
 import ./salvage { read_whole }
-import ./samples { made_nook }
+import ./samples { made_nook, stars_on }
 import ../rules/helpers { at, first_fold, middle_fold, small_fold, wide_fold }
 import ../rules/wall { Section }
 
@@ -153,8 +153,7 @@ test "opening links, finishing and playing agree with a plain list of hills" (st
       best = score_of(hill, diary.entry(hill).best_walls)
       expect diary.made(hill) == made_nook(walls_of(model[index].makers))
         and best == model[index].best
-      expect (best.map(score => diary.yardstick(hill).stars_for(score)) else 0)
-        == model[index].stars
+      expect stars_on(diary, hill) == model[index].stars
     }
   }
 

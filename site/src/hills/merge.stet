@@ -5,8 +5,8 @@
 import ./diary { Diary, Draft, Entry, most_made_hills, score_of }
 import ./place { Place }
 import ./plan { Plan }
-import ./widening { Widening, suits, yardstick_of }
 import ../rules/wall { Wall }
+import ./yardstick { Widening, suits, yardstick_of }
 
 pub fn merged(base: Diary, mine: Diary, theirs: Diary) -> Diary {
   // A hill that they've added or played on stays, and one that they've removed doesn't come back.

@@ -1,7 +1,7 @@
 import json
 import ./plan { plan_of, thin_grass }
 import ./salvage { read_whole }
-import ./samples { made_nook, with_thirty_hills }
+import ./samples { made_nook, stars_on, with_thirty_hills }
 import ../rules/drafting { painted, with_ewe_toggled, with_section_toggled }
 import ../rules/fold { Fold, fold_on }
 import ../rules/helpers { at, middle_fold, nook, small_fold, wide_fold }
@@ -63,10 +63,6 @@ fn after(changes: [Change], take diary: Diary) -> Diary {
   }
 
   diary
-}
-
-fn stars_on(diary: Diary, hill: Place) -> Int {
-  diary.yardstick(hill).stars_for(score_of(hill, diary.entry(hill).best_walls) else return 0)
 }
 
 // Each wall that was laid since `base` still stands, and none that was taken away is back.

@@ -137,23 +137,3 @@ pub proof fn can_be_won(place: Place, made: Made, twin: Int) {
     inspect(place.fold_of(made.plan.walls)).score() == score
   }
 }
-
-// The score that earns each of the three stars. Any sound fold earns the first.
-pub fn targets_for(score_to_beat: Int) -> List<Int> {
-  [0, (score_to_beat * 7).ceil_div(10), (score_to_beat * 9).ceil_div(10)]
-}
-
-pub fn stars_for(score: Int, score_to_beat: Int) -> Int {
-  claim if score >= 0 {
-    result
-      == if 100 * score >= 90 * score_to_beat {
-        3
-      } else if 100 * score >= 70 * score_to_beat {
-        2
-      } else {
-        1
-      }
-  }
-
-  targets_for(score_to_beat).count(target => score >= target)
-}

@@ -14,12 +14,6 @@ test "a bare hill leaks" {
   expect inspect(each(the_eight).fold_of([])).verdict is :leaky(_)
 }
 
-test "stars come at seven and nine tenths of the old score, rounded up" {
-  stars =
-    [4, 47, 48, 61, 62, 70].map(score => stars_for(score, Place.home_paddock.original_score()))
-  expect stars == [1, 1, 2, 2, 3, 3]
-}
-
 test "walls that don't belong on a hill are left out" {
   rod = Wall { section: :rod, at: at("E8") }
   not_given = Wall { section: :stub, at: at("J1") }

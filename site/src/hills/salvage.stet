@@ -2,10 +2,9 @@
 import json
 import ./diary { Diary, Draft, score_of }
 import ./made { Made }
-import ./place { Place, targets_for, the_eight }
+import ./place { Place, the_eight }
 import ./plan { Plan }
-import ./widening { Widening, makers_score, remade, suits, yardstick_of }
-import ./yardstick { KeptStars }
+import ./yardstick { KeptStars, Widening, makers_score, remade, suits, targets_for, yardstick_of }
 import ../rules/hill { Ground }
 import ../rules/square { Square }
 import ../rules/wall { Section, Wall }

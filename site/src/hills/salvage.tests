@@ -1,6 +1,6 @@
 import ./diary { Entry }
 import ./samples {
-  home_record, made_nook, raven_record, whole_save, with_a_word_changed, with_two_nooks,
+  home_record, made_nook, raven_record, stars_on, whole_save, with_a_word_changed, with_two_nooks,
   with_widened_nook,
 }
 import ../rules/helpers { at, first_fold, middle_fold, small_fold, wide_fold }
@@ -146,9 +146,7 @@ test "a hill whose maker's fold is sound without its lost wall is kept" {
 
 // The maker's score on a hill, and the stars that the player has there.
 fn standing_of(diary: Diary, hill: Place) -> (Int, Int) {
-  yardstick = diary.yardstick(hill)
-  best = score_of(hill, diary.entry(hill).best_walls)
-  (yardstick.score_to_beat, best.map(score => yardstick.stars_for(score)) else 0)
+  (diary.yardstick(hill).score_to_beat, stars_on(diary, hill))
 }
 
 test "damage to a wider fold or a kept star costs only that, and earns nothing" {
@@ -199,6 +197,7 @@ test "no change to a word of a wider fold touches anything else" {
 test "a hill keeps its wider fold and its stars when its twin's record takes its name" {
   hill = Place.made(made_nook(small_fold), 0)
   widened = Entry { widening: Widening { made: made_nook(wide_fold), kept_stars: KeptStars {} } }
+
   played = Entry {
     best_walls: middle_fold,
     widening: each(none, some(Widening { made: made_nook(middle_fold), kept_stars: KeptStars {} })),

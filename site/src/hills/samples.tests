@@ -1,10 +1,9 @@
 // Some hills of a player's own, saved text as the game writes it, and a way to damage it.
-import ./diary { Diary }
+import ./diary { Diary, score_of }
 import ./made { Made, finished }
 import ./place { Place }
 import ./salvage { salvage }
-import ./widening { Widening }
-import ./yardstick { KeptStars }
+import ./yardstick { KeptStars, Widening, stars_for_best }
 import ../rules/fold { fold_on }
 import ../rules/helpers { nook, small_fold, wide_fold }
 import ../rules/wall { Wall }
@@ -63,6 +62,10 @@ pub fn with_thirty_hills() -> Diary {
   var diary = Diary()
   for number in 1..=30 { _ = diary.add(made_nook(wide_fold, "Nook {number}")) }
   diary
+}
+
+pub fn stars_on(diary: Diary, hill: Place) -> Int {
+  stars_for_best(score_of(hill, diary.entry(hill).best_walls), () => diary.yardstick(hill))
 }
 
 const word_bytes = ascii_set_where(c => c is 'a'..='z' | '0'..='9' | '_')

@@ -1,3 +1,9 @@
+test "stars come at seven and nine tenths of the old score, rounded up" {
+  stars =
+    [4, 47, 48, 61, 62, 70].map(score => targets_met(score, Place.home_paddock.original_score()))
+  expect stars == [1, 1, 2, 2, 3, 3]
+}
+
 // A maker's 7 puts the stars at 5 and 7, his 11 at 8 and 10, and his 14 at 10 and 13.
 fn stars_at(yardstick: Yardstick, scores: [Int]) -> List<Int> {
   scores.map(score => yardstick.stars_for(score))
