@@ -155,6 +155,12 @@ pub proof fn can_still_be_won(diary: Diary, place: Place, first: Made, twin: Int
   claim if diary.yardstick(place) returns yardstick {
     inspect(diary.fold_to_beat(place)).score() == yardstick.score_to_beat
   }
+
+  // Until the hill is improved, all of that is about the fold that it came with.
+  claim if diary.entry(place).widening is none {
+    diary.made(place) == first
+      and if place.original_score() returns score { diary.yardstick(place).score_to_beat == score }
+  }
 }
 
 pub fn score_of(place: Place, walls: [Wall]) -> Int? {
@@ -183,11 +189,6 @@ pub fn Diary.keep_walls(edit self, place: Place, walls: [Wall]) {
 
 // A fold that only equals the best doesn't replace it.
 pub fn Diary.keep_if_best(edit self, place: Place, walls: [Wall]) {
-  // A best score never goes down.
-  claim if score_of(place, old @entry(place).best_walls) is some(before) {
-    score_of(place, @entry(place).best_walls) is some(after) and after >= before
-  }
-
   // The walls are kept just when they're sound and beat any best that there is.
   spec best_so_far = old @entry(place).best_walls
   claim @entry(place).best_walls == match (score_of(place, walls), score_of(place, best_so_far)) {

@@ -126,14 +126,3 @@ const original_scores: List<Int> = the_eight.map(place => place.count_original_f
 pub fn Place.original_score(self) -> Int {
   if the_eight.find(self) is some(index) { original_scores[index] } else { @count_original_fold() }
 }
-
-// A player who lays the maker's walls on his hill gets a score, and it's the one that sets the
-// stars.
-pub proof fn can_be_won(place: Place, made: Made, twin: Int) {
-  require place == :made(made, twin)
-  claim place.fold_of(made.plan.walls).walls == made.plan.walls
-  claim if inspect(place.fold_of(made.plan.walls)) returns report { report.score() is not none }
-  claim if place.original_score() returns score {
-    inspect(place.fold_of(made.plan.walls)).score() == score
-  }
-}
