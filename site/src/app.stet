@@ -11,7 +11,7 @@ import ./game
 import ./gestures
 import ./goals { Goals }
 import ./help { Legend }
-import ./notice { Notice, SaveNotice }
+import ./notice { Notices }
 import ./outcome { Outcome }
 import ./sharing { CopyLink }
 import ./sheets { Sheet, Sheets }
@@ -27,20 +27,7 @@ view Page() {
     on.pointercancel={gestures.cancel(event)}
   >
     <Masthead/>
-    if game.shows_damage_notice {
-      <Notice class="damage-notice" on.dismiss={game.dismiss_damage_notice()}>
-        "Some saved work couldn’t be read, and has been left out."
-      </Notice>
-    }
-    if game.shows_save_notice and not sheets.is_open { <SaveNotice/> }
-    if sharing.refusal is some(refusal) {
-      <Notice on.dismiss={sharing.dismiss_refusal()}>{refusal}</Notice>
-    }
-    for improvement in sharing.improvements {
-      <Notice tone="success" on.dismiss={sharing.dismiss_improvement(improvement.id)}>
-        {improvement.sentence}
-      </Notice>
-    }
+    <Notices/>
     <main class="game">
       <div class="hillside">
         <Board/>

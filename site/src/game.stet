@@ -12,11 +12,6 @@ import ./hills/yardstick { yardstick_of }
 
 live saved = saved_diary(on.outside_change: catch_up())
 
-// A tab that's already open when the text is damaged keeps the diary that it has, and loses
-// nothing.
-pub var shows_damage_notice = @saved.is_damaged
-pub live shows_save_notice = @saved.shows_notice
-
 // While the draft is on show, `place` is the hill that was last played.
 pub var place = @saved.value.place
 pub var is_drafting = @saved.value.draft?.is_open == true
@@ -62,10 +57,6 @@ tested claim if not @is_drafting
     and @trial?.report.score() is some(score) {
   score_of(@place, @diary.entry(@place).best_walls) is some(kept) and kept >= score
 }
-
-pub fn dismiss_damage_notice() { @shows_damage_notice = false }
-
-pub fn dismiss_save_notice() { @saved.dismiss_notice() }
 
 fn saved_fold() -> Fold {
   if not @is_drafting { return @place.fold_of(@saved.value.entry(@place).walls) }

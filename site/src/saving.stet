@@ -5,6 +5,7 @@ import storage
 import ./hills/diary { Diary }
 import ./hills/merge { merged }
 import ./hills/salvage { read_whole, salvage }
+import ./notice
 
 const save_key = "sheepfold"
 
@@ -31,7 +32,7 @@ fn wait_for_lull() {
 // `on.outside_change` runs when another tab's save has been taken in.
 pub helper saved_diary(on.outside_change) {
   var reading = reading_of(Storage.get(:local, save_key))
-  pub live is_damaged = @reading.diary is none
+  live is_damaged = @reading.diary is none
 
   // `value` is `base` with whatever this tab has yet to save.
   var base = @reading.diary else salvage(@reading.text else "")
@@ -39,7 +40,6 @@ pub helper saved_diary(on.outside_change) {
 
   // What the latest save would have kept, if it failed.
   var refused: Diary? = none
-  pub var shows_notice = false
 
   live other_tabs = storage.watch(save_key, on.outside_change: read_again())
 
@@ -52,6 +52,13 @@ pub helper saved_diary(on.outside_change) {
     to_text: text => text,
     shows_notice: false,
   )
+
+  // This runs only as the page opens, since later damage costs this tab nothing.
+  task report_damage {
+    if @is_damaged {
+      notice.post(:damage, "Some saved work couldn’t be read, and has been left out.")
+    }
+  }
 
   // Reading many hills is slow, so the slot is told what has been found already.
   fn is_whole(text: Str) -> Bool {
@@ -108,14 +115,16 @@ pub helper saved_diary(on.outside_change) {
     }
 
     (@reading, @base) = (Reading { text, diary }, diary)
-    (@refused, @shows_notice) = (none, false)
+    @refused = none
+    notice.withdraw(:failed_save)
   }
 
   // Once the notice has been dismissed, it takes more than a wall to bring it back.
   fn note_failure(diary: Diary) {
-    if @refused is not some(before) or diary.has_gained_on(before) { @shows_notice = true }
+    if @refused is not some(before) or diary.has_gained_on(before) {
+      notice.post(:failed_save, "Your changes couldn't be saved on this device.")
+    }
+
     @refused = diary
   }
-
-  pub fn dismiss_notice() { @shows_notice = false }
 }

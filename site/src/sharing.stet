@@ -6,29 +6,13 @@ import ./game
 import ./hills/diary { most_made_hills }
 import ./hills/link { BadLink, code_for, hill_in }
 import ./hills/place { Place }
+import ./notice
 import ./sheets
 
 // The hill goes in the fragment, which a browser sends to no server.
 const marker = "hill="
 
 pub const no_room = "You already have {most_made_hills} hills of your own. Remove one to make room."
-
-// Why the last link was refused.
-pub var refusal: Text? = none
-
-pub fn dismiss_refusal() { @refusal = none }
-
-// What links have improved since the page was loaded. Each stays until it's dismissed.
-pub var improvements: List<Improvement> = []
-
-// Each has a button of its own, or a double click would dismiss two.
-pub data Improvement { key id: Int, sentence: Text }
-
-fn announce(sentence: Str) {
-  @improvements.push(Improvement { id: (@improvements.last()?.id else 0) + 1, sentence })
-}
-
-pub fn dismiss_improvement(id: Int) { @improvements.retain(it => it.id != id) }
 
 task hear_links {
   restart on router.fragment()
@@ -42,8 +26,8 @@ action open_link(code: Str) {
   overlap if running
 
   sheets.close()
-  @refusal = none
-  if await receive(code) is some(refusal) { @refusal = refusal }
+  notice.withdraw(:refused_link)
+  if await receive(code) is some(refusal) { notice.post(:refused_link, refusal) }
 
   // The link leaves the address, so that a reload or Back doesn't open it again.
   router.replace(Href.on_this_site(router.url.cut('#').0) else "#")
@@ -55,8 +39,10 @@ fn receive(code: Str) -> Text? {
   loop {
     match game.receive(made) {
       :opened => {}
-      :improved(from, to) =>
-        announce("The maker’s fold on {made.plan.title} is now {to}, up from {from}.")
+      :improved(from, to) => notice.post(
+        :improvement,
+        "The maker’s fold on {made.plan.title} is now {to}, up from {from}.",
+      )
       :no_room => return "That link’s hill wasn’t added. {no_room}"
     }
 

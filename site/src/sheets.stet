@@ -6,7 +6,7 @@ import ./draft { NewDraft, SectionChoice }
 import ./game
 import ./help { Help }
 import ./hill_list { Hills }
-import ./notice { SaveNotice }
+import ./notice { Notices }
 import ./sharing { Link }
 
 pub type Sheet = hills | fold_to_beat | help | new_draft | sections | link(title: Text, link: Text)
@@ -52,7 +52,7 @@ view Frame(title: Str, children: view(), is_wide: Bool = false) {
         <Icon name={icons.x}/>
       </button>
     </header>
-    if game.shows_save_notice { <SaveNotice/> }
+    <Notices is_in_sheet={true}/>
     children()
   </Dialog>
 }
