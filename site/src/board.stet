@@ -3,6 +3,7 @@ import ./art/animals { Flock }
 import ./art/geometry { centered_on, full_height, full_width, margin, middle, patch, view_box }
 import ./art/stonework { Stonework }
 import ./art/terrain { Terrain }
+import ./dog
 import ./findings { Findings, RunningDog }
 import ./game
 import ./gestures
@@ -13,7 +14,7 @@ import ./rules/square { Square, column_name }
 
 pub view Board() {
   live hill = painting.fold_on_show.hill
-  live trial = if @hill == game.builder.fold.hill { game.trial } else { none }
+  live trial = if @hill == game.builder.fold.hill { dog.trial } else { none }
 
   <div class="board" style.--shape={F64(full_width(@hill)) / F64(full_height(@hill))}>
     <svg

@@ -1,5 +1,6 @@
 // What the buttons and the keys do. One table feeds both, and the help sheet too.
 import widgets/shortcuts { Keys }
+import ./dog
 import ./game
 import ./painting
 
@@ -52,7 +53,7 @@ pub fn run(command: Command) {
     :undo => game.build(it => it.undo())
     :redo => game.build(it => it.redo())
     :clear => game.rebuild([])
-    :test_fold => if game.is_dog_out { game.hurry_dog() } else { game.send_dog() }
+    :test_fold => if dog.is_out { dog.hurry() } else { dog.send() }
   }
 }
 

@@ -1,6 +1,7 @@
 // What the dog finds, drawn over the hill as he finds it.
 import ./art/animals { Dog }
 import ./art/geometry { Point, centered_on, middle, patch }
+import ./dog
 import ./game
 import ./rules/hill { Hill }
 import ./rules/leaks { Leak }
@@ -9,7 +10,7 @@ import ./rules/trial { Progress, Trial }
 
 pub view Findings(trial: Trial) {
   live hill = game.builder.fold.hill
-  live progress = trial.progress(game.seconds)
+  live progress = trial.progress(dog.seconds)
 
   <g class="findings">
     match trial.report.verdict {
@@ -71,9 +72,9 @@ fn outward(hill: Hill, square: Square) -> Int {
 view Count(hill: Hill) {
   live open = game.builder.fold.open_ground().keys()
 
-  if game.counted.is_empty() { return }
-  <path class="shade" d={patch(@open.filter(square => not game.counted.has(square)))}/>
-  for square in game.counted key square.name() {
+  if dog.counted.is_empty() { return }
+  <path class="shade" d={patch(@open.filter(square => not dog.counted.has(square)))}/>
+  for square in dog.counted key square.name() {
     if hill.worth(square) == 0 { continue }
     <g transform={centered_on(square)} data-counted={square.name()}>
       <g class="counted worth-{hill.worth(square)}" class.beside-ewe={hill.ewes.has(square)}>
@@ -108,7 +109,7 @@ fn faces_left(route: [Square], now: Progress) -> Bool {
 }
 
 pub view RunningDog(trial: Trial) {
-  now = trial.progress(game.seconds) else return
+  now = trial.progress(dog.seconds) else return
   route = trial.runs[now.run]
   at = position_on(route, now)
   across = if faces_left(route, now) { -1.2 } else { 1.2 }

@@ -1,4 +1,5 @@
 // The game's state: which hill is being played, what has been built on it, and what the dog found.
+import ./dog
 import ./hills/diary { Draft, Receipt, score_of }
 import ./hills/made { Made, lacks_of }
 import ./hills/place { Place }
@@ -10,7 +11,7 @@ import ./rules/wall { Wall }
 import ./saving { saved_diary }
 import ./hills/yardstick { yardstick_of }
 
-live saved = saved_diary(on.outside_change: catch_up())
+pub live saved = saved_diary(on.outside_change: catch_up())
 
 // While the draft is on show, `place` is the hill that was last played.
 pub var place = @saved.value.place
@@ -21,27 +22,8 @@ pub live diary = @saved.value
 pub live draft_title = @diary.draft?.plan.title else ""
 pub live has_ewes = not @builder.fold.hill.ewes.is_empty()
 
-// This stands between the diary and the yardstick, so that moving a wall doesn't count the maker's
-// fold again.
-live widening = @diary.entry(@place).widening
-pub live yardstick = yardstick_of(@place, @widening)
-pub live best_walls = best_walls_on(@place)
-pub live best = score_of(@place, @best_walls)
+pub live lacks = lacks_of(@draft_title, @builder.fold, has_passed: dog.has_passed)
 
-// The dog's test of the walls that are standing, and how far it has played.
-pub var trial: Trial? = none
-pub var seconds = 0.0
-pub var best_before_trial: Int? = none
-var best_walls_before_trial: List<Wall> = []
-
-pub live is_dog_out = @trial is some(trial) and not trial.is_over(@seconds)
-live has_passed = @trial?.has_passed(@seconds) else false
-pub live lacks = lacks_of(@draft_title, @builder.fold, has_passed: @has_passed)
-pub live counted = @trial?.counted(@seconds) else []
-pub live tally = @trial?.tally(@seconds) else 0
-
-// What the dog found is only ever shown over the walls that he tested.
-tested claim if @trial is some(trial) { trial.fold == @builder.fold and @has_ewes }
 tested claim @is_drafting or @builder.fold.hill == @place.hill()
 
 // The walls on show are the diary's, so a reload brings them back, unless a save has failed.
@@ -51,28 +33,14 @@ tested claim if @is_drafting {
   @builder.fold == @place.fold_of(@diary.entry(@place).walls)
 }
 
-// Once any of a fold's grass has been counted, the diary holds a fold that's worth all of it.
-tested claim if not @is_drafting
-    and not @counted.is_empty()
-    and @trial?.report.score() is some(score) {
-  score_of(@place, @diary.entry(@place).best_walls) is some(kept) and kept >= score
-}
-
 fn saved_fold() -> Fold {
   if not @is_drafting { return @place.fold_of(@saved.value.entry(@place).walls) }
   @saved.value.draft?.plan.fold() else panic("a draft that's on show can be read")
 }
 
-// The best fold to show. A new one is saved as the count begins, but showing it before the end
-// would give the total away.
-pub fn best_walls_on(hill: Place) -> List<Wall> {
-  if @is_dog_out and hill == @place { return @best_walls_before_trial }
-  @diary.entry(hill).best_walls
-}
-
 // Shows what's saved, with no report and nothing to undo.
 fn start_afresh() {
-  call_off_dog()
+  dog.call_off()
   @builder = Builder(saved_fold())
 }
 
@@ -157,14 +125,14 @@ fn is_still_here() -> Bool {
   here == (@place, @is_drafting)
 }
 
-// Every change to the hand, the walls or the draft's hill comes through here. What the dog found
+// Every change to the walls or the draft's hill comes through here. What the dog found
 // stays on show while a section is carried, and goes as soon as the fold is different.
 pub fn build(change: fn(edit Builder)) {
   if not is_still_here() { return }
   before = copy @builder.fold
   change(edit @builder)
   if @builder.fold == before { return }
-  call_off_dog()
+  dog.call_off()
   (here, fold) = (@place, @builder.fold)
   if @is_drafting {
     @saved.change(it => it.redraft(fold))
@@ -172,6 +140,9 @@ pub fn build(change: fn(edit Builder)) {
     @saved.change(it => it.keep_walls(here, fold.walls))
   }
 }
+
+// Unlike `build`, this doesn't look for other tabs' saves, so the walls on show stay as they are.
+pub fn let_go() { @builder.let_go() }
 
 // Only the draft's hill can be changed.
 pub fn reshape(reshaped: fn(Fold) -> Fold) {
@@ -181,42 +152,3 @@ pub fn reshape(reshaped: fn(Fold) -> Fold) {
 pub fn retitle(title: Str) { @saved.change(it => it.retitle(title)) }
 
 pub fn rebuild(walls: [Wall]) { build(it => it.rebuild(fold_on(it.fold.hill, walls))) }
-
-pub action send_dog() {
-  restart if running
-
-  @builder.let_go()
-  (@best_before_trial, @best_walls_before_trial) = (@best, @best_walls)
-  (@trial, @seconds) = (Trial(@builder.fold), 0.0)
-  if not Window.matches_media("(prefers-reduced-motion: reduce)") {
-    var last_frame = await Window.next_frame()
-    while @is_dog_out {
-      now = await Window.next_frame()
-      play_to(@seconds + (now - last_frame) / 1000.0)
-      last_frame = now
-    }
-  }
-
-  finish_trial()
-}
-
-pub fn hurry_dog() {
-  send_dog.stop()
-  finish_trial()
-}
-
-fn finish_trial() { play_to(@trial?.seconds() else return) }
-
-// A fold is kept in the very step that the dog passes it, so nothing can come between the two.
-fn play_to(time: F64) {
-  had_passed = @has_passed
-  @seconds = time
-  if @is_drafting or had_passed or not @has_passed { return }
-  (here, walls) = (@place, @builder.fold.walls)
-  @saved.change(it => it.keep_if_best(here, walls))
-}
-
-fn call_off_dog() {
-  send_dog.stop()
-  @trial = none
-}

@@ -1,8 +1,28 @@
 // The stars that a hill has to offer, and how near the player has come to them.
 import icons { Icon }
+import ./dog
 import ./game
+import ./hills/diary { score_of }
 import ./hills/place { Place }
-import ./hills/yardstick { Yardstick, stars_for_best, targets_for }
+import ./hills/yardstick { Yardstick, stars_for_best, targets_for, yardstick_of }
+import ./rules/wall { Wall }
+
+// This stands between the diary and the yardstick, so that moving a wall doesn't count the maker's
+// fold again.
+live widening = game.diary.entry(game.place).widening
+pub live yardstick = yardstick_of(game.place, @widening)
+
+pub data Best { walls: List<Wall>, score: Int }
+
+live best_walls = best_walls_on(game.place)
+pub live best = score_of(game.place, @best_walls).map(score => Best { walls: @best_walls, score })
+
+// The best fold to show. A new one is saved as the count begins, but showing it before the end
+// would give the total away.
+pub fn best_walls_on(hill: Place) -> List<Wall> {
+  if dog.is_out and hill == game.place { return dog.best_before?.walls else [] }
+  game.diary.entry(hill).best_walls
+}
 
 pub view Stars(earned: Int) {
   <span class="stars" role="img" aria-label="{earned} of 3 stars">
@@ -15,25 +35,25 @@ view Star(is_earned: Bool) {
 }
 
 pub view Goals() {
-  live earned = stars_for_best(game.best, () => game.yardstick)
+  live earned = stars_for_best(@best?.score, () => @yardstick)
 
   <div class="goals">
     <ul aria-label="Stars to earn">
-      for index, target in targets_for(game.yardstick.score_to_beat) key index {
+      for index, target in targets_for(@yardstick.score_to_beat) key index {
         <li>
           <Star is_earned={index < @earned}/>
           if index == 0 { "Any fold" } else { "{target}" }
         </li>
       }
     </ul>
-    if game.best is some(best) {
+    if @best is some(best) {
       <button
         class="ghost small"
         data-tip="Put up your best fold again"
-        disabled={game.best_walls == game.builder.fold.walls}
-        on.click={game.rebuild(game.best_walls)}
+        disabled={best.walls == game.builder.fold.walls}
+        on.click={game.rebuild(best.walls)}
       >
-        <Icon name={icons.history}/>"Your best: {best}"
+        <Icon name={icons.history}/>"Your best: {best.score}"
       </button>
     }
   </div>

@@ -40,7 +40,7 @@ pub view Hills() {
 }
 
 view HillCard(place: Place) {
-  live best_walls = game.best_walls_on(place)
+  live best_walls = goals.best_walls_on(place)
   live best = score_of(place, @best_walls)
 
   <button

@@ -3,6 +3,7 @@ import icons { Icon }
 import widgets/shortcuts { KeyCaps }
 import ./art/animals { Dog }
 import ./commands { Command }
+import ./dog
 import ./game
 import ./goals { Stars, remark_on }
 import ./rules/fold { Fold }
@@ -15,7 +16,7 @@ import ./rules/verdict { Verdict }
 const widest_hole = 6
 
 pub view Outcome() {
-  live label = if game.is_dog_out { "Skip ahead" } else { "Send the dog" }
+  live label = if dog.is_out { "Skip ahead" } else { "Send the dog" }
 
   <button
     class="primary send"
@@ -23,15 +24,15 @@ pub view Outcome() {
     disabled={not commands.is_available(:test_fold)}
     on.click={commands.run(:test_fold)}
   >
-    <svg viewBox="-24 -20 48 40" aria-hidden="true"><Dog is_running={game.is_dog_out}/></svg>
+    <svg viewBox="-24 -20 48 40" aria-hidden="true"><Dog is_running={dog.is_out}/></svg>
     {@label}
     <span class="wide-only"><KeyCaps keys={Command.test_fold.shortcut().keys}/></span>
   </button>
-  <div class="outcome" role="status" aria-busy={game.is_dog_out}>
-    if game.trial is some(trial) {
-      if not game.is_dog_out {
+  <div class="outcome" role="status" aria-busy={dog.is_out}>
+    if dog.trial is some(trial) {
+      if not dog.is_out {
         <Report verdict={trial.report.verdict}/>
-      } else if game.counted.is_empty() {
+      } else if dog.counted.is_empty() {
         <p>"The dog is testing the fold…"</p>
       } else {
         <Score/>
@@ -72,7 +73,7 @@ view Report(verdict: Verdict) {
     :sound(score) => {
       <Score/>
       if game.is_drafting { return }
-      <p>{remark_on(game.place, game.yardstick, score, game.best_before_trial)}</p>
+      <p>{remark_on(game.place, goals.yardstick, score, dog.best_before?.score)}</p>
       if game.diary.hill_after(game.place) is some(next) {
         <button on.click={game.go_to(next)}>
           "On to {next.title()}"<Icon name={icons.arrow_right}/>
@@ -106,8 +107,8 @@ fn listed(squares: [Square]) -> Text {
 
 view Score() {
   <div class="score">
-    <h3><strong>"{game.tally}"</strong>" points of grazing"</h3>
-    if not game.is_drafting { <Stars earned={game.yardstick.stars_for(game.tally)}/> }
+    <h3><strong>"{dog.tally}"</strong>" points of grazing"</h3>
+    if not game.is_drafting { <Stars earned={goals.yardstick.stars_for(dog.tally)}/> }
   </div>
   <p class="sum">
     {[Ground.lush, Ground.fair, Ground.thin].map(ground => term_for(ground)).join(" + ")}
@@ -115,6 +116,6 @@ view Score() {
 }
 
 fn term_for(ground: Ground) -> Text {
-  count = game.trial?.count_of(ground, game.seconds) else 0
+  count = dog.trial?.count_of(ground, dog.seconds) else 0
   "{count} {ground.name} × {ground.worth}"
 }

@@ -4,6 +4,7 @@ import widgets/dialog { Dialog }
 import ./art/portrait { Portrait }
 import ./draft { NewDraft, SectionChoice }
 import ./game
+import ./goals
 import ./help { Help }
 import ./hill_list { Hills }
 import ./notice { Notices }
@@ -31,7 +32,7 @@ pub view Sheets() {
   match sheet {
     :hills => <Frame title="Choose a hill" is_wide={true}><Hills/></Frame>
     :fold_to_beat => <Frame title="The {game.place.rival()}’s fold">
-      <FoldToBeat key={(game.place.name, game.yardstick.score_to_beat)}/>
+      <FoldToBeat key={(game.place.name, goals.yardstick.score_to_beat)}/>
     </Frame>
     :help => <Frame title="How to play"><Help/></Frame>
     :new_draft => <Frame title="Make a hill"><NewDraft/></Frame>
@@ -63,7 +64,7 @@ view FoldToBeat() {
 
   <p>
     "With the same stones, the {game.place.rival()} walled in "
-    <strong>"{game.yardstick.score_to_beat} points"</strong>
+    <strong>"{goals.yardstick.score_to_beat} points"</strong>
     " of grazing on {game.place.title()}."
     if not game.place.is_made() { " It’s the widest fold that we know of." }
   </p>

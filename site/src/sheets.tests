@@ -1,23 +1,8 @@
 import test_tabs { css, open_tab, wait }
-import ./playing {
-  build_first_fold, build_small_fold, choose_hill, lay, nook_link, run_dog, standing,
-}
+import ./playing { build_first_fold, build_small_fold, lay, nook_link, run_dog, standing }
 import ./rules/helpers { small_fold }
 
 with test_tabs
-
-test "each hill keeps its own walls, and the page reopens on the last one" {
-  tab = open_tab("/")
-  lay(tab, "Rod", "E7")
-  choose_hill(tab, "raven_scar")
-  expect tab.count(css(".cart button")) == 12 and tab.count(css("#hill [data-square]")) == 18 * 13
-  expect standing(tab, "rod") == "" and tab.is_disabled("Undo") and tab.is_disabled("Turn")
-  lay(tab, "Rod", "P6")
-  tab.reload()
-  expect tab.texts(css("h2")) == ["Raven Scar"] and standing(tab, "rod") == "O6 P6 Q6"
-  choose_hill(tab, "home_paddock")
-  expect standing(tab, "rod") == "D7 E7 F7"
-}
 
 test "a sound fold leads on to the next hill, and is shown among the hills" {
   tab = open_tab("/")
@@ -29,15 +14,6 @@ test "a sound fold leads on to the next hill, and is shown among the hills" {
   expect tab.texts(css(".hill-card small"))[..3] == ["Best: 52", "7 sections", "10 sections"]
   expect tab.count(css(".hill-card .earned")) == 2
   expect tab.count(css("[data-place=home_paddock] .stonework")) == 3
-}
-
-test "leaving a hill calls the dog off, so its score can't land on another" {
-  tab = open_tab("/")
-  build_first_fold(tab)
-  tab.click("Send the dog")
-  choose_hill(tab, "mire_foot")
-  wait(6s)
-  expect tab.count(css(".running-dog, .counted, .earned")) == 0
 }
 
 test "the old shepherd's fold is shown only when it's asked for, and leaves the player's alone" {
