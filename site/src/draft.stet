@@ -7,6 +7,7 @@ import ./game
 import ./gestures
 import ./hills/made { Lack, longest_title }
 import ./hills/plan { Plan, plan_of, thin_grass }
+import ./making
 import ./painting
 import ./rules/drafting { least_side, most_height, most_width, with_section_toggled }
 import ./rules/square { Square }
@@ -56,7 +57,7 @@ view Side(name: Str, edit squares: Int, most: Int) {
 action start(plan: Plan) {
   skip if running
 
-  if game.has_draft() {
+  if making.has_draft() {
     detail = "There’s only one draft, so the one that you have will be lost."
     agrees = await dialog.confirm(
       "Replace your draft?",
@@ -67,7 +68,7 @@ action start(plan: Plan) {
     if not agrees { return }
   }
 
-  game.start_draft(plan)
+  making.start_draft(plan)
   painting.take_up(:ground(:lush))
   sheets.close()
 }
@@ -79,8 +80,8 @@ pub view DraftHeading() {
       aria-label="Title"
       placeholder="Give it a title"
       autocomplete="off"
-      value={game.draft_title}
-      on.input={game.retitle(value)}
+      value={making.draft_title}
+      on.input={making.retitle(value)}
     />
   </div>
 }
@@ -107,7 +108,7 @@ pub view SectionChoice() {
           data-choice={section.name}
           checked={@chosen.has(section)}
           disabled={@chosen == [section]}
-          on.change={game.reshape(fold => with_section_toggled(fold, section))}
+          on.change={making.reshape(fold => with_section_toggled(fold, section))}
         />
         {section.label}
       </label>
@@ -120,19 +121,19 @@ pub view Finish() {
   <div class="finish">
     <button
       class="primary"
-      disabled={not game.lacks.is_empty() or not game.diary.has_room()}
+      disabled={not making.lacks.is_empty() or not game.diary.has_room()}
       on.click={
-        game.finish_draft()
+        making.finish_draft()
         Window.focus("hill")
       }
     >
       <Icon name={icons.flag}/>"Finish"
     </button>
     <div role="status">
-      for lack in game.lacks key lack.name { <p>{sentence_for(lack)}</p> }
+      for lack in making.lacks key lack.name { <p>{sentence_for(lack)}</p> }
       if not game.diary.has_room() {
         <p>{no_room}</p>
-      } else if game.lacks.is_empty() {
+      } else if making.lacks.is_empty() {
         <p>"This fold will be the maker’s, and set the stars."</p>
       }
     </div>

@@ -7,6 +7,7 @@ import ./goals { Stars }
 import ./hills/diary { most_made_hills, score_of }
 import ./hills/place { Place, the_eight }
 import ./hills/yardstick { stars_for_best }
+import ./making
 import ./sharing { CopyLink }
 import ./sheets
 
@@ -74,13 +75,13 @@ view DraftCard() {
     class="plain hill-card draft-card"
     aria-current={game.is_drafting}
     on.click={
-      game.open_draft()
+      making.open_draft()
       sheets.close()
     }
   >
     <Portrait fold={fold}/>
     <strong>
-      if game.draft_title.is_blank() { "Untitled" } else { {game.draft_title} }
+      if making.draft_title.is_blank() { "Untitled" } else { {making.draft_title} }
     </strong>
     <span class="record"><small>"Your draft"</small><Icon name={icons.pencil}/></span>
   </button>

@@ -1,5 +1,6 @@
 // The brush that changes a draft's ground and ewes, and the stroke that it's making.
 import ./game
+import ./making
 import ./rules/drafting { NoPlaceForEwe, painted, refusal_of_ewe, with_ewe_toggled }
 import ./rules/hill { Ground }
 import ./rules/square { Square }
@@ -66,11 +67,11 @@ pub fn end_stroke() {
   cancel_stroke()
   first = squares.first() else return
   match @brush else return {
-    :ground(paint) => game.reshape(fold => painted(fold, squares, paint))
+    :ground(paint) => making.reshape(fold => painted(fold, squares, paint))
     :ewe => {
       hill = game.builder.fold.hill
       @refusal = if hill.ewes.has(first) { none } else { refusal_of_ewe(hill, first) }
-      game.reshape(fold => with_ewe_toggled(fold, first))
+      making.reshape(fold => with_ewe_toggled(fold, first))
     }
   }
 }

@@ -2,12 +2,14 @@
 import browser
 import icons { Icon }
 import router
+import ./catching_up { hill_outlasts_save }
 import ./game
 import ./hills/diary { most_made_hills }
 import ./hills/link { BadLink, code_for, hill_in }
 import ./hills/place { Place }
 import ./notice
 import ./sheets
+import ./hills/made { Made }
 
 // The hill goes in the fragment, which a browser sends to no server.
 const marker = "hill="
@@ -36,18 +38,25 @@ action open_link(code: Str) {
 // Returns why the link is refused, if it is.
 fn receive(code: Str) -> Text? {
   made = hill_in(code) catch fault { return sentence_for(fault) }
-  loop {
-    match game.receive(made) {
-      :opened => {}
-      :improved(from, to) => notice.post(
-        :improvement,
-        "The maker’s fold on {made.plan.title} is now {to}, up from {from}.",
-      )
-      :no_room => return "That link’s hill wasn’t added. {no_room}"
-    }
 
-    if await game.hill_stays() { return none }
+  // If another tab's save ousts the hill, the link is tried again on the list that it left. With no
+  // room there, it's refused, and otherwise the hill is added. Only a newer save can oust it again,
+  // in the moment before this tab's own, so this ends as soon as the other tabs pause.
+  while try_to_open(made) {
+    if await hill_outlasts_save() { return none }
   }
+
+  "That link’s hill wasn’t added. {no_room}"
+}
+
+// This is false if there's no room for the hill.
+fn try_to_open(made: Made) -> Bool {
+  receipt = game.receive(made)
+  if receipt is :improved(from, to) {
+    notice.post(:improvement, "The maker’s fold on {made.plan.title} is now {to}, up from {from}.")
+  }
+
+  receipt is not :no_room
 }
 
 table sentence_for(fault: BadLink) -> Text {
