@@ -6,6 +6,7 @@ import ./board { Board }
 import ./brushes { Brushes }
 import ./cart { Cart, DraggedSection }
 import ./commands
+import ./double_click
 import ./draft { DraftHeading, Finish, SectionCount }
 import ./game
 import ./gestures
@@ -22,8 +23,11 @@ view Page() {
   <div
     class="page"
     on.keydown={commands.hear(event)}
-    on.mousedown={gestures.count_press(event)}
-    on.pointerup={gestures.release(event)}
+    on.mousedown={double_click.guard_words(event)}
+    on.pointerup={
+      double_click.note_click(event, is_on_hill_or_cart: gestures.is_dragging(event))
+      gestures.release(event)
+    }
     on.pointercancel={gestures.cancel(event)}
   >
     <Masthead/>

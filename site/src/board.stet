@@ -4,6 +4,7 @@ import ./art/geometry { centered_on, full_height, full_width, margin, middle, pa
 import ./art/stonework { Stonework }
 import ./art/terrain { Terrain }
 import ./dog
+import ./double_click
 import ./findings { Findings, RunningDog }
 import ./game
 import ./gestures
@@ -31,7 +32,8 @@ pub view Board() {
       tabindex="0"
       class.carrying={game.builder.is_carrying()}
       class.painting={painting.brush is not none}
-      on.pointerdown={gestures.press_on(event, :hill)}
+      on.pointerdown={if double_click.admit(event) { gestures.press_hill(event) }}
+      on.mousedown={if double_click.admit_held(event) is some(press) { gestures.press_hill(press) }}
       on.pointermove={gestures.move(event)}
       on.pointerleave={gestures.leave_hill()}
       on.contextmenu.prevent={gestures.right_click(event)}

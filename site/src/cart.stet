@@ -1,6 +1,7 @@
 // The cart of wall sections.
 import ./art/stonework { SectionPicture }
 import ./commands
+import ./double_click
 import ./game
 import ./gestures
 import ./painting
@@ -27,7 +28,8 @@ view CartSection(section: Section) {
     aria-label={section.label}
     aria-description={if @standing is some(wall) { "Laid at {wall.at.name()}" }}
     aria-pressed={@is_held}
-    on.pointerdown={gestures.press_on(event, :cart(section))}
+    on.pointerdown={if double_click.admit(event) { gestures.press_cart(event, section) }}
+    on.mousedown={if double_click.admit_held(event) is some(press) { gestures.press_cart(press, section) }}
     on.pointermove={gestures.move(event)}
     on.contextmenu.prevent={gestures.right_click(event)}
     on.click={if event.click_count == 0 { choose_by_key(section) }}

@@ -49,6 +49,19 @@ test "a click of its own counts, however near to the one that closed a sheet" {
   expect lush(tab) == "C2 D2 C3 G5"
 }
 
+test "a click of its own counts on the cart too" {
+  tab = open_tab("/")
+  tab.resize(1280, 900)
+  rod = tab.bounding_box("Rod")
+  for y in [rod.y - 15.0, rod.y + 15.0] {
+    tab.point_at(css(".page"), rod.x + 15.0, y)
+    tab.pointer_down()
+    tab.pointer_up()
+  }
+
+  expect tab.attribute("Rod", "aria-pressed") == "true"
+}
+
 test "both clicks count if the first is on the hill" {
   tab = open_tab(nook_link(small_fold))
   start_copy(tab)

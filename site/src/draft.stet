@@ -3,6 +3,7 @@ import icons { Icon }
 import widgets/dialog
 import ./art/portrait { Portrait }
 import ./art/stonework { SectionPicture }
+import ./double_click { slider_guard }
 import ./game
 import ./gestures
 import ./hills/made { Lack, longest_title }
@@ -39,15 +40,9 @@ view Start(plan: Plan, label: Str, children: view()) {
 }
 
 view Side(name: Str, edit squares: Int, most: Int) {
-  // A slider moves as soon as it's touched, so it lets the rest of a double tap go by.
-  var is_out_of_reach = gestures.was_last_click_a_tap
+  live guard = slider_guard()
 
-  task come_within_reach {
-    await sleep(gestures.double_tap_time)
-    @is_out_of_reach = false
-  }
-
-  <label class="side-length" class.out-of-reach={@is_out_of_reach}>
+  <label class="side-length" class.out-of-reach={@guard.is_out_of_reach}>
     <span>{name}</span>
     <input type="range" aria-label={name} min={least_side} max={most} value={edit @squares}/>
     <strong>"{@squares}"</strong>

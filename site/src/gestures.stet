@@ -10,10 +10,6 @@ import ./rules/wall { Section }
 // A press that wanders no farther than this, in pixels, is a click.
 const click_slack = 6.0
 
-// A tap that's this near to the last, and this soon after it, makes a double tap.
-const double_tap_slack = 40.0
-pub const double_tap_time = 500ms
-
 pub data Drag {
   press: PointerEvent,
   latest: PointerEvent,
@@ -47,62 +43,21 @@ fn can_begin(event: PointerEvent) -> Bool {
   event.button == 0 and not event.ctrl and (@drag is none or is_dragging(event))
 }
 
-fn is_dragging(event: PointerEvent) -> Bool { @drag?.press.id == event.id }
+pub fn is_dragging(event: PointerEvent) -> Bool { @drag?.press.id == event.id }
 
-pub type Target = hill | cart(Section)
-
-// The latest click, unless it was on the hill or the cart. It may have uncovered them.
-var click_elsewhere: PointerEvent? = none
-pub live was_last_click_a_tap = @click_elsewhere?.touch == true
-var uncounted_press: (PointerEvent, Target)? = none
-
-// Stet keeps the rest of a double click from a control that it has uncovered, but not until the
-// mouse's events, which come after this one. Only they count clicks, so a mouse's press waits for
-// them. A finger's come when it's lifted, which is too late, so it goes by the time.
-pub fn press_on(event: PointerEvent, target: Target) {
-  if @click_elsewhere is some(click) and distance(click, event) <= double_tap_slack {
-    if not event.touch and not event.pen {
-      @uncounted_press = (event, target)
-      return
-    }
-
-    if event.time_stamp - click.time_stamp <= F64(double_tap_time.ms()) { return }
-  }
-
-  begin(event, target)
-}
-
-var first_pressed: Element? = none
-
-// Nor does the rest of a double click select the words that its first click has uncovered.
-pub fn count_press(mouse_down: PointerEvent) {
-  if mouse_down.click_count <= 1 {
-    @first_pressed = browser.event_of(mouse_down.handle)?.target_element
-    if @uncounted_press.take() is some((event, target)) { begin(event, target) }
-  } else if @first_pressed?.is_connected == false {
-    mouse_down.prevent_default()
-  }
-}
-
-fn distance(from: PointerEvent, to: PointerEvent) -> F64 {
+pub fn distance(from: PointerEvent, to: PointerEvent) -> F64 {
   (to.client_x - from.client_x).hypot(to.client_y - from.client_y)
 }
 
-fn begin(event: PointerEvent, target: Target) {
+pub fn press_cart(event: PointerEvent, section: Section) {
   if not can_begin(event) { return }
-  match target {
-    :hill => press_hill(event)
-    :cart(section) => press_cart(event, section)
-  }
-}
-
-fn press_cart(event: PointerEvent, section: Section) {
   @drag = Drag { press: event, latest: event }
   painting.put_down()
   game.build(it => it.choose(section))
 }
 
-fn press_hill(event: PointerEvent) {
+pub fn press_hill(event: PointerEvent) {
+  if not can_begin(event) { return }
   square = square_under(event) else return
   @drag = Drag { press: event, latest: event, has_been_on_hill: true }
   if painting.brush is not none { return move_brush(event) }
@@ -151,8 +106,6 @@ fn drag_to(event: PointerEvent, square: Square?) {
 // A section that's dragged off the hill goes back in the cart. One that never got there stays
 // chosen. A click counts where it began, even if it slips over the rim.
 pub fn release(event: PointerEvent) {
-  @uncounted_press = none
-  @click_elsewhere = if is_dragging(event) { none } else { event }
   if not is_dragging(event) { return }
   Drag { has_moved, has_been_on_hill, .. } = @drag.take() else return
   painting.end_stroke()
