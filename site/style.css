@@ -58,4 +58,7 @@ html, body { background: var(--paper) }
   .panel h2 { font-size: 1.15rem }
   .panel hgroup p { font-size: 0.85rem }
   .legend { order: 1 }
+
+  /* A tall hill leaves room for the cart below it. The rest of its size is in src/board.css. */
+  .board { max-width: calc(max(52dvh, 80vw, var(--playable-side)) * var(--shape)) }
 }

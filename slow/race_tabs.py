@@ -15,6 +15,9 @@ from sheepfold import (
     with_copies,
 )
 
+# README.md promises about 4 ms: 2 of the page's own, and the browser's time to pass a save on. That
+# part varies with the machine, so a run fails only well past it. A page that didn't wait to be idle
+# lost saves that were 100 ms or more apart. Compare the gaps that are printed with the promise.
 LIMIT_MS = 10
 
 NOTE_SAVES = """{

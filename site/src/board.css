@@ -1,6 +1,10 @@
 /* The board is as large as it can be without running off the bottom of the window, unless its longer
    side would then be too short to build on. */
 .board {
+  /* The longer side must be 280px in any window. A tall hill's height follows from its width, which
+     the browser rounds down, so this has 2px to spare. */
+  --playable-side: 282px;
+
   width: min(100%, max(var(--least-side, 20rem) * min(1, var(--shape)), (100dvh - 9.5rem) * var(--shape)));
   margin-inline: auto;
   border-radius: 14px;
@@ -8,14 +12,9 @@
   box-shadow: 0 10px 30px -12px rgb(30 40 20 / 0.6);
 }
 
-/* In one column, a tall hill leaves room for the cart below it. */
-@media (width < 40rem), (width < 56rem) and (orientation: portrait) {
-  .board { max-width: calc(max(52dvh, 80vw, 282px) * var(--shape)) }
-}
-
 /* A finger can't scroll the page from the hill, so in the least windows it leaves room at its sides. */
 @media (width < 24rem) and (height < 24rem) {
-  .board { --least-side: 282px }
+  .board { --least-side: var(--playable-side) }
 }
 
 svg { display: block; width: 100%; user-select: none; touch-action: none }

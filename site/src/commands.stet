@@ -52,7 +52,7 @@ pub fn run(command: Command) {
     :right => nudge(1, 0)
     :undo => game.build(it => it.undo())
     :redo => game.build(it => it.redo())
-    :clear => game.rebuild([])
+    :clear => game.replace_walls([])
     :test_fold => if dog.is_out { dog.hurry() } else { dog.send() }
   }
 }

@@ -100,7 +100,7 @@ pub fn build(change: fn(edit Builder)) {
   }
 }
 
-pub fn rebuild(walls: [Wall]) { build(it => it.rebuild(fold_on(it.fold.hill, walls))) }
+pub fn replace_walls(walls: [Wall]) { build(it => it.replace_fold(fold_on(it.fold.hill, walls))) }
 
 // Unlike `build`, this doesn't look for other tabs' saves, so the walls on show stay as they are.
 pub fn let_go() { @builder.let_go() }

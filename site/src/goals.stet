@@ -51,7 +51,7 @@ pub view Goals() {
         class="ghost small"
         data-tip="Put up your best fold again"
         disabled={best.walls == game.builder.fold.walls}
-        on.click={game.rebuild(best.walls)}
+        on.click={game.replace_walls(best.walls)}
       >
         <Icon name={icons.history}/>"Your best: {best.score}"
       </button>

@@ -29,7 +29,7 @@ pub fn open_draft() {
 
 // Only the draft's hill can be changed.
 pub fn reshape(reshaped: fn(Fold) -> Fold) {
-  if game.is_drafting { game.build(it => it.rebuild(reshaped(it.fold))) }
+  if game.is_drafting { game.build(it => it.replace_fold(reshaped(it.fold))) }
 }
 
 pub fn retitle(title: Str) { game.saved.change(it => it.retitle(title)) }

@@ -1,4 +1,4 @@
-// The dialogs: the choice of hills, the old shepherd's fold, and the rules.
+// The dialogs that open over the page, one at a time. `Sheet` lists them.
 import icons { Icon }
 import widgets/dialog { Dialog }
 import ./art/portrait { Portrait }

@@ -205,8 +205,8 @@ pub fn Diary.keep_if_best(edit self, place: Place, walls: [Wall]) {
   @entries.get_or_insert(place, Entry {}).best_walls = walls
 }
 
-// Puts a hill that was saved back in the list.
-pub fn Diary.restore(edit self, place: Place, widening: Widening? = none) {
+// Puts a hill, new or saved, at the end of the list, unless it's there. It doesn't check for room.
+pub fn Diary.put_on_list(edit self, place: Place, widening: Widening? = none) {
   proved require suits(place, widening)
   claim @place == old @place and every hill: Place {
     @has(hill) == (hill == place or old @has(hill))
@@ -236,7 +236,7 @@ pub fn Diary.add(edit self, made: Made) -> Bool {
   if not @has_room() { return false }
   var twin = 0
   while @has(:made(copy made, twin)) { twin += 1 }
-  @restore(:made(made, twin))
+  @put_on_list(:made(made, twin))
   @go_to(:made(made, twin))
   true
 }

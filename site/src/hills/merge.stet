@@ -139,13 +139,13 @@ fn merged_draft(base: Draft?, mine: Draft?, theirs: Draft?) -> Draft? {
   (some(was), some(my), some(their)) = (base, mine, theirs) else return pick(base, mine, theirs)
   title = pick(was.plan.title, my.plan.title, their.plan.title)
   Draft {
-    plan: Plan { ..merged_hill(was.plan, my.plan, their.plan) else their.plan, title },
+    plan: Plan { ..merged_plan(was.plan, my.plan, their.plan) else their.plan, title },
     is_open: pick(was.is_open, my.is_open, their.is_open),
   }
 }
 
 // All of a plan but its title. This is none if my changes don't go with theirs.
-fn merged_hill(base: Plan, mine: Plan, theirs: Plan) -> Plan? {
+fn merged_plan(base: Plan, mine: Plan, theirs: Plan) -> Plan? {
   if Plan { ..theirs, title: base.title } == base { return mine }
   if size_of(mine) != size_of(base) or size_of(theirs) != size_of(base) { return none }
   (width, height) = size_of(base)

@@ -188,7 +188,7 @@ fn diary_of(playing: Place, records: [Record]) -> Diary {
 
     invariant every other: Place { hills.has(other) or diary.entry(other).walls.is_empty() }
 
-    diary.restore(hill, widening: widening_on(hill, records))
+    diary.put_on_list(hill, widening: widening_on(hill, records))
     diary.keep_walls(hill, standing_on(hill, records))
   }
 

@@ -171,7 +171,7 @@ test "damage to a wider fold or a kept star costs only that, and earns nothing" 
 test "a saved fold that's no wider than the one that a hill came with isn't its maker's" {
   var diary = Diary()
   hill = Place.made(made_nook(middle_fold), 0)
-  diary.restore(hill, widening: Widening {
+  diary.put_on_list(hill, widening: Widening {
     made: made_nook(each(small_fold, middle_fold)),
     kept_stars: KeptStars {},
   })

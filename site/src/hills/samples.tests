@@ -47,7 +47,7 @@ pub fn with_two_nooks() -> Diary {
 pub fn with_widened_nook() -> Diary {
   var diary = salvage(whole_save)
   place = Place.made(made_nook(small_fold), 0)
-  diary.restore(place, widening: Widening {
+  diary.put_on_list(place, widening: Widening {
     made: made_nook(wide_fold),
     kept_stars: KeptStars { second: 5, third: 7 },
   })

@@ -207,8 +207,8 @@ pub fn Builder.put_back(edit self) {
   @history.change(edit @fold, fold => fold.remove(hand.wall.section))
 }
 
-// Puts up other walls in place of these, as one step.
-pub fn Builder.rebuild(edit self, other: Fold) {
+// Replaces both the walls and the hill that they stand on, as one step.
+pub fn Builder.replace_fold(edit self, other: Fold) {
   claim @fold == other and @hand is none
 
   @let_go()

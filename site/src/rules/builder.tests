@@ -111,7 +111,7 @@ fn perform(edit builder: Builder, act: Act) {
     :lift_off => builder.lift_off()
     :let_go => builder.let_go()
     :put_back => builder.put_back()
-    :clear => builder.rebuild(Fold(Hill.read(map)))
+    :clear => builder.replace_fold(Fold(Hill.read(map)))
     :undo => builder.undo()
     :redo => builder.redo()
   }
