@@ -1,14 +1,33 @@
 import test_tabs { BrowserTab, css, open_tab, wait }
 import ./hills/place { Place, the_eight }
 import ./playing {
-  build_first_fold, choose_hill, hill_shown, lay, nook_link, open_with, report, run_dog, square_at,
-  squares_drawn, trail,
+  build_first_fold, choose_hill, click_on, hill_shown, lay, nook_link, open_with, report, run_dog,
+  square_at, squares_drawn, trail,
 }
 import ./rules/helpers { at, names, small_fold }
 import ./rules/square { Square }
 import ./rules/wall { Section, Turns, Wall }
 
 with test_tabs
+
+test "the README's first fold can be built as it says, and gets the report that it shows" {
+  tab = open_tab("/")
+  for (section, keys, square) in [("Rod", "r", "G4"), ("Corner", "f", "G8"), ("Crook", "", "C8")] {
+    tab.click(section)
+    for key in keys.words() { tab.press(key) }
+    click_on(tab, square)
+  }
+
+  tab.set_frame_rate(4)
+  tab.click("Send the dog")
+  wait(6s)
+  expect report(tab) == [
+    "52 points of grazing",
+    "6 lush × 3 + 15 fair × 2 + 4 thin × 1",
+    "Find 10 more for the next star.",
+  ]
+  expect tab.count(css(".outcome .earned")) == 2
+}
 
 test "the dog runs his lap before any grass is counted, and then the sum is shown" {
   tab = open_tab("/")
