@@ -29,7 +29,9 @@ view CartSection(section: Section) {
     aria-description={if @standing is some(wall) { "Laid at {wall.at.name()}" }}
     aria-pressed={@is_held}
     on.pointerdown={if double_click.admit(event) { gestures.press_cart(event, section) }}
-    on.mousedown={if double_click.admit_held(event) is some(press) { gestures.press_cart(press, section) }}
+    on.mousedown={
+      if double_click.admit_held(event) is some(press) { gestures.press_cart(press, section) }
+    }
     on.pointermove={gestures.move(event)}
     on.contextmenu.prevent={gestures.right_click(event)}
     on.click={if event.click_count == 0 { choose_by_key(section) }}
